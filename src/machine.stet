@@ -1,0 +1,6 @@
+// A self-checkout machine, as it's saved.
+
+pub type MachineNumber = Int where 1 <= it <= 999, "Enter a number from 1 to 999."
+pub type Place = Text where it.char_count() <= 40, "Keep this to 40 characters."
+
+pub data Machine { place: Place }
