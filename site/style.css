@@ -16,3 +16,10 @@
 .sign-in-again > .row { order: -1 }
 .sign-in-again::backdrop { background: var(--background) }
 fieldset[name=code] { display: contents }
+
+/* A machine's number, drawn like the light above its lane. */
+.lane-light {
+  display: grid; place-items: center; flex: none; min-width: 2.9rem; height: 2.9rem; padding-inline: .3rem;
+  border-radius: .7rem; background: #1d6b4a; color: white; font-size: 1.45rem; font-weight: 700;
+}
+.stopped .lane-light { background: #c22a22 }

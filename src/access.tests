@@ -27,6 +27,10 @@ test "only a manager can tell what a member's email address is" with scenarios {
   })
 }
 
+const only_for_managers = """
+  /_calls/people/* /_calls/machines/add /_calls/machines/move /_calls/machines/remove
+  """
+
 // This is called for each of two users, on one server. If the test can't make an export work, it
 // prints a line to add here, and a release waits for that.
 fn set_up_users(name: Str) -> Customer {
@@ -37,7 +41,7 @@ fn set_up_users(name: Str) -> Customer {
   Customer {
     people: [clerk, user],
     staff: [copy admin],
-    staff_only: ["/_calls/people/*", "/_calls/machines/add"],
+    staff_only: [only_for_managers],
     refused: [(signed_out, "/_calls/account/me")],
     leavers: [(leaver, admin.new_call(Server.people.set_disabled(leaver_id, true)))],
   }

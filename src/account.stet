@@ -4,11 +4,16 @@ import server/backend { Password, Session, User }
 import ../share/joining { anyone_may_join }
 import ./access
 import ./account_mail
+import ./stamp { Signature, Stamp }
 import ./state { database, State }
 
 pub type UserName = state.UserName
 
 pub fn name_of(db: State, user_id: Str) -> Text { db.names.get(user_id) else "" }
+
+pub fn signature(db: State, stamp: Stamp) -> Signature {
+  Signature { name: name_of(db, stamp.by), at: stamp.at }
+}
 
 // Who is signed in, and which parts of the app the page should offer them.
 pub data Me { name: Text, is_manager: Bool }

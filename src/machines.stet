@@ -1,15 +1,60 @@
-// The numbered self-checkout machines.
-import calls
-import server/backend { Staff, User }
+// The numbered self-checkout machines, and which of them have stopped.
+import calls { Edit, Seen }
+import server/backend { Staff, Tx, User }
 import ./access
-import ./machine { Machine, MachineNumber, Place }
+import ./account
+import ./machine { Machine, MachineNumber, Place, Stop }
+import ./stamp { Note, Signature, Stamp }
 import ./state { State }
 
-pub data MachineCard { key number: Int, place: Place }
+pub data Flag { machine: Int, by: Signature, reason: Text }
+pub data MachineCard { key number: Int, place: Place, flag: Flag? }
+
+fn card_for(db: State, number: Int, saved: Machine) -> MachineCard {
+  flag = saved.stop.map(stop => Flag {
+    machine: number,
+    by: account.signature(db, stop.stamp),
+    reason: stop.reason,
+  })
+
+  MachineCard { number, place: saved.place, flag }
+}
 
 export query list(user: User, db: State) -> List<MachineCard> {
-  access.machines(db, user).map(((number, saved)) => MachineCard { number, place: saved.place })
+  cards = access.machines(db, user).map(((number, saved)) => card_for(db, number, saved))
+  stopped_first(cards)
 }
+
+fn stopped_first(cards: [MachineCard]) -> List<MachineCard> {
+  claim is_permutation(result, cards)
+  claim every i in 1..result.size {
+    if result[i - 1].flag is none { result[i].flag is none }
+  }
+
+  cards.sorted_by(card => (card.flag is none, card.number))
+}
+
+// ## What anyone on the floor does
+
+export mutation flag_stopped(user: User, edit db: State, edit tx: Tx, number: Int, reason: Note) {
+  saved = access.machine(db, user, number)
+  if saved.stop is some(stop) {
+    fail calls.invalid("{account.name_of(db, stop.stamp.by)} has already flagged machine {number}.")
+  }
+
+  db.machines.put(number, Machine { ..saved, stop: Stop { stamp: Stamp(tx), reason } })
+}
+
+// This takes the flag that the person saw, so that a late press can't clear a newer one.
+export mutation mark_running(user: User, edit db: State, seen: Seen<Flag>) {
+  number = seen.value.machine
+  saved = access.machine(db, user, number)
+  flag = card_for(db, number, saved).flag else return
+  seen.check_unchanged(flag, message: "Machine {number} has stopped again since you looked.")
+  db.machines.put(number, Machine { ..saved, stop: none })
+}
+
+// ## What a manager does
 
 export mutation add(_: Staff, edit db: State, number: MachineNumber, place: Place) {
   if db.machines.has(number) {
@@ -18,3 +63,12 @@ export mutation add(_: Staff, edit db: State, number: MachineNumber, place: Plac
 
   db.machines.insert(number, Machine { place })
 }
+
+export mutation move(staff: Staff, edit db: State, number: Int, change: Edit<Place>) -> Place {
+  saved = access.machine_to_set_up(db, staff, number)
+  place = change.over(saved.place)
+  db.machines.put(number, Machine { ..saved, place })
+  place
+}
+
+export mutation remove(_: Staff, edit db: State, number: Int) { db.machines.remove(number) }

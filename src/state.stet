@@ -5,6 +5,7 @@ import server/saved_state
 import server/store
 import ./machine { Machine }
 import ./roles { Role }
+import ./stamp { Stamp }
 
 // A form shows the message that follows each `where`.
 pub type UserName = Text
@@ -47,5 +48,14 @@ pub State is saved_state.Stored {
     same_machines = machines.all_changes(before.machines, (_, was, now) => was?.place == now?.place)
     kept_machines = tx.keeps_rule("only a manager sets up machines", same_machines or is_manager)
     proved require kept_machines
+
+    own_stamp = Stamp(tx)
+    is_own_flag = machines.all_new_values(
+      before.machines,
+      machine => machine.stop,
+      stop => stop is none or stop?.stamp == own_stamp,
+    )
+    kept_flags = tx.keeps_rule("nobody flags a machine in someone else's name", is_own_flag)
+    proved require kept_flags
   }
 }

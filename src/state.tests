@@ -30,3 +30,12 @@ test "only a manager sets up machines" {
   expect broken_by("cal", :clerk, db => db.machines.put(each(1, 2), moved)) == rule
   expect broken_by("cal", :clerk, db => db.machines.remove(1)) == rule
 }
+
+fn stamp_of(user_id: Str) -> Stamp { Stamp { by: user_id, at: Moment.epoch() } }
+
+test "nobody flags a machine in someone else's name" {
+  stopped = Machine { place: "", stop: machine.Stop { stamp: stamp_of("ann"), reason: "" } }
+  expect broken_by("ann", :attendant, db => db.machines.put(1, stopped)) == ""
+  expect broken_by("max", :manager, db => db.machines.put(1, stopped))
+    == "nobody flags a machine in someone else's name"
+}

@@ -9,11 +9,19 @@ import ./machine_forms { NewMachineDialog }
 view CheckoutsScreen() at "/" in Shell {
   live me = await Server.account.me()
   live cards = await Server.machines.list()
+  live stopped = @cards.count(card => card.flag is not none)
   var is_adding = false
 
   <title>"Checkouts"</title>
   <header>
-    <hgroup><h1>"Checkouts"</h1></hgroup>
+    <hgroup>
+      <h1>"Checkouts"</h1>
+      if @stopped > 0 {
+        <p class="danger">"{@stopped} of {@cards.size.with_noun("machine", "machines")} stopped"</p>
+      } else if not @cards.is_empty() {
+        <p>"Every machine is running"</p>
+      }
+    </hgroup>
     if @me.is_manager {
       <button on.click={@is_adding = true}><Icon name={icons.plus}/>"Add a machine"</button>
     }
@@ -26,7 +34,7 @@ view CheckoutsScreen() at "/" in Shell {
     </div>
   }
   <div class="machines">
-    for card in @cards { <Card card={card}/> }
+    for card in @cards { <Card card={card} may_set_up={@me.is_manager}/> }
   </div>
   if @is_adding { <NewMachineDialog on.close={@is_adding = false}/> }
 }
