@@ -17,7 +17,9 @@ pub data Lot { kind: Kind, count: Count }
 pub type KindKey = (Int, Int, Int)
 
 // Tells kinds apart, and orders them as a till does: coins before bills, and small before large.
-pub fn Kind.key(self) -> KindKey { (if @form is :roll { 0 } else { 1 }, @face, @value) }
+pub fn Kind.key(self) -> KindKey {
+  (if @form is :roll { 0 } else { 1 }, @face, @value)
+}
 
 // Only coins can stand in for something, and only if each is worth less than what it replaces.
 pub fn Kind.can_replace(self, missing: Kind) -> Bool { @form is :roll and @face < missing.face }
@@ -37,6 +39,20 @@ pub fn count_of(lots: [Lot], kind: Kind) -> Int {
   lots.sum(lot => if lot.kind == kind { Int(lot.count) } else { 0 })
 }
 
+// Returns the same cash as one lot of each kind, in a till's order and with none that's empty.
+pub fn combined(lots: [Lot]) -> List<Lot> {
+  kinds_in(lots.filter(lot => lot.count > 0)).map(kind => Lot { kind, count: count_of(lots, kind) })
+}
+
+pub fn kinds_in(lots: [Lot]) -> List<Kind> {
+  var kinds = List<Kind>()
+  for lot in lots {
+    if not kinds.has(lot.kind) { kinds.push(lot.kind) }
+  }
+
+  kinds.sorted_by(kind => kind.key())
+}
+
 // ## What banks in the United States supply
 
 pub const pennies = Kind { form: :roll, face: 1, value: 50 }
@@ -48,4 +64,13 @@ pub const ones = Kind { form: :bundle, face: 100, value: 10_000 }
 pub const fives = Kind { form: :bundle, face: 500, value: 50_000 }
 pub const tens = Kind { form: :bundle, face: 1_000, value: 100_000 }
 
-pub const usual_kinds: List<Kind> = [pennies, nickels, dimes, quarters, dollar_coins, ones, fives, tens]
+pub const usual_kinds: List<Kind> = [
+  pennies,
+  nickels,
+  dimes,
+  quarters,
+  dollar_coins,
+  ones,
+  fives,
+  tens,
+]

@@ -1,0 +1,55 @@
+import ../share/cash { dimes, dollar_coins, nickels, ones, pennies, quarters }
+import ./substitution { lot }
+
+test "what's in stock is packed, and only the rest is made up" {
+  lines = plan([lot(4, quarters)], [lot(9, dimes), lot(3, quarters)])
+  expect lines == [Line { wanted: lot(4, quarters), given: 3, substitutes: [lot(2, dimes)] }]
+  expect bag.outcome(lines) is :made_up and bag.short_by(lines) == 0
+}
+
+test "a line that can only partly be made up is short, and gets no substitutes" {
+  lines = plan([lot(4, quarters)], [lot(3, dimes), lot(2, quarters)])
+  expect bag.contents(lines) == [lot(2, quarters)]
+  expect bag.outcome(lines) is :short and bag.short_by(lines) == 2_000
+}
+
+test "a substitution doesn't take what another line asked for" {
+  lines = plan([lot(1, quarters), lot(2, dimes)], [lot(3, dimes)])
+  expect lines.map(line => line.outcome()) == [:short, :in_full]
+}
+
+test "a declined substitution leaves its coins for another line" {
+  (wanted, stock) = ([lot(2, dimes), lot(1, quarters)], [lot(5, nickels)])
+  expect plan(wanted, stock).map(line => line.outcome()) == [:made_up, :short]
+  expect plan(wanted, stock, declined: [dimes]).map(line => line.outcome()) == [:short, :made_up]
+}
+
+test "a line gives up its first choice if that lets another be made up too" {
+  lines = plan([lot(1, quarters), lot(1, dollar_coins)], [lot(15, nickels), lot(2, dimes)])
+  expect lines[0].substitutes == [lot(5, nickels)]
+  expect lines[1].substitutes == [lot(1, dimes), lot(10, nickels)]
+}
+
+type Few = Int where 0 <= it <= 4
+type Many = Int where 0 <= it <= 30
+
+const kinds = [pennies, nickels, dimes, quarters, dollar_coins, ones]
+
+test "a bag fits the stock, and a line is only short if what's left can't make it up" (
+  ordered: [Few; 6],
+  held: [Many; 6],
+) {
+  wanted = cash.combined(List.filled_by(6, i => lot(ordered[i], kinds[i])))
+  stock = List.filled_by(6, i => lot(held[i], kinds[i]))
+  lines = plan(wanted, stock)
+  packed = bag.contents(lines)
+
+  expect lines.map(line => line.wanted) == wanted
+  expect packed.all(it => it.count <= cash.count_of(stock, it.kind))
+  expect cash.total(packed) + bag.short_by(lines) == cash.total(wanted)
+  left = without(stock, packed)
+  for line in lines.filter(it => it.outcome() is :short) {
+    expect cash.count_of(left, line.wanted.kind) == 0
+    expect substitution.find(line.wanted.kind, line.missing().value(), left) is none
+  }
+}
