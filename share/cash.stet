@@ -45,13 +45,10 @@ pub fn combined(lots: [Lot]) -> List<Lot> {
 }
 
 pub fn kinds_in(lots: [Lot]) -> List<Kind> {
-  var kinds = List<Kind>()
-  for lot in lots {
-    if not kinds.has(lot.kind) { kinds.push(lot.kind) }
-  }
-
-  kinds.sorted_by(kind => kind.key())
+  Map.of(lots, lot => (lot.kind, true)).keys().sorted_by(kind => kind.key())
 }
+
+pub fn has_repeats(lots: [Lot]) -> Bool { kinds_in(lots).size < lots.size }
 
 // ## What banks in the United States supply
 

@@ -27,6 +27,8 @@ test "only a manager can tell what a member's email address is" with scenarios {
   })
 }
 
+const only_for_the_office = "/_calls/stock/*"
+
 const only_for_managers = """
   /_calls/people/* /_calls/machines/add /_calls/machines/move /_calls/machines/remove
   """
@@ -42,7 +44,7 @@ fn set_up_users(name: Str) -> Customer {
     people: [clerk, user],
     staff: [copy admin],
     staff_only: [only_for_managers],
-    refused: [(signed_out, "/_calls/account/me")],
+    refused: [(signed_out, "/_calls/account/me"), (user, only_for_the_office)],
     leavers: [(leaver, admin.new_call(Server.people.set_disabled(leaver_id, true)))],
   }
 }

@@ -1,15 +1,23 @@
 // The people and the store that the scenes begin with.
 import server/scenarios { TestClient }
+import ../share/cash { Lot }
 import ./account { signed_in }
 import ./machines
 import ./people { invited }
+import ./stock
 
 // Ann is an attendant, and Cal is a cash clerk.
 pub data Cast { manager: TestClient, ann: TestClient, cal: TestClient }
 
-// The store has machines 1 to 3.
-pub fn open_store() -> Cast {
+// The store has machines 1 to 3, and lists the usual kinds.
+pub fn open_store(delivered: [Lot] = []) -> Cast {
   manager = signed_in("admin")
   for number in 1..=3 { manager.send(Server.machines.add(number, "")) }
+  manager.send(Server.stock.add_usual_kinds())
+  if not delivered.is_empty() { manager.send(Server.stock.take_delivery(delivered, "")) }
   Cast { manager, ann: invited("ann").0, cal: invited("cal", :clerk).0 }
+}
+
+pub fn in_stock(clerk: TestClient) -> List<Lot> {
+  clerk.send(Server.stock.list()).filter(lot => lot.count > 0)
 }

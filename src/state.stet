@@ -1,10 +1,13 @@
 // What the server saves, and the rules that it follows. Rows are held in memory, and each change is
 // synced to a log on disk before the reply is sent.
 import server/members
+import server/private_rows { Private }
 import server/saved_state
 import server/store
+import ../share/cash { Count, KindKey }
 import ./machine { Machine }
 import ./roles { Role }
+import ./safe { Listing, Movement }
 import ./stamp { Stamp }
 
 // A form shows the message that follows each `where`.
@@ -15,6 +18,9 @@ pub type State {
   // By user id. Show these to others, and not email addresses.
   pub names: store.Table<Text, UserName> = store.Table(),
   pub machines: store.Table<Int, Machine> = store.Table(),  // by number
+  pub kinds: store.Table<KindKey, Listing> = store.Table(),
+  pub stock: store.Table<KindKey, Private<Count>> = store.Table(),
+  pub stock_log: store.Table<Int, Private<Movement>> = store.Table(),  // numbered from 1
 }
 
 pub State is store.Tables
@@ -39,7 +45,7 @@ pub State is saved_state.Stored {
   // This runs after every change, whichever mutation, job or sign-up made it. If a rule is broken,
   // nothing is saved. Each `proved require` shows that no mutation can break the rule above it.
   fn rules(before: State, after: State, edit tx: saved_state.Tx) {
-    State { names, machines } = after
+    State { names, machines, kinds, stock: _, stock_log } = after
     is_manager = tx.role >= Role.manager.rank()
 
     only_own_name = names.all_changes(before.names, (member_id, _, _) => member_id == tx.user_id)
@@ -57,5 +63,31 @@ pub State is saved_state.Stored {
     )
     kept_flags = tx.keeps_rule("nobody flags a machine in someone else's name", is_own_flag)
     proved require kept_flags
+
+    is_in_office = tx.role >= Role.clerk.rank()
+    same_stock = kinds.all_changes(before.kinds, (_, _, _) => false)
+      and stock_log.all_changes(before.stock_log, (_, _, _) => false)
+    kept_stock = tx.keeps_rule("only the cash office changes the stock", same_stock or is_in_office)
+    proved require kept_stock
+
+    reader = private_rows.read_as(safe.office)
+    only_grows = stock_log.all_changes(before.stock_log, (_, was, now) => {
+      was is none and now is some(row) and row.read(reader)?.stamp == own_stamp
+    })
+
+    tx.guard_rule("the log is only added to, and in one's own name", only_grows)
+  }
+
+  fn invariants(before: State, after: State, edit checks: saved_state.Checks) {
+    reader = private_rows.read_as(safe.office)
+    adds_up = after.stock_log.totals_match(
+      before.stock_log,
+      key: row => row.read(reader)?.kind.key() else (0, 0, 0),
+      amount: row => row.read(reader)?.change else 0,
+      totals: after.stock,
+      totals_before: before.stock,
+      total: row => row.read(reader) else 0,
+    )
+    checks.guard_rule("the stock is the sum of its log", adds_up)
   }
 }

@@ -1,9 +1,11 @@
 // These tests break each rule on purpose. The mutations never do, so nothing else would notice if a
 // rule were weakened or removed.
+import ../share/cash { dimes }
 
 fn sample_state() -> State {
   var sample = State {}
   sample.machines.insert(1, Machine { place: "" })
+  deliver_dimes(edit sample, "cal")
   sample
 }
 
@@ -38,4 +40,30 @@ test "nobody flags a machine in someone else's name" {
   expect broken_by("ann", :attendant, db => db.machines.put(1, stopped)) == ""
   expect broken_by("max", :manager, db => db.machines.put(1, stopped))
     == "nobody flags a machine in someone else's name"
+}
+
+fn deliver_dimes(edit db: State, by: Str) {
+  safe.move(edit db, private_rows.read_as(safe.office), dimes, 9, :delivery, stamp_of(by))
+}
+
+test "only the cash office changes the stock" {
+  rule = "only the cash office changes the stock"
+  expect broken_by("cal", :clerk, db => deliver_dimes(edit db, "cal")) == ""
+  expect broken_by("ann", :attendant, db => deliver_dimes(edit db, "ann")) == rule
+  expect broken_by("ann", :attendant, db => db.kinds.put(dimes.key(), Listing { kind: dimes }))
+    == rule
+}
+
+test "the log is only added to, and in one's own name" {
+  rule = "the log is only added to, and in one's own name"
+  expect broken_by("max", :manager, db => deliver_dimes(edit db, "cal")) == rule
+  expect rule == broken_by("cal", :clerk, db => {
+    db.stock_log.remove(1)
+    db.stock.remove(dimes.key())
+  })
+}
+
+test "the stock is the sum of its log" {
+  expect broken_by("cal", :clerk, db => db.stock.remove(dimes.key()))
+    == "the stock is the sum of its log"
 }

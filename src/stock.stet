@@ -1,0 +1,104 @@
+// The cash office's list of rolls and bundles, and how many it has of each.
+import calls { Seen }
+import server/backend { Tx, User }
+import ../share/cash { Cents, Count, Form, Kind, Lot }
+import ../share/words
+import ./access
+import ./safe { Listing }
+import ./stamp { Note, Stamp }
+import ./state { State }
+
+pub type Dollars = Decimal(2)
+
+export query list(user: User, db: State) -> List<Lot> { safe.contents(db, access.office(user)) }
+
+// ## The list of kinds
+
+export mutation add_kind(
+  user: User,
+  edit db: State,
+  wrapping: Form,
+  face: Dollars,
+  value: Dollars,
+) {
+  _ = access.office(user)
+  (each_piece, whole) = (in_cents(face, field: "face"), in_cents(value, field: "value"))
+  if whole % each_piece != 0 {
+    fail calls.invalid("That isn't a multiple of {words.dollars(each_piece)}.", field: "value")
+  }
+
+  kind = Kind { form: wrapping, face: each_piece, value: whole }
+  if db.kinds.has(kind.key()) {
+    fail calls.invalid("That {wrapping.name} is already listed.")
+  }
+
+  db.kinds.insert(kind.key(), Listing { kind })
+}
+
+fn in_cents(amount: Dollars, field: Str) -> Cents {
+  Cents.of(amount.units) else fail calls.invalid("Enter from $0.01 to $10,000.", field: field)
+}
+
+export mutation add_usual_kinds(user: User, edit db: State) {
+  _ = access.office(user)
+  for kind in cash.usual_kinds { db.kinds.put(kind.key(), Listing { kind }) }
+}
+
+export mutation remove_kind(user: User, edit db: State, kind: Kind) {
+  if safe.on_hand(db, access.office(user), kind) > 0 {
+    fail calls.invalid("{words.name(kind)} are still in stock, so they stay on the list.")
+  }
+
+  db.kinds.remove(kind.key())
+}
+
+pub fn check_listed(db: State, kind: Kind) {
+  if not db.kinds.has(kind.key()) {
+    fail calls.invalid("The cash office doesn't list “{words.full_name(kind)}”.")
+  }
+}
+
+// ## How many there are
+
+export mutation take_delivery(
+  user: User,
+  edit db: State,
+  edit tx: Tx,
+  lots: List<Lot>,
+  note: Note,
+) {
+  reader = access.office(user)
+  for lot in entered_lots(db, lots) {
+    safe.move(edit db, reader, lot.kind, lot.count, :delivery, Stamp(tx), note: note)
+  }
+}
+
+// Returns the lots that aren't empty, from a form that has a field for each listed kind.
+pub fn entered_lots(db: State, lots: [Lot]) -> List<Lot> {
+  if cash.has_repeats(lots) { fail calls.invalid("Enter each kind only once.") }
+  entered = cash.combined(lots)
+  if entered.is_empty() { fail calls.invalid("Enter at least one roll or bundle.") }
+  for lot in entered { check_listed(db, lot.kind) }
+  entered
+}
+
+// If a bag was packed during the count, nobody knows whether the count includes it. So this takes
+// the figure that the clerk saw, and refuses if it has changed.
+export mutation recount(
+  user: User,
+  edit db: State,
+  edit tx: Tx,
+  seen: Seen<Lot>,
+  count: Count,
+  note: Note,
+) {
+  reader = access.office(user)
+  kind = seen.value.kind
+  check_listed(db, kind)
+  expected = safe.on_hand(db, reader, kind)
+  seen.check_unchanged(
+    Lot { kind, count: expected },
+    message: "The stock changed while you were counting. Check your count, and save it again.",
+  )
+  safe.move(edit db, reader, kind, count - expected, :recount, Stamp(tx), note: note)
+}

@@ -1,0 +1,61 @@
+import server/scenarios
+import ../share/cash { dimes, quarters }
+import ./cast { Cast, in_stock, open_store }
+import ./main { play }
+import ./substitution { lot }
+
+with scenarios
+
+test "an attendant can't see the stock or change it" {
+  play(() => {
+    ann = open_store([lot(5, dimes)]).ann
+    expect ann.send(Server.stock.list()) fails e and e.kind is :forbidden
+    for call in [
+      Server.stock.add_kind(:roll, 0.50, 10),
+      Server.stock.add_usual_kinds(),
+      Server.stock.remove_kind(quarters),
+      Server.stock.take_delivery([lot(1, dimes)], ""),
+      Server.stock.recount(Seen.of(lot(5, dimes)), 4, ""),
+    ] {
+      expect ann.send(call) fails e and e.kind is :forbidden
+    }
+  })
+}
+
+test "a recount is refused if the stock has changed meanwhile" {
+  play(() => {
+    Cast { manager, cal, .. } = open_store([lot(5, dimes)])
+    manager.send(Server.stock.take_delivery([lot(10, dimes)], ""))
+    expect cal.send(Server.stock.recount(Seen.of(lot(5, dimes)), 4, "")) fails e
+      and e.message.contains("changed while you were counting")
+    expect in_stock(cal) == [lot(15, dimes)]
+  })
+}
+
+test "a delivery with a mistake in it adds nothing" {
+  play(() => {
+    cal = open_store([lot(9_999, quarters)]).cal
+    (second, reason) = each(
+      (lot(1, quarters), "The stock of quarters has to stay between 0 and 9,999."),
+      (lot(9_999, dimes), "Enter each kind only once."),
+      (
+        lot(1, Kind { form: :roll, face: 3, value: 30 }),
+        "The cash office doesn't list “3¢ coins, 30¢ roll”.",
+      ),
+    )
+    expect cal.send(Server.stock.take_delivery([lot(1, dimes), second], "")) fails e
+      and e.message == reason
+    expect in_stock(cal) == [lot(9_999, quarters)]
+  })
+}
+
+test "a kind is listed once, and stays listed while there's any in stock" {
+  play(() => {
+    cal = open_store([lot(1, dimes)]).cal
+    expect cal.send(Server.stock.add_kind(:roll, 0.10, 5)) fails e
+      and e.message == "That roll is already listed."
+    expect cal.send(Server.stock.add_kind(:roll, 0, 5)) fails e and e.kind is :invalid
+    expect cal.send(Server.stock.remove_kind(dimes)) fails e
+      and e.message.contains("still in stock")
+  })
+}
