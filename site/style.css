@@ -23,3 +23,10 @@ fieldset[name=code] { display: contents }
   border-radius: .7rem; background: #1d6b4a; color: white; font-size: 1.45rem; font-weight: 700;
 }
 .stopped .lane-light { background: #c22a22 }
+
+/* A field for a number of rolls, which is big enough for a thumb. */
+input.count { width: 4.2rem; height: 2.6rem; text-align: center; font-size: 1.1rem; font-weight: 600; appearance: textfield }
+input.count::-webkit-inner-spin-button { appearance: none }
+
+/* A dialog that opens from a table's cell would inherit these. */
+dialog { text-align: start; white-space: normal }

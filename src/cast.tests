@@ -1,4 +1,5 @@
 // The people and the store that the scenes begin with.
+import test_tabs { BrowserTab, css }
 import server/scenarios { TestClient }
 import ../share/cash { Lot }
 import ./account { signed_in }
@@ -20,4 +21,9 @@ pub fn open_store(delivered: [Lot] = []) -> Cast {
 
 pub fn in_stock(clerk: TestClient) -> List<Lot> {
   clerk.send(Server.stock.list()).filter(lot => lot.count > 0)
+}
+
+// Reads down one column of the table that has this label. The first column is 1.
+pub fn column(tab: BrowserTab, label: Str, number: Int) -> List<Text> {
+  tab.texts(css("[aria-label='{label}'] tbody tr > :nth-child({number})"))
 }

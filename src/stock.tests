@@ -1,6 +1,8 @@
+import test_tabs { css }
 import server/scenarios
 import ../share/cash { dimes, quarters }
-import ./cast { Cast, in_stock, open_store }
+import ./account { signed_in }
+import ./cast { Cast, column, in_stock, open_store }
 import ./main { play }
 import ./substitution { lot }
 
@@ -57,5 +59,43 @@ test "a kind is listed once, and stays listed while there's any in stock" {
     expect cal.send(Server.stock.add_kind(:roll, 0, 5)) fails e and e.kind is :invalid
     expect cal.send(Server.stock.remove_kind(dimes)) fails e
       and e.message.contains("still in stock")
+  })
+}
+
+// ## Through the page
+
+test "a clerk lists the usual kinds, enters a delivery and recounts" with test_tabs {
+  play(() => {
+    tab = signed_in("admin").open_tab("/stock")
+    tab.click("List the usual kinds")
+    tab.click("Remove $10 bills, $1,000 bundle")
+    tab.click("Enter a delivery")
+    tab.type("Dimes, $5 roll", "12")
+    tab.click("Fewer Dimes, $5 roll")
+    tab.type("Pennies, 50¢ roll", "3")
+    tab.click("More $5 bills, $500 bundle")
+    expect tab.texts(css("output")) == ["$556.50"]
+    tab.click("Add to the stock")
+    expect tab.texts(css(".stats dd")) == ["$556.50", "$56.50", "$500.00"]
+
+    tab.click("Recount Dimes, $5 roll")
+    tab.type("How many there are", "9")
+    tab.click("Save the count")
+    expect column(tab, "Stock", 2) == ["3", "Out", "9", "Out", "Out", "Out", "1"]
+    expect column(tab, "Stock", 3)[..3] == ["$1.50", "$0.00", "$45.00"]
+  })
+}
+
+test "a new kind has to hold a whole number of coins" with test_tabs {
+  play(() => {
+    tab = signed_in("admin").open_tab("/stock")
+    tab.click("Add a kind")
+    tab.type("One coin or bill, in dollars", "0.50")
+    tab.type("The whole roll or bundle, in dollars", "10.20")
+    tab.click("Add")
+    expect tab.is_visible("That isn't a multiple of $0.50.")
+    tab.type("The whole roll or bundle, in dollars", "10")
+    tab.click("Add")
+    expect tab.is_visible("Half dollars") and tab.is_visible("$10 roll")
   })
 }

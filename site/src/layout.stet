@@ -39,6 +39,9 @@ pub view Shell(children: view()) in Layout {
       <a class="brand" href="/"><Icon name={icons.coins}/>"Change"</a>
       <nav>
         <NavLink section=""><Icon name={icons.scan_barcode}/>"Checkouts"</NavLink>
+        if @me.is_in_office {
+          <NavLink section="stock"><Icon name={icons.vault}/>"Stock"</NavLink>
+        }
         if @me.is_manager {
           <NavLink section="people"><Icon name={icons.users}/>"People"</NavLink>
         }
