@@ -30,3 +30,6 @@ input.count::-webkit-inner-spin-button { appearance: none }
 
 /* A dialog that opens from a table's cell would inherit these. */
 dialog { text-align: start; white-space: normal }
+
+.one-column { width: 100%; max-width: 38rem; margin-inline: auto }
+.tally { margin-inline-start: .35em; padding: 0 .45em; border-radius: 1em; background: var(--primary); color: var(--primary-foreground); font-size: .85em }

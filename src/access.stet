@@ -4,6 +4,7 @@ import calls
 import server/backend { Staff, User }
 import server/private_rows { Reader }
 import ./machine { Machine }
+import ./order { Order, Status }
 import ./roles { Role }
 import ./safe
 import ./state { State }
@@ -33,4 +34,46 @@ pub fn machine_to_set_up(db: State, _manager: Staff, number: Int) -> Machine {
 
 fn find_machine(db: State, number: Int) -> Machine {
   db.machines.get(number) else fail calls.not_found("There's no machine {number}.")
+}
+
+// ## Orders
+// Everyone sees every order, since one shift often receives what another ordered.
+
+pub fn order(db: State, _user: User, number: Int) -> Order {
+  db.orders.get(number) else fail calls.not_found("There's no order {number}.")
+}
+
+pub fn open_orders_for(db: State, _user: User, machine_number: Int) -> List<(Int, Order)> {
+  db.orders.all_with_key(it => it.open_for_machine, machine_number).to_list()
+}
+
+pub fn orders_that_are(db: State, _user: User, status: Status) -> List<(Int, Order)> {
+  db.orders.all_with_key(it => it.status, status.name).to_list()
+}
+
+pub type Step = | pack
+
+// Returns the order if `user` may take this step now. Otherwise the page shows why they may not.
+pub fn order_for(db: State, user: User, number: Int, step: Step) -> Order {
+  saved = order(db, user, number)
+  if refusal(user, saved, step) is some(reason) { fail calls.forbidden(reason) }
+  saved
+}
+
+// The page offers just these.
+pub fn steps_open_to(user: User, saved: Order) -> List<Step> {
+  Step.all.filter(step => refusal(user, saved, step) is none)
+}
+
+fn refusal(user: User, saved: Order, step: Step) -> Literal? {
+  if saved.cancellation is not none { return "This order has been canceled." }
+  match step {
+    :pack => refusal_to_pack(user, saved)
+  }
+}
+
+fn refusal_to_pack(user: User, saved: Order) -> Literal? {
+  if not is_in_office(user) { return "Only the cash office packs bags." }
+  if saved.bag is not none { return "This order has already been packed." }
+  none
 }

@@ -1,9 +1,14 @@
 import server/access_test { Customer }
-import server/scenarios { anonymous }
+import server/scenarios { TestClient, anonymous }
 import server/two_worlds
+import ../share/cash { dimes }
 import ./account { joined, signed_in }
+import ./cast { pack_call, place_order }
 import ./main { play }
 import ./people { invited }
+import ./substitution { lot }
+import ./machines
+import ./stock
 
 // This finds each export by itself, and fails if it lets in a visitor, someone who has left, or a
 // role that may not use it. Everyone works in the same store, so the rows themselves are shared.
@@ -27,7 +32,7 @@ test "only a manager can tell what a member's email address is" with scenarios {
   })
 }
 
-const only_for_the_office = "/_calls/stock/*"
+const only_for_the_office = "/_calls/stock/* /_calls/packing/*"
 
 const only_for_managers = """
   /_calls/people/* /_calls/machines/add /_calls/machines/move /_calls/machines/remove
@@ -40,6 +45,7 @@ fn set_up_users(name: Str) -> Customer {
   expect signed_out.post("/_calls/sign_out", "").status() == 204
   ((clerk, _), (leaver, leaver_id)) =
     (invited("clerk-{name}", :clerk), invited("left-{name}", :clerk))
+  fill_an_order(admin, clerk, user)
   Customer {
     people: [clerk, user],
     staff: [copy admin],
@@ -47,4 +53,14 @@ fn set_up_users(name: Str) -> Customer {
     refused: [(signed_out, "/_calls/account/me"), (user, only_for_the_office)],
     leavers: [(leaver, admin.new_call(Server.people.set_disabled(leaver_id, true)))],
   }
+}
+
+// This shows the test the calls that it couldn't guess.
+fn fill_an_order(manager: TestClient, clerk: TestClient, attendant: TestClient) {
+  machine = manager.send(Server.machines.list()).size + 1
+  manager.send(Server.machines.add(machine, ""))
+  clerk.send(Server.stock.add_usual_kinds())
+  clerk.send(Server.stock.take_delivery([lot(50, dimes)], ""))
+  number = place_order(attendant, machine, [lot(2, dimes)])
+  clerk.send(pack_call(clerk, number))
 }

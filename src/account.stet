@@ -16,13 +16,14 @@ pub fn signature(db: State, stamp: Stamp) -> Signature {
 }
 
 // Who is signed in, and which parts of the app the page should offer them.
-pub data Me { name: Text, is_in_office: Bool, is_manager: Bool }
+pub data Me { name: Text, is_in_office: Bool, is_manager: Bool, to_pack: Int }
 
 export query me(user: User, db: State) -> Me {
   Me {
     name: name_of(db, user.id),
     is_in_office: access.is_in_office(user),
     is_manager: access.is_manager(user),
+    to_pack: access.orders_that_are(db, user, :waiting).size,
   }
 }
 

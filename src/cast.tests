@@ -1,9 +1,12 @@
 // The people and the store that the scenes begin with.
+import calls { ExportCall, Seen }
 import test_tabs { BrowserTab, css }
 import server/scenarios { TestClient }
 import ../share/cash { Lot }
 import ./account { signed_in }
 import ./machines
+import ./orders
+import ./packing
 import ./people { invited }
 import ./stock
 
@@ -26,4 +29,14 @@ pub fn in_stock(clerk: TestClient) -> List<Lot> {
 // Reads down one column of the table that has this label. The first column is 1.
 pub fn column(tab: BrowserTab, label: Str, number: Int) -> List<Text> {
   tab.texts(css("[aria-label='{label}'] tbody tr > :nth-child({number})"))
+}
+
+pub fn place_order(person: TestClient, machine: Int, lots: [Lot]) -> Int {
+  on_order = person.send(Server.orders.form_for(machine)).machine.orders.map(it => it.number)
+  person.send(Server.orders.place(machine, Seen.of(on_order), lots, ""))
+}
+
+// The call that packs an order as it's now proposed.
+pub fn pack_call(clerk: TestClient, number: Int) -> ExportCall<()> {
+  Server.packing.pack(Seen.of(clerk.send(Server.packing.proposal(number, []))))
 }

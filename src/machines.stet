@@ -4,24 +4,28 @@ import server/backend { Staff, Tx, User }
 import ./access
 import ./account
 import ./machine { Machine, MachineNumber, Place, Stop }
+import ./orders { Summary }
 import ./stamp { Note, Signature, Stamp }
 import ./state { State }
 
 pub data Flag { machine: Int, by: Signature, reason: Text }
-pub data MachineCard { key number: Int, place: Place, flag: Flag? }
 
-fn card_for(db: State, number: Int, saved: Machine) -> MachineCard {
-  flag = saved.stop.map(stop => Flag {
-    machine: number,
-    by: account.signature(db, stop.stamp),
-    reason: stop.reason,
-  })
+// `orders` has those that are still to be packed or counted.
+pub data MachineCard { key number: Int, place: Place, flag: Flag?, orders: List<Summary> }
 
-  MachineCard { number, place: saved.place, flag }
+pub fn flag_of(db: State, number: Int) -> Flag? {
+  stop = try db.machines.get(number)?.stop
+  Flag { machine: number, by: account.signature(db, stop.stamp), reason: stop.reason }
+}
+
+pub fn card_for(db: State, user: User, number: Int, saved: Machine) -> MachineCard {
+  open =
+    access.open_orders_for(db, user, number).map(((id, order)) => orders.summary(db, id, order))
+  MachineCard { number, place: saved.place, flag: flag_of(db, number), orders: open }
 }
 
 export query list(user: User, db: State) -> List<MachineCard> {
-  cards = access.machines(db, user).map(((number, saved)) => card_for(db, number, saved))
+  cards = access.machines(db, user).map(((number, saved)) => card_for(db, user, number, saved))
   stopped_first(cards)
 }
 
@@ -49,7 +53,7 @@ export mutation flag_stopped(user: User, edit db: State, edit tx: Tx, number: In
 export mutation mark_running(user: User, edit db: State, seen: Seen<Flag>) {
   number = seen.value.machine
   saved = access.machine(db, user, number)
-  flag = card_for(db, number, saved).flag else return
+  flag = flag_of(db, number) else return
   seen.check_unchanged(flag, message: "Machine {number} has stopped again since you looked.")
   db.machines.put(number, Machine { ..saved, stop: none })
 }
@@ -71,4 +75,10 @@ export mutation move(staff: Staff, edit db: State, number: Int, change: Edit<Pla
   place
 }
 
-export mutation remove(_: Staff, edit db: State, number: Int) { db.machines.remove(number) }
+export mutation remove(_: Staff, edit db: State, number: Int) {
+  if db.orders.count_by(it => it.open_for_machine, number) > 0 {
+    fail calls.invalid("Machine {number} still has change on order. Count or cancel that first.")
+  }
+
+  db.machines.remove(number)
+}

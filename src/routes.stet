@@ -4,6 +4,8 @@ import server/http
 import ./account
 import ./account_mail
 import ./machines
+import ./orders
+import ./packing
 import ./people
 import ./reset
 import ./state { database }
@@ -20,6 +22,8 @@ pub fn config() -> http.Config {
 pub fn add(edit router: backend.Router) {
   account.add_routes(edit router)
   machines.add_routes(edit router)
+  orders.add_routes(edit router)
+  packing.add_routes(edit router)
   people.add_routes(edit router)
   reset.add_routes(edit router)
   stock.add_routes(edit router)

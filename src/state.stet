@@ -6,6 +6,8 @@ import server/saved_state
 import server/store
 import ../share/cash { Count, KindKey }
 import ./machine { Machine }
+import ./order { Order, OrderIndexes }
+import ./order_rules
 import ./roles { Role }
 import ./safe { Listing, Movement }
 import ./stamp { Stamp }
@@ -21,6 +23,7 @@ pub type State {
   pub kinds: store.Table<KindKey, Listing> = store.Table(),
   pub stock: store.Table<KindKey, Private<Count>> = store.Table(),
   pub stock_log: store.Table<Int, Private<Movement>> = store.Table(),  // numbered from 1
+  pub orders: store.Table<Int, Order, store.InMemory, OrderIndexes> = store.Table(),  // by number
 }
 
 pub State is store.Tables
@@ -45,7 +48,7 @@ pub State is saved_state.Stored {
   // This runs after every change, whichever mutation, job or sign-up made it. If a rule is broken,
   // nothing is saved. Each `proved require` shows that no mutation can break the rule above it.
   fn rules(before: State, after: State, edit tx: saved_state.Tx) {
-    State { names, machines, kinds, stock: _, stock_log } = after
+    State { names, machines, kinds, stock: _, stock_log, orders } = after
     is_manager = tx.role >= Role.manager.rank()
 
     only_own_name = names.all_changes(before.names, (member_id, _, _) => member_id == tx.user_id)
@@ -76,6 +79,40 @@ pub State is saved_state.Stored {
     })
 
     tx.guard_rule("the log is only added to, and in one's own name", only_grows)
+
+    is_only_added_to = orders.all_changes(before.orders, (_, was, now) => {
+      earlier = was else return true
+      now is some(later) and order_rules.keeps_earlier_steps(earlier, later)
+    })
+
+    kept_steps =
+      tx.keeps_rule("what was ordered, packed or counted never changes", is_only_added_to)
+    proved require kept_steps
+
+    is_stamped = orders.all_changes(before.orders, (_, was, now) => {
+      now is some(later) and order_rules.is_stamped(was, later, own_stamp)
+    })
+
+    kept_stamps = tx.keeps_rule("nobody takes a step in someone else's name", is_stamped)
+    proved require kept_stamps
+
+    has_two_people = orders.all_changes(before.orders, (_, was, now) => {
+      was?.receipt is not none or (now is some(later) and order_rules.has_second_counter(later))
+    })
+
+    kept_two_people = tx.keeps_rule("whoever packed a bag can't confirm it", has_two_people)
+    proved require kept_two_people
+
+    same_bags = orders.all_changes(before.orders, (_, was, now) => was?.bag == now?.bag)
+    tx.guard_rule("only the cash office packs bags", same_bags or is_in_office)
+
+    comes_from_stock = orders.all_changes(before.orders, (_, was, now) => {
+      order_rules.keeps_cash(was, now, kind => {
+        safe.on_hand(after, reader, kind) - safe.on_hand(before, reader, kind)
+      })
+    })
+
+    tx.guard_rule("what's in a bag has come out of the stock", comes_from_stock)
   }
 
   fn invariants(before: State, after: State, edit checks: saved_state.Checks) {

@@ -1,13 +1,42 @@
 // These tests break each rule on purpose. The mutations never do, so nothing else would notice if a
 // rule were weakened or removed.
+import ../share/bag { Line }
 import ../share/cash { dimes }
+import ./order { Bag, Receipt, Remark, Request }
+import ./substitution { lot }
 
+// Ann has placed three orders. Cal has packed the second and the third, and Ann has counted the
+// third.
 fn sample_state() -> State {
   var sample = State {}
   sample.machines.insert(1, Machine { place: "" })
   deliver_dimes(edit sample, "cal")
+  sample.orders.insert(1, order_by("ann"))
+  sample.orders.insert(2, Order { ..order_by("ann"), bag: bag_by("cal", 2) })
+  sample.orders.insert(3, Order {
+    ..order_by("ann"),
+    bag: bag_by("cal", 2),
+    receipt: count_by("ann", 1),
+  })
+
   sample
 }
+
+fn order_by(user_id: Str) -> Order {
+  Order {
+    request: Request { machine: 1, lots: [lot(2, dimes)], note: "", stamp: stamp_of(user_id) },
+  }
+}
+
+fn bag_by(user_id: Str, given: Count) -> Bag {
+  Bag { lines: [Line { wanted: lot(2, dimes), given }], stamp: stamp_of(user_id) }
+}
+
+fn count_by(user_id: Str, count: Count) -> Receipt {
+  Receipt { counted: [lot(count, dimes)], note: "", stamp: stamp_of(user_id) }
+}
+
+fn remark_by(user_id: Str) -> Remark { Remark { note: "", stamp: stamp_of(user_id) } }
 
 // Returns the name of the rule that refuses this edit of the sample, or "" if none does.
 fn broken_by(user_id: Str, role: Role, make_edit: fn(edit State)) -> Text {
@@ -66,4 +95,60 @@ test "the log is only added to, and in one's own name" {
 test "the stock is the sum of its log" {
   expect broken_by("cal", :clerk, db => db.stock.remove(dimes.key()))
     == "the stock is the sum of its log"
+}
+
+// ## Orders
+
+fn broken_in_order(number: Int, user_id: Str, role: Role, make_edit: fn(edit Order)) -> Text {
+  broken_by(user_id, role, db => { _ = db.orders.update(number, order => make_edit(edit order)) })
+}
+
+test "what was ordered, packed or counted never changes" {
+  rule = "what was ordered, packed or counted never changes"
+  expect broken_by("max", :manager, db => db.orders.remove(1)) == rule
+  expect broken_in_order(1, "ann", :manager, order => { order.request.lots = [] }) == rule
+  expect broken_in_order(3, "cal", :manager, order => { order.bag = bag_by("cal", 1) }) == rule
+  expect broken_in_order(3, "ann", :manager, order => { order.receipt = count_by("ann", 2) })
+    == rule
+}
+
+test "nobody takes a step in someone else's name" {
+  rule = "nobody takes a step in someone else's name"
+  expect broken_by("max", :manager, db => db.orders.put(4, order_by("ann"))) == rule
+  expect broken_in_order(1, "max", :manager, order => { order.bag = bag_by("cal", 0) }) == rule
+  expect broken_in_order(2, "cal", :manager, order => { order.receipt = count_by("ann", 2) })
+    == rule
+  expect broken_in_order(3, "cal", :manager, order => { order.sign_off = remark_by("max") }) == rule
+  expect broken_in_order(1, "cal", :manager, order => { order.cancellation = remark_by("ann") })
+    == rule
+}
+
+test "whoever packed a bag can't confirm it" {
+  expect broken_in_order(2, "ann", :attendant, order => { order.receipt = count_by("ann", 2) })
+    == ""
+  expect broken_in_order(each(1, 2), "cal", :manager, order => {
+    order.receipt = count_by("cal", 2)
+  }) == "whoever packed a bag can't confirm it"
+}
+
+test "only the cash office packs bags" {
+  expect broken_in_order(1, "ann", :attendant, order => { order.bag = bag_by("ann", 0) })
+    == "only the cash office packs bags"
+}
+
+test "what's in a bag has come out of the stock" {
+  taken = each(0..4)
+  broken = broken_by("cal", :clerk, db => {
+    db.orders.put(1, Order { ..order_by("ann"), bag: bag_by("cal", 2) })
+    safe.move(
+      edit db,
+      private_rows.read_as(safe.office),
+      dimes,
+      -taken,
+      :packed(1),
+      stamp_of("cal"),
+    )
+  })
+
+  expect broken == if taken == 2 { "" } else { "what's in a bag has come out of the stock" }
 }

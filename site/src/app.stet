@@ -5,7 +5,10 @@ import site
 import ./layout { Doorway }
 import ./account_screen
 import ./checkouts_screen
+import ./new_order_screen
+import ./order_screen
 import ./people_screen
+import ./queue_screen
 import ./reset_screens
 import ./sign_in { SignInForm }
 import ./stock_screen

@@ -63,11 +63,16 @@ pub view LotsPicker(kinds: [Kind], edit lots: List<Lot>) {
 }
 
 view Stepper(label: Str, count: Count, on.set: Count) {
-  live shown: Count? = if count > 0 { count } else { none }
+  var typed = ""
 
   fn step(change: Int) {
-    if Count.of(count + change) is some(next) { on.set(next) }
+    next = Count.of(count + change) else return
+    @typed = "{next}"
+    on.set(next)
   }
+
+  // Anything that isn't a count adds nothing to the total, and the field's limits stop the form.
+  fn enter(text: Str) { on.set(Count.of(text.to_int() else 0) else 0) }
 
   <span class="stepper">
     <button
@@ -88,8 +93,8 @@ view Stepper(label: Str, count: Count, on.set: Count) {
       placeholder="0"
       data-never-store=""
       aria-label={label}
-      value={@shown}
-      on.input={on.set(value else 0)}
+      value={edit @typed}
+      on.input={enter(value)}
     />
     <button type="button" class="icon" tabindex="-1" aria-label="More {label}" on.click={step(1)}>
       <Icon name={icons.plus}/>

@@ -40,6 +40,12 @@ pub view Shell(children: view()) in Layout {
       <nav>
         <NavLink section=""><Icon name={icons.scan_barcode}/>"Checkouts"</NavLink>
         if @me.is_in_office {
+          <NavLink section="queue">
+            <Icon name={icons.package_open}/>
+            <span>
+              "To pack" if @me.to_pack > 0 { <span class="tally">"{@me.to_pack}"</span> }
+            </span>
+          </NavLink>
           <NavLink section="stock"><Icon name={icons.vault}/>"Stock"</NavLink>
         }
         if @me.is_manager {

@@ -4,6 +4,7 @@ import widgets/dialog
 import widgets/menus
 import ../../src/machines { MachineCard }
 import ./machine_forms { FlagDialog, MoveDialog }
+import ./order_views { OrderLink }
 import ./stop_notice { StopNotice }
 
 pub view Card(card: MachineCard, may_set_up: Bool) {
@@ -21,7 +22,16 @@ pub view Card(card: MachineCard, may_set_up: Bool) {
       if may_set_up { <SetUpMenu card={card}/> }
     </header>
     if card.flag is some(flag) { <StopNotice flag={flag}/> }
+    for order in card.orders { <OrderLink order={order}/> }
     <footer>
+      <a
+        class="button"
+        class.primary={card.flag is not none and card.orders.is_empty()}
+        href="/machines/{card.number}/order"
+        aria-label="Order change for machine {card.number}"
+      >
+        <Icon name={icons.coins}/>"Order change"
+      </a>
       if card.flag is none {
         <button
           class="ghost"

@@ -47,6 +47,7 @@ pub view DeliveryDialog(kinds: [Kind], on.close) {
   <FormDialog title="What has come in?" on.close={on.close()}>
     <form
       on.submit={
+        // allow(unchecked-edit): a delivery is added to the stock, and replaces nothing.
         await Server.stock.take_delivery(@lots, form)
         form.reset()
         on.close()

@@ -1,0 +1,58 @@
+// One order, with whichever step the person can take next.
+import locale
+import ../../share/bag
+import ../../share/words
+import ../../src/orders { Details, Event }
+import ./layout { Shell }
+import ./order_views { LotList, Shortage, StatusBadge }
+import ./packing_panel { PackingPanel }
+import ./stop_notice { StopNotice }
+
+view OrderScreen(number: Int) at "/orders/{number}" in Shell {
+  live order = await Server.orders.one(number)
+
+  <title>"Order {number}"</title>
+  <header>
+    <hgroup>
+      <h1>"Order {number} for machine {@order.summary.machine}"</h1>
+      <p class="row">
+        <StatusBadge status={@order.summary.status}/>"{words.dollars(@order.summary.value)} ordered"
+      </p>
+    </hgroup>
+  </header>
+  if @order.flag is some(flag) { <StopNotice flag={flag}/> }
+  <div class="panels">
+    <div class="stack"><Contents order={@order}/></div>
+    <Timeline events={@order.events}/>
+  </div>
+}
+
+view Contents(order: Details) {
+  if order.lines is some(lines) {
+    for line in lines key line.wanted.kind.key() { <Shortage line={line}/> }
+    <div class="card stack">
+      <h2>"What was packed"</h2><LotList lots={bag.contents(lines)} label="Packed"/>
+    </div>
+  } else if order.steps.has(:pack) {
+    <PackingPanel number={order.summary.number}/>
+  } else {
+    <div class="card stack">
+      <h2>"What was ordered"</h2><LotList lots={order.wanted} label="Ordered"/>
+    </div>
+  }
+}
+
+view Timeline(events: [Event]) {
+  <aside class="card stack">
+    <h2>"Who did what"</h2>
+    <ol class="timeline">
+      for step in events {
+        <li>
+          <strong>"{step.verb} by {step.by.name}"</strong>
+          <small class="muted">{locale.date_time(step.by.at)}</small>
+          if not step.note.is_blank() { <q>{step.note}</q> }
+        </li>
+      }
+    </ol>
+  </aside>
+}

@@ -1,0 +1,101 @@
+// Tells the clerk what to put in the bag, and how each shortage would be made up.
+import calls
+import icons { Icon }
+import router
+import widgets/toasts
+import ../../share/bag
+import ../../share/cash { Kind }
+import ../../share/words
+import ../../src/packing { Proposal }
+import ./order_views { LotList, Shortage }
+
+pub view PackingPanel(number: Int) {
+  var declined = List<Kind>()
+  live latest = Server.packing.proposal(number, @declined)
+  live shown = calls.keep_previous(@latest)
+
+  <StoppedAhead number={number}/>
+  if @shown.value is some(proposal) {
+    // The key keeps the clerk's own choice from being taken for someone else's change.
+    <ProposalCard
+      key={proposal.declined.size}
+      proposal={proposal}
+      is_stale={@shown.is_stale}
+      on.decline={@declined = value}
+    />
+  } else if @latest.failure is some(error) {
+    <p class="alert danger">{error.message}</p>
+  }
+}
+
+// Packing out of turn is allowed, but may use up what a stopped machine needs.
+view StoppedAhead(number: Int) {
+  live queue = Server.packing.queue()
+
+  if @queue is some(waiting) and waiting.first() is some(first) and first.flag is not none {
+    if waiting.any(entry => entry.summary.number == number and entry.flag is none) {
+      <p class="alert warning">
+        <span>
+          "Machine {first.summary.machine} has stopped. "
+          <a href="/orders/{first.summary.number}">"Pack its bag first."</a>
+        </span>
+      </p>
+    }
+  }
+}
+
+view ProposalCard(proposal: Proposal, is_stale: Bool, on.decline: List<Kind>) {
+  live decision = calls.deciding_on(proposal)
+
+  for line in proposal.lines key line.wanted.kind.key() {
+    kind = line.wanted.kind
+    <Shortage line={line}>
+      if proposal.declined.has(kind) {
+        <button
+          class="small"
+          aria-label="Use smaller coins for {words.full_name(kind)}"
+          disabled={is_stale}
+          on.click={on.decline(proposal.declined.filter(other => other != kind))}
+        >
+          "Use smaller coins"
+        </button>
+      } else if line.outcome() is :made_up {
+        <button
+          class="small"
+          aria-label="Mark short instead: {words.full_name(kind)}"
+          disabled={is_stale}
+          on.click={on.decline(proposal.declined + [kind])}
+        >
+          "Mark short instead"
+        </button>
+      } else {
+        <small>"The smaller coins that are left can't make exactly that."</small>
+      }
+    </Shortage>
+  }
+  if bag.contents(proposal.lines).is_empty() {
+    <p class="empty">
+      "There's nothing to put in this bag. Wait for a delivery, or cancel the order."
+    </p>
+  } else {
+    <form
+      class="card"
+      on.submit={
+        await Server.packing.pack(@decision.seen)
+        toasts.show(
+          "Order {proposal.order} is packed. Someone else has to count it.",
+          kind: :success,
+        )
+        router.push("/queue")
+      }
+    >
+      <h2>"Put this in the bag"</h2>
+      <LotList lots={bag.contents(proposal.lines)} label="In the bag"/>
+      <footer>
+        <button class="primary" disabled={is_stale}>
+          <Icon name={icons.package_check}/>"The bag is packed"
+        </button>
+      </footer>
+    </form>
+  }
+}

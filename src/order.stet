@@ -1,0 +1,40 @@
+// An order for change, as it's saved. Each step adds a part to it, and none changes an earlier one.
+import server/store
+import ../share/bag { Line }
+import ../share/cash { Lot }
+import ./stamp { Note, Stamp }
+
+pub data Request { machine: Int, lots: List<Lot>, note: Note, stamp: Stamp }
+pub data Bag { lines: List<Line>, stamp: Stamp }
+pub data Receipt { counted: List<Lot>, note: Note, stamp: Stamp }
+pub data Remark { note: Note, stamp: Stamp }
+
+pub data Order {
+  request: Request,
+  bag: Bag? = none,
+  receipt: Receipt? = none,
+  sign_off: Remark? = none,
+  cancellation: Remark? = none,
+}
+
+pub type Status = waiting | packed | received | differs | signed_off | canceled
+
+pub fn Order.status(self) -> Status {
+  if @cancellation is not none { return :canceled }
+  packed = @bag else return :waiting
+  receipt = @receipt else return :packed
+  if @sign_off is not none { return :signed_off }
+  if receipt.counted == bag.contents(packed.lines) { :received } else { :differs }
+}
+
+// Whether its machine is still waiting for the change.
+pub fn Order.is_open(self) -> Bool { @receipt is none and @cancellation is none }
+
+pub data OrderIndexes { open_for_machine: store.Index<Int>, status: store.Index<Text> }
+
+pub OrderIndexes is store.Indexes<Int, Order> {
+  fn add_keys(edit self, _number: Int, order: Order) {
+    @status.add(order.status().name)
+    if order.is_open() { @open_for_machine.add(order.request.machine) }
+  }
+}

@@ -1,0 +1,42 @@
+// How an order may change. `State.rules` applies these to every change, whatever made it.
+import ../share/bag
+import ../share/cash { Kind, Lot, count_of }
+import ./order { Order }
+import ./stamp { Stamp }
+
+// A step that has been taken stays as it was.
+pub fn keeps_earlier_steps(was: Order, now: Order) -> Bool {
+  now.request == was.request
+    and (was.bag is none or now.bag == was.bag)
+    and (was.receipt is none or now.receipt == was.receipt)
+    and (was.sign_off is none or now.sign_off == was.sign_off)
+    and (was.cancellation is none or now.cancellation == was.cancellation)
+}
+
+// Each step that's new has this stamp. `was` is none for an order that's being placed.
+pub fn is_stamped(was: Order?, now: Order, own: Stamp) -> Bool {
+  (was is not none or now.request.stamp == own)
+    and is_old_or_own(was?.bag?.stamp, now.bag?.stamp, own)
+    and is_old_or_own(was?.receipt?.stamp, now.receipt?.stamp, own)
+    and is_old_or_own(was?.sign_off?.stamp, now.sign_off?.stamp, own)
+    and is_old_or_own(was?.cancellation?.stamp, now.cancellation?.stamp, own)
+}
+
+fn is_old_or_own(was: Stamp?, now: Stamp?, own: Stamp) -> Bool { now == was or now == own }
+
+pub fn has_second_counter(order: Order) -> Bool {
+  receipt = order.receipt else return true
+  order.bag is some(packed) and packed.stamp.by != receipt.stamp.by
+}
+
+// For each kind in the bag, the stock loses what the bag gains, and gains what it loses.
+pub fn keeps_cash(was: Order?, now: Order?, stock_change: fn(Kind) -> Int) -> Bool {
+  (earlier, later) = (cash_out(was), cash_out(now))
+  cash.kinds_in(earlier + later)
+    .all(kind => stock_change(kind) == count_of(earlier, kind) - count_of(later, kind))
+}
+
+fn cash_out(order: Order?) -> List<Lot> {
+  if order?.cancellation is not none { return [] }
+  bag.contents(order?.bag?.lines else return [])
+}

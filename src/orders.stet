@@ -1,0 +1,118 @@
+// Ordering change, and following an order.
+import calls { Seen }
+import fields
+import server/backend { Tx, User }
+import ../share/bag { Line, Outcome }
+import ../share/cash { Kind, Lot }
+import ../share/words
+import ./access { Step }
+import ./account
+import ./machines { Flag, MachineCard }
+import ./order { Order, Request, Status }
+import ./stamp { Note, Signature, Stamp }
+import ./state { State }
+import ./stock
+
+// ## Placing an order
+
+pub data OrderForm { machine: MachineCard, kinds: List<Kind> }
+
+export query form_for(user: User, db: State, machine: Int) -> OrderForm {
+  OrderForm {
+    machine: machines.card_for(db, user, machine, access.machine(db, user, machine)),
+    kinds: db.kinds.all().values().map(listing => listing.kind),
+  }
+}
+
+// `on_order` has the numbers of the machine's open orders as the person saw them, so that two
+// people can't order for one machine without knowing of each other.
+export mutation place(
+  user: User,
+  edit db: State,
+  edit tx: Tx,
+  machine: Int,
+  on_order: Seen<List<Int>>,
+  lots: List<Lot>,
+  note: Note,
+) -> Int {
+  _ = access.machine(db, user, machine)
+  on_order.check_unchanged(
+    access.open_orders_for(db, user, machine).map(((number, _)) => number),
+    message: "The orders for machine {machine} have just changed. Check that yours is still needed.",
+  )
+  wanted = stock.entered_lots(db, lots)
+  if cash.total(wanted) > cash.max_value {
+    fail calls.invalid("One order can be for up to {words.short_amount(cash.max_value)}.")
+  }
+
+  number = db.orders.size() + 1
+  db.orders.insert(number, Order {
+    request: Request { machine, lots: wanted, note, stamp: Stamp(tx) },
+  })
+
+  number
+}
+
+// ## What the page shows
+
+// An order in a list. `value` is what was ordered, and `outcome` is none until it's packed.
+pub data Summary {
+  key number: Int,
+  machine: Int,
+  status: Status,
+  placed: Signature,
+  value: Int,
+  outcome: Outcome?,
+}
+
+pub Summary is fields.Fields
+
+pub fn summary(db: State, number: Int, order: Order) -> Summary {
+  Summary {
+    number,
+    machine: order.request.machine,
+    status: order.status(),
+    placed: account.signature(db, order.request.stamp),
+    value: cash.total(order.request.lots),
+    outcome: order.bag.map(packed => bag.outcome(packed.lines)),
+  }
+}
+
+pub data Event { key verb: Text, by: Signature, note: Text }
+
+// `lines` is none until the order is packed, and `counted` until it's received.
+pub data Details {
+  summary: Summary,
+  flag: Flag?,
+  wanted: List<Lot>,
+  lines: List<Line>?,
+  counted: List<Lot>?,
+  events: List<Event>,
+  steps: List<Step>,  // what this person may do now
+}
+
+export query one(user: User, db: State, number: Int) -> Details {
+  order = access.order(db, user, number)
+  Details {
+    summary: summary(db, number, order),
+    flag: machines.flag_of(db, order.request.machine),
+    wanted: order.request.lots,
+    lines: order.bag?.lines,
+    counted: order.receipt?.counted,
+    events: events_of(db, order),
+    steps: access.steps_open_to(user, order),
+  }
+}
+
+fn events_of(db: State, order: Order) -> List<Event> {
+  var events: List<Event> = [Event(db, "Ordered", order.request.stamp, order.request.note)]
+  if order.bag is some(step) { events.push(Event(db, "Packed", step.stamp, "")) }
+  if order.receipt is some(step) { events.push(Event(db, "Counted", step.stamp, step.note)) }
+  if order.sign_off is some(step) { events.push(Event(db, "Signed off", step.stamp, step.note)) }
+  if order.cancellation is some(step) { events.push(Event(db, "Canceled", step.stamp, step.note)) }
+  events
+}
+
+fn Event.new(db: State, verb: Str, stamp: Stamp, note: Str) -> Event {
+  Event { verb, by: account.signature(db, stamp), note }
+}

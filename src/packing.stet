@@ -1,0 +1,67 @@
+// The cash office's queue, and packing a bag.
+import calls { Seen }
+import server/backend { Tx, User }
+import ../share/bag { Line, Outcome }
+import ../share/cash { Kind, Lot }
+import ./access
+import ./bag_plan
+import ./machines { Flag }
+import ./order { Bag }
+import ./orders { Summary }
+import ./safe
+import ./stamp { Stamp }
+import ./state { State }
+
+// `outlook` is how the bag would turn out if it were the next to be packed.
+pub data Waiting { summary: Summary, flag: Flag?, wanted: List<Lot>, note: Text, outlook: Outcome }
+
+export query queue(user: User, db: State) -> List<Waiting> {
+  stock = safe.contents(db, access.office(user))
+  waiting = access.orders_that_are(db, user, :waiting).map(((number, order)) => Waiting {
+    summary: orders.summary(db, number, order),
+    flag: machines.flag_of(db, order.request.machine),
+    wanted: order.request.lots,
+    note: order.request.note,
+    outlook: bag.outcome(bag_plan.plan(order.request.lots, stock)),
+  })
+
+  most_urgent_first(waiting)
+}
+
+fn most_urgent_first(waiting: [Waiting]) -> List<Waiting> {
+  claim is_permutation(result, waiting)
+  claim every i in 1..result.size {
+    if result[i - 1].flag is none { result[i].flag is none }
+  }
+
+  waiting.sorted_by(entry => (entry.flag is none, entry.summary.number))
+}
+
+// `declined` has the kinds for which the clerk doesn't want substitutes.
+pub data Proposal { order: Int, declined: List<Kind>, lines: List<Line> }
+
+export query proposal(user: User, db: State, number: Int, declined: List<Kind>) -> Proposal {
+  stock = safe.contents(db, access.office(user))
+  wanted = access.order(db, user, number).request.lots
+  Proposal { order: number, declined, lines: bag_plan.plan(wanted, stock, declined: declined) }
+}
+
+// The lines that the browser sends are only compared. What's saved is planned afresh.
+export mutation pack(user: User, edit db: State, edit tx: Tx, seen: Seen<Proposal>) {
+  (reader, number) = (access.office(user), seen.value.order)
+  var order = access.order_for(db, user, number, :pack)
+  planned = proposal(user, db, number, seen.value.declined)
+  seen.check_unchanged(
+    planned,
+    message: "The stock has just changed. Check the bag against the new list.",
+  )
+
+  contents = bag.contents(planned.lines)
+  if contents.is_empty() { fail calls.invalid("There's nothing to put in this bag.") }
+  for lot in contents {
+    safe.move(edit db, reader, lot.kind, -lot.count, :packed(number), Stamp(tx))
+  }
+
+  order.bag = Bag { lines: planned.lines, stamp: Stamp(tx) }
+  db.orders.put(number, order)
+}

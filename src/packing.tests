@@ -1,0 +1,97 @@
+import tasks
+import test_tabs { css }
+import server/scenarios { becomes_true }
+import ../share/cash { dimes, nickels, ones, pennies, quarters }
+import ./cast { Cast, in_stock, open_store, pack_call, place_order }
+import ./main { play }
+import ./substitution { lot }
+
+with scenarios
+
+test "an order moves to the front when its machine stops" with test_tabs {
+  play(() => {
+    Cast { ann, cal, .. } = open_store([lot(2, dimes)])
+    tab = cal.open_tab("/queue")
+    expect tab.is_visible("Nothing to pack")
+    for (machine, kind) in [(2, dimes), (1, quarters), (3, ones)] {
+      _ = place_order(ann, machine, [lot(1, kind)])
+    }
+
+    expect becomes_true(
+      15s,
+      () => tab.texts(css(".entry h2")) == ["Machine 2", "Machine 1", "Machine 3"],
+    )
+    expect tab.texts(css(".outlook > *"))
+      == ["$5.00", "In stock", "$10.00", "Needs smaller coins", "$100.00", "Will be short"]
+
+    ann.send(Server.machines.flag_stopped(3, ""))
+    expect becomes_true(
+      15s,
+      () => tab.texts(css(".entry h2")) == ["Machine 3", "Machine 2", "Machine 1"],
+    )
+    tab.visit("/orders/1")
+    tab.click("Pack its bag first.")
+    expect tab.address() == "/orders/3" and not tab.is_visible("The bag is packed")
+    expect cal.send(pack_call(cal, 3)) fails e
+      and e.message == "There's nothing to put in this bag."
+  })
+}
+
+test "a clerk is shown each shortage, can decline a substitution, and packs the bag"
+    with test_tabs {
+  play(() => {
+    Cast { ann, cal, .. } = open_store([lot(6, nickels), lot(3, dimes), lot(1, quarters)])
+    _ = place_order(ann, 1, [lot(3, pennies), lot(1, nickels), lot(3, quarters)])
+    tab = cal.open_tab("/orders/1")
+    expect tab.is_visible("Pennies: short by $1.50")
+    expect tab.is_visible("Quarters: $20.00 made up with smaller coins")
+    expect tab.is_visible("2 rolls of dimes + 5 rolls of nickels in place of 2 rolls of quarters")
+    expect tab.texts(css(".times, output")) == ["× 6", "× 2", "× 1", "$32.00"]
+
+    tab.click("Mark short instead: Quarters, $10 roll")
+    expect tab.is_visible("Quarters: short by $20.00") and tab.texts(css("output")) == ["$12.00"]
+    accepts = each(true, false)
+    if accepts { tab.click("Use smaller coins for Quarters, $10 roll") }
+    tab.click("The bag is packed")
+    expect tab.is_visible("Nothing to pack")
+    left: List<Lot> = if accepts { [lot(1, dimes)] } else { [lot(5, nickels), lot(3, dimes)] }
+    expect in_stock(cal) == left
+  })
+}
+
+test "two clerks can't both pack one order, or the same last rolls" {
+  play(() => {
+    Cast { ann, cal, manager } = open_store([lot(9, dimes), lot(2, quarters)])
+    for machine in [1, 2] { _ = place_order(ann, machine, [lot(2, quarters)]) }
+    (second, reason) = each((1, "has already been packed"), (2, "The stock has just changed."))
+    packs = [pack_call(cal, 1), pack_call(manager, second)]
+    clerks = [copy cal, manager]
+    replies = tasks.map_index(2, i => clerks[i].post_call(packs[i]))
+    expect replies.count(reply => reply.status() == 200) == 1
+    expect replies.any(reply => reply.contains(reason))
+    expect in_stock(cal) == [lot(9, dimes)]
+  })
+}
+
+test "an attendant can't pack, and a clerk can't pack a bag of their own making" {
+  play(() => {
+    Cast { ann, cal, .. } = open_store([lot(1, dimes)])
+    _ = place_order(ann, 1, [lot(2, dimes)])
+    expect ann.send(pack_call(cal, 1)) fails e and e.kind is :forbidden
+    forged = Proposal { order: 1, declined: [], lines: [Line { wanted: lot(2, dimes), given: 2 }] }
+    expect cal.send(Server.packing.pack(Seen.of(forged))) fails e and e.code == "changed_elsewhere"
+  })
+}
+
+test "a bag leaves the stock once, even if the server crashes or its disk fails" {
+  set_time_limit(5m)
+  play(() => {
+    Cast { ann, cal, .. } = open_store([lot(9, dimes)])
+    call = pack_call(cal, place_order(ann, 1, [lot(1, quarters)]))
+    same_call = cal.with_header("idempotency-key", "first-bag")
+    _ = simulate(() => same_call.post_call(call))
+    same_call.send(call)
+    expect in_stock(cal) == [lot(7, dimes)]
+    expect ann.send(Server.orders.one(1)).summary.status is :packed
+  })
+}
