@@ -6,6 +6,10 @@ pub fn dollars(cents: Int) -> Text {
   "{sign}${(cents.abs() / 100).with_commas()}.{(cents.abs() % 100).zero_pad(2)}"
 }
 
+pub fn signed_dollars(cents: Int) -> Text {
+  if cents > 0 { "+{dollars(cents)}" } else { dollars(cents) }
+}
+
 pub fn signed(count: Int) -> Text {
   if count < 0 { "−{-count}" } else if count > 0 { "+{count}" } else { "0" }
 }

@@ -51,7 +51,7 @@ pub fn orders_that_are(db: State, _user: User, status: Status) -> List<(Int, Ord
   db.orders.all_with_key(it => it.status, status.name).to_list()
 }
 
-pub type Step = | pack
+pub type Step = pack | count
 
 // Returns the order if `user` may take this step now. Otherwise the page shows why they may not.
 pub fn order_for(db: State, user: User, number: Int, step: Step) -> Order {
@@ -69,11 +69,22 @@ fn refusal(user: User, saved: Order, step: Step) -> Literal? {
   if saved.cancellation is not none { return "This order has been canceled." }
   match step {
     :pack => refusal_to_pack(user, saved)
+    :count => refusal_to_count(user, saved)
   }
 }
 
 fn refusal_to_pack(user: User, saved: Order) -> Literal? {
   if not is_in_office(user) { return "Only the cash office packs bags." }
   if saved.bag is not none { return "This order has already been packed." }
+  none
+}
+
+fn refusal_to_count(user: User, saved: Order) -> Literal? {
+  packed = saved.bag else return "This order hasn't been packed yet."
+  if saved.receipt is not none { return "This bag has already been counted." }
+  if packed.stamp.by == user.id {
+    return "You packed this bag, so someone else has to count it."
+  }
+
   none
 }

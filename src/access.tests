@@ -9,6 +9,7 @@ import ./people { invited }
 import ./substitution { lot }
 import ./machines
 import ./stock
+import ./receiving
 
 // This finds each export by itself, and fails if it lets in a visitor, someone who has left, or a
 // role that may not use it. Everyone works in the same store, so the rows themselves are shared.
@@ -60,7 +61,9 @@ fn fill_an_order(manager: TestClient, clerk: TestClient, attendant: TestClient) 
   machine = manager.send(Server.machines.list()).size + 1
   manager.send(Server.machines.add(machine, ""))
   clerk.send(Server.stock.add_usual_kinds())
+  clerk.send(Server.stock.add_kind(:roll, 0.01, stock.Dollars.units(machine)))
   clerk.send(Server.stock.take_delivery([lot(50, dimes)], ""))
   number = place_order(attendant, machine, [lot(2, dimes)])
   clerk.send(pack_call(clerk, number))
+  attendant.send(Server.receiving.confirm(number, [lot(1, dimes)], ""))
 }

@@ -2,13 +2,14 @@
 import calls { ExportCall, Seen }
 import test_tabs { BrowserTab, css }
 import server/scenarios { TestClient }
-import ../share/cash { Lot }
+import ../share/cash { Lot, dimes, quarters }
 import ./account { signed_in }
 import ./machines
 import ./orders
 import ./packing
 import ./people { invited }
 import ./stock
+import ./substitution { lot }
 
 // Ann is an attendant, and Cal is a cash clerk.
 pub data Cast { manager: TestClient, ann: TestClient, cal: TestClient }
@@ -23,7 +24,7 @@ pub fn open_store(delivered: [Lot] = []) -> Cast {
 }
 
 pub fn in_stock(clerk: TestClient) -> List<Lot> {
-  clerk.send(Server.stock.list()).filter(lot => lot.count > 0)
+  clerk.send(Server.stock.list()).filter(it => it.count > 0)
 }
 
 // Reads down one column of the table that has this label. The first column is 1.
@@ -39,4 +40,11 @@ pub fn place_order(person: TestClient, machine: Int, lots: [Lot]) -> Int {
 // The call that packs an order as it's now proposed.
 pub fn pack_call(clerk: TestClient, number: Int) -> ExportCall<()> {
   Server.packing.pack(Seen.of(clerk.send(Server.packing.proposal(number, []))))
+}
+
+// Ann has ordered three rolls of quarters. Cal has packed one, with four of his ten rolls of dimes.
+pub fn store_with_a_bag() -> Cast {
+  cast = open_store([lot(10, dimes), lot(1, quarters)])
+  cast.cal.send(pack_call(cast.cal, place_order(cast.ann, 1, [lot(3, quarters)])))
+  cast
 }

@@ -15,12 +15,16 @@ import ./stock
 
 // ## Placing an order
 
+export query kinds(_user: User, db: State) -> List<Kind> {
+  db.kinds.all().values().map(listing => listing.kind)
+}
+
 pub data OrderForm { machine: MachineCard, kinds: List<Kind> }
 
 export query form_for(user: User, db: State, machine: Int) -> OrderForm {
   OrderForm {
     machine: machines.card_for(db, user, machine, access.machine(db, user, machine)),
-    kinds: db.kinds.all().values().map(listing => listing.kind),
+    kinds: kinds(user, db),
   }
 }
 

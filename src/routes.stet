@@ -7,6 +7,7 @@ import ./machines
 import ./orders
 import ./packing
 import ./people
+import ./receiving
 import ./reset
 import ./state { database }
 import ./stock
@@ -25,6 +26,7 @@ pub fn add(edit router: backend.Router) {
   orders.add_routes(edit router)
   packing.add_routes(edit router)
   people.add_routes(edit router)
+  receiving.add_routes(edit router)
   reset.add_routes(edit router)
   stock.add_routes(edit router)
   backend.add_sign_out(edit router, database)

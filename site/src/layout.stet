@@ -38,18 +38,18 @@ pub view Shell(children: view()) in Layout {
     <header>
       <a class="brand" href="/"><Icon name={icons.coins}/>"Change"</a>
       <nav>
-        <NavLink section=""><Icon name={icons.scan_barcode}/>"Checkouts"</NavLink>
+        <NavLink section="" href="/"><Icon name={icons.scan_barcode}/>"Checkouts"</NavLink>
         if @me.is_in_office {
-          <NavLink section="queue">
+          <NavLink section="queue" href="/queue">
             <Icon name={icons.package_open}/>
             <span>
               "To pack" if @me.to_pack > 0 { <span class="tally">"{@me.to_pack}"</span> }
             </span>
           </NavLink>
-          <NavLink section="stock"><Icon name={icons.vault}/>"Stock"</NavLink>
+          <NavLink section="stock" href="/stock"><Icon name={icons.vault}/>"Stock"</NavLink>
         }
         if @me.is_manager {
-          <NavLink section="people"><Icon name={icons.users}/>"People"</NavLink>
+          <NavLink section="people" href="/people"><Icon name={icons.users}/>"People"</NavLink>
         }
       </nav>
       <div class="row"><AccountMenu me={@me}/></div>
@@ -60,10 +60,10 @@ pub view Shell(children: view()) in Layout {
   <toasts.ToastList/>
 }
 
-view NavLink(section: Str, children: view()) {
+view NavLink(section: Str, children: view(), ...a) {
   live is_current = (router.segments().first() else "") == section
 
-  <a href="/{section}" aria-current={if @is_current { "page" }}>
+  <a aria-current={if @is_current { "page" }} ...>
     children()
   </a>
 }

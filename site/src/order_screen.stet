@@ -3,6 +3,8 @@ import locale
 import ../../share/bag
 import ../../share/words
 import ../../src/orders { Details, Event }
+import ./comparison { Comparison }
+import ./count_form { CountForm }
 import ./layout { Shell }
 import ./order_views { LotList, Shortage, StatusBadge }
 import ./packing_panel { PackingPanel }
@@ -29,16 +31,29 @@ view OrderScreen(number: Int) at "/orders/{number}" in Shell {
 
 view Contents(order: Details) {
   if order.lines is some(lines) {
-    for line in lines key line.wanted.kind.key() { <Shortage line={line}/> }
-    <div class="card stack">
-      <h2>"What was packed"</h2><LotList lots={bag.contents(lines)} label="Packed"/>
-    </div>
+    <PackedBag order={order} lines={lines}/>
   } else if order.steps.has(:pack) {
     <PackingPanel number={order.summary.number}/>
   } else {
     <div class="card stack">
       <h2>"What was ordered"</h2><LotList lots={order.wanted} label="Ordered"/>
     </div>
+  }
+}
+
+view PackedBag(order: Details, lines: [bag.Line]) {
+  live packed = bag.contents(lines)
+
+  for line in lines key line.wanted.kind.key() { <Shortage line={line}/> }
+  if order.counted is some(counted) {
+    <Comparison ordered={order.wanted} packed={@packed} counted={counted}/>
+  } else if order.steps.has(:count) {
+    <CountForm number={order.summary.number} packed={@packed}/>
+  } else {
+    if order.summary.status is :packed {
+      <p class="alert">"You packed this bag, so someone else has to count it."</p>
+    }
+    <div class="card stack"><h2>"What was packed"</h2><LotList lots={@packed} label="Packed"/></div>
   }
 }
 

@@ -1,0 +1,40 @@
+// Counting a bag when it arrives.
+import calls
+import server/backend { Tx, User }
+import ../share/bag
+import ../share/cash { Lot }
+import ../share/words
+import ./access
+import ./order { Receipt }
+import ./stamp { Note, Stamp }
+import ./state { State }
+import ./stock
+
+// A packed bag never changes, so its number is enough to say what the person saw.
+export mutation confirm(
+  user: User,
+  edit db: State,
+  edit tx: Tx,
+  number: Int,
+  counted: List<Lot>,
+  note: Note,
+) {
+  var order = access.order_for(db, user, number, :count)
+  packed = order.bag else panic("only a packed order can be counted")
+  check_count(db, bag.contents(packed.lines), counted)
+  order.receipt = Receipt { counted: cash.combined(counted), note, stamp: Stamp(tx) }
+  db.orders.put(number, order)
+}
+
+// Each kind that was packed needs a count, even of zero. Others may have got in by mistake.
+fn check_count(db: State, packed: [Lot], counted: [Lot]) {
+  if cash.has_repeats(counted) { fail calls.invalid("Enter each kind only once.") }
+  (expected, entered) = (cash.kinds_in(packed), cash.kinds_in(counted))
+  if expected.first_where(kind => not entered.has(kind)) is some(skipped) {
+    fail calls.invalid("Count the {words.name(skipped).lower_ascii()} too, even if there are none.")
+  }
+
+  for kind in entered {
+    if not expected.has(kind) { stock.check_listed(db, kind) }
+  }
+}

@@ -1,0 +1,98 @@
+import tasks
+import test_tabs { css }
+import server/scenarios { kill, start }
+import ../share/cash { dimes, nickels, quarters }
+import ./cast { Cast, column, in_stock, place_order, store_with_a_bag }
+import ./main { play }
+import ./substitution { lot }
+import ./orders
+
+with scenarios
+
+test "a count that matches closes the order" with test_tabs {
+  play(() => {
+    tab = store_with_a_bag().ann.open_tab("/")
+    expect tab.is_visible("Ready to count")
+    tab.click("Open order 1")
+    expect tab.is_visible("4 rolls of dimes in place of 2 rolls of quarters")
+    tab.type("Dimes, $5 roll", "4")
+    tab.click("Confirm my count")
+    expect not tab.is_visible("Counted by ann") and tab.texts(css("output")) == ["$20.00"]
+    tab.type("Quarters, $10 roll", "1")
+    tab.click("Confirm my count")
+    expect tab.is_visible("Received") and tab.is_visible("Counted by ann")
+    expect tab.texts(css(".stats dd")) == ["$30.00", "$30.00", "$0.00"]
+    tab.click("Checkouts")
+    expect tab.count(css(".order-link")) == 0
+  })
+}
+
+test "a count that differs is kept beside the packed amount, through a restart" with test_tabs {
+  play(() => {
+    Cast { ann, cal, .. } = store_with_a_bag()
+    tab = ann.open_tab("/orders/1")
+    tab.type("Dimes, $5 roll", "3")
+    tab.type("Quarters, $10 roll", "1")
+    tab.click("There's something else in the bag")
+    tab.click("Nickels, $2 roll")
+    tab.type("Nickels, $2 roll", "1")
+    tab.click("Confirm my count")
+    tab.click("Count again")
+    expect ann.send(Server.orders.one(1)).counted is none
+    tab.click("Confirm my count")
+    tab.click("Save my count")
+
+    kill()
+    start([])
+    tab.reload()
+    expect tab.is_visible("Count differs")
+    expect tab.texts(css(".stats dd")) == ["$30.00", "$27.00", "−$3.00"]
+    columns = [2, 3, 4, 5].map(number => column(tab, "Rolls and bundles", number).join(" "))
+    expect columns == ["0 0 3", "0 4 1", "1 3 1", "+1 −1 0"]
+    expect in_stock(cal) == [lot(6, dimes)]
+  })
+}
+
+test "a count with the right value in the wrong rolls still differs" {
+  play(() => {
+    ann = store_with_a_bag().ann
+    ann.send(Server.receiving.confirm(1, [lot(6, dimes), lot(0, quarters)], ""))
+    expect ann.send(Server.orders.one(1)).summary.status is :differs
+  })
+}
+
+test "the person who packed a bag can't confirm it" with test_tabs {
+  play(() => {
+    cal = store_with_a_bag().cal
+    reason = "You packed this bag, so someone else has to count it."
+    tab = cal.open_tab("/orders/1")
+    expect tab.is_visible(reason) and not tab.is_visible("Confirm my count")
+    expect cal.send(Server.receiving.confirm(1, [lot(4, dimes), lot(1, quarters)], "")) fails e
+      and e.message == reason
+  })
+}
+
+test "of two people who count a bag at once, only one is saved" {
+  play(() => {
+    Cast { ann, manager, .. } = store_with_a_bag()
+    counters = [copy ann, manager]
+    replies = tasks.map_index(2, i => {
+      counters[i].post_call(Server.receiving.confirm(1, [lot(3 + i, dimes), lot(1, quarters)], ""))
+    })
+
+    first = replies.find_where(reply => reply.status() == 200) else never
+    expect replies[1 - first].contains("This bag has already been counted.")
+    expect ann.send(Server.orders.one(1)).counted == some([lot(3 + first, dimes), lot(1, quarters)])
+  })
+}
+
+test "a count has to cover the whole of a bag that's been packed" {
+  play(() => {
+    ann = store_with_a_bag().ann
+    expect ann.send(Server.receiving.confirm(1, [lot(4, dimes)], "")) fails e
+      and e.message == "Count the quarters too, even if there are none."
+    waiting = place_order(ann, 2, [lot(1, nickels)])
+    expect ann.send(Server.receiving.confirm(waiting, [lot(1, nickels)], "")) fails e
+      and e.message == "This order hasn't been packed yet."
+  })
+}
