@@ -51,7 +51,7 @@ pub fn orders_that_are(db: State, _user: User, status: Status) -> List<(Int, Ord
   db.orders.all_with_key(it => it.status, status.name).to_list()
 }
 
-pub type Step = pack | count
+pub type Step = pack | count | sign_off | cancel
 
 // Returns the order if `user` may take this step now. Otherwise the page shows why they may not.
 pub fn order_for(db: State, user: User, number: Int, step: Step) -> Order {
@@ -70,6 +70,8 @@ fn refusal(user: User, saved: Order, step: Step) -> Literal? {
   match step {
     :pack => refusal_to_pack(user, saved)
     :count => refusal_to_count(user, saved)
+    :sign_off => refusal_to_sign_off(user, saved)
+    :cancel => refusal_to_cancel(user, saved)
   }
 }
 
@@ -86,5 +88,26 @@ fn refusal_to_count(user: User, saved: Order) -> Literal? {
     return "You packed this bag, so someone else has to count it."
   }
 
+  none
+}
+
+fn refusal_to_sign_off(user: User, saved: Order) -> Literal? {
+  if not is_in_office(user) { return "Only the cash office signs off a difference." }
+  if saved.status() is not :differs { return "There's no difference to sign off." }
+  if saved.bag?.stamp.by == user.id or saved.receipt?.stamp.by == user.id {
+    return "You packed or counted this bag, so someone else has to sign it off."
+  }
+
+  none
+}
+
+fn refusal_to_cancel(user: User, saved: Order) -> Literal? {
+  if saved.receipt is not none { return "This bag has already been counted." }
+  if is_in_office(user) { return none }
+  if saved.bag is not none {
+    return "This order has been packed, so ask the cash office to cancel it."
+  }
+
+  if saved.request.stamp.by != user.id { return "That isn't your order." }
   none
 }

@@ -1,3 +1,4 @@
+import calls { Seen }
 import server/access_test { Customer }
 import server/scenarios { TestClient, anonymous }
 import server/two_worlds
@@ -10,6 +11,7 @@ import ./substitution { lot }
 import ./machines
 import ./stock
 import ./receiving
+import ./orders
 
 // This finds each export by itself, and fails if it lets in a visitor, someone who has left, or a
 // role that may not use it. Everyone works in the same store, so the rows themselves are shared.
@@ -66,4 +68,7 @@ fn fill_an_order(manager: TestClient, clerk: TestClient, attendant: TestClient) 
   number = place_order(attendant, machine, [lot(2, dimes)])
   clerk.send(pack_call(clerk, number))
   attendant.send(Server.receiving.confirm(number, [lot(1, dimes)], ""))
+  manager.send(Server.receiving.sign_off(number, "Found it"))
+  unwanted = attendant.send(Server.orders.one(place_order(attendant, machine, [lot(1, dimes)])))
+  attendant.send(Server.orders.cancel(Seen.of(unwanted.summary), ""))
 }

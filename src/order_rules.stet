@@ -29,6 +29,11 @@ pub fn has_second_counter(order: Order) -> Bool {
   order.bag is some(packed) and packed.stamp.by != receipt.stamp.by
 }
 
+pub fn has_third_signer(order: Order) -> Bool {
+  signer = order.sign_off?.stamp.by else return true
+  order.receipt is some(receipt) and receipt.stamp.by != signer and order.bag?.stamp.by != signer
+}
+
 // For each kind in the bag, the stock loses what the bag gains, and gains what it loses.
 pub fn keeps_cash(was: Order?, now: Order?, stock_change: fn(Kind) -> Int) -> Bool {
   (earlier, later) = (cash_out(was), cash_out(now))

@@ -8,7 +8,8 @@ import ../share/words
 import ./access { Step }
 import ./account
 import ./machines { Flag, MachineCard }
-import ./order { Order, Request, Status }
+import ./order { Order, Remark, Request, Status }
+import ./safe
 import ./stamp { Note, Signature, Stamp }
 import ./state { State }
 import ./stock
@@ -55,6 +56,25 @@ export mutation place(
   })
 
   number
+}
+
+// ## Canceling one
+
+export mutation cancel(user: User, edit db: State, edit tx: Tx, seen: Seen<Summary>, note: Note) {
+  number = seen.value.number
+  var order = access.order_for(db, user, number, :cancel)
+  seen.check_unchanged(summary(db, number, order))
+  if order.bag is some(packed) {
+    reader = access.office(user)
+    for lot in bag.contents(packed.lines) {
+      // Its kind may have run out and been taken off the list meanwhile.
+      db.kinds.put(lot.kind.key(), safe.Listing { kind: lot.kind })
+      safe.move(edit db, reader, lot.kind, lot.count, :put_back(number), Stamp(tx))
+    }
+  }
+
+  order.cancellation = Remark { note, stamp: Stamp(tx) }
+  db.orders.put(number, order)
 }
 
 // ## What the page shows

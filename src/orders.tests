@@ -1,10 +1,11 @@
 import tasks
 import test_tabs { css }
-import server/scenarios { wait }
-import ../share/cash { dimes, pennies, tens }
-import ./cast { Cast, open_store, place_order }
+import server/scenarios { TestClient, wait }
+import ../share/cash { dimes, pennies, quarters, tens }
+import ./cast { Cast, in_stock, open_store, pack_call, place_order, store_with_a_bag }
 import ./main { play }
 import ./substitution { lot }
+import ./receiving
 
 with scenarios
 
@@ -49,5 +50,48 @@ test "an order needs a machine that exists, and a value that fits in a bag" {
     expect place_order(ann, 1, [lot(10, tens)]) == 1
     expect manager.send(Server.machines.remove(1)) fails e
       and e.message.contains("still has change on order")
+  })
+}
+
+fn cancel_call(person: TestClient, number: Int) -> calls.ExportCall<()> {
+  Server.orders.cancel(Seen.of(person.send(Server.orders.one(number)).summary), "")
+}
+
+test "an attendant can cancel only their own order, and only until it's packed" {
+  play(() => {
+    Cast { ann, cal, .. } = store_with_a_bag()
+    (own, other) = (place_order(ann, 2, [lot(1, dimes)]), place_order(cal, 3, [lot(1, dimes)]))
+    for number in [1, other] {
+      expect ann.send(cancel_call(ann, number)) fails e and e.kind is :forbidden
+    }
+
+    ann.send(cancel_call(ann, own))
+    expect cal.send(pack_call(cal, own)) fails e and e.message == "This order has been canceled."
+  })
+}
+
+test "canceling a packed order puts its bag back in the stock, once" with test_tabs {
+  play(() => {
+    Cast { ann, cal, .. } = store_with_a_bag()
+    cal.send(Server.stock.remove_kind(quarters))
+    tab = cal.open_tab("/orders/1")
+    tab.click("Cancel the order")
+    tab.click("Cancel it")
+    expect tab.is_visible("Canceled by cal")
+    expect cal.send(cancel_call(cal, 1)) fails e and e.message == "This order has been canceled."
+    expect ann.send(Server.receiving.confirm(1, [], "")) fails e and e.kind is :forbidden
+    expect in_stock(cal) == [lot(10, dimes), lot(1, quarters)]
+  })
+}
+
+test "an order can't be canceled from a screen that's behind, or once it's counted" {
+  play(() => {
+    Cast { ann, cal, manager } = open_store([lot(1, dimes)])
+    while_waiting = cancel_call(manager, place_order(ann, 1, [lot(1, dimes)]))
+    cal.send(pack_call(cal, 1))
+    expect manager.send(while_waiting) fails e and e.code == "changed_elsewhere"
+    ann.send(Server.receiving.confirm(1, [lot(1, dimes)], ""))
+    expect manager.send(cancel_call(manager, 1)) fails e
+      and e.message == "This bag has already been counted."
   })
 }

@@ -1,11 +1,11 @@
-// Counting a bag when it arrives.
+// Counting a bag when it arrives, and signing off a count that differs.
 import calls
 import server/backend { Tx, User }
 import ../share/bag
 import ../share/cash { Lot }
 import ../share/words
 import ./access
-import ./order { Receipt }
+import ./order { Receipt, Remark }
 import ./stamp { Note, Stamp }
 import ./state { State }
 import ./stock
@@ -37,4 +37,12 @@ fn check_count(db: State, packed: [Lot], counted: [Lot]) {
   for kind in entered {
     if not expected.has(kind) { stock.check_listed(db, kind) }
   }
+}
+
+// Says that a difference has been looked into. Both figures stay as they were.
+export mutation sign_off(user: User, edit db: State, edit tx: Tx, number: Int, note: Note) {
+  var order = access.order_for(db, user, number, :sign_off)
+  if note.is_blank() { fail calls.invalid("Say what you found.", field: "note") }
+  order.sign_off = Remark { note, stamp: Stamp(tx) }
+  db.orders.put(number, order)
 }

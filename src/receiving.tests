@@ -4,6 +4,7 @@ import server/scenarios { kill, start }
 import ../share/cash { dimes, nickels, quarters }
 import ./cast { Cast, column, in_stock, place_order, store_with_a_bag }
 import ./main { play }
+import ./people { invited }
 import ./substitution { lot }
 import ./orders
 
@@ -94,5 +95,26 @@ test "a count has to cover the whole of a bag that's been packed" {
     waiting = place_order(ann, 2, [lot(1, nickels)])
     expect ann.send(Server.receiving.confirm(waiting, [lot(1, nickels)], "")) fails e
       and e.message == "This order hasn't been packed yet."
+  })
+}
+
+test "a difference is signed off by a third person, and both figures stay" with test_tabs {
+  play(() => {
+    Cast { ann, cal, manager } = store_with_a_bag()
+    (di, _) = invited("di", :clerk)
+    signing = Server.receiving.sign_off(1, "Fine")
+    expect manager.send(signing) fails e and e.message == "There's no difference to sign off."
+    di.send(Server.receiving.confirm(1, [lot(5, dimes), lot(1, quarters)], ""))
+    for person in [copy cal, ann, di] {
+      expect person.send(signing) fails e and e.kind is :forbidden
+    }
+
+    expect not cal.open_tab("/orders/1").is_visible("Sign off")
+
+    tab = manager.open_tab("/orders/1")
+    tab.type("What you found", "One roll too many was packed")
+    tab.click("Sign off")
+    expect tab.is_visible("Signed off by Manager")
+    expect tab.texts(css(".stats dd")) == ["$30.00", "$35.00", "+$5.00"]
   })
 }

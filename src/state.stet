@@ -103,6 +103,13 @@ pub State is saved_state.Stored {
     kept_two_people = tx.keeps_rule("whoever packed a bag can't confirm it", has_two_people)
     proved require kept_two_people
 
+    has_three_people = orders.all_changes(before.orders, (_, was, now) => {
+      was?.sign_off is not none or (now is some(later) and order_rules.has_third_signer(later))
+    })
+
+    kept_three_people = tx.keeps_rule("a third person signs off a difference", has_three_people)
+    proved require kept_three_people
+
     same_bags = orders.all_changes(before.orders, (_, was, now) => was?.bag == now?.bag)
     tx.guard_rule("only the cash office packs bags", same_bags or is_in_office)
 

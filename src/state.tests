@@ -152,3 +152,14 @@ test "what's in a bag has come out of the stock" {
 
   expect broken == if taken == 2 { "" } else { "what's in a bag has come out of the stock" }
 }
+
+test "a third person signs off a difference" {
+  signer = each("ann", "cal", "max")
+  broken = broken_in_order(3, signer, :manager, order => { order.sign_off = remark_by(signer) })
+  expect broken == if signer == "max" { "" } else { "a third person signs off a difference" }
+}
+
+test "a canceled bag has to go back in the stock" {
+  expect broken_in_order(2, "cal", :clerk, order => { order.cancellation = remark_by("cal") })
+    == "what's in a bag has come out of the stock"
+}

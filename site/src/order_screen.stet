@@ -3,6 +3,7 @@ import locale
 import ../../share/bag
 import ../../share/words
 import ../../src/orders { Details, Event }
+import ./closing_forms { CancelButton, SignOffForm }
 import ./comparison { Comparison }
 import ./count_form { CountForm }
 import ./layout { Shell }
@@ -21,6 +22,7 @@ view OrderScreen(number: Int) at "/orders/{number}" in Shell {
         <StatusBadge status={@order.summary.status}/>"{words.dollars(@order.summary.value)} ordered"
       </p>
     </hgroup>
+    if @order.steps.has(:cancel) { <CancelButton order={@order.summary}/> }
   </header>
   if @order.flag is some(flag) { <StopNotice flag={flag}/> }
   <div class="panels">
@@ -47,6 +49,13 @@ view PackedBag(order: Details, lines: [bag.Line]) {
   for line in lines key line.wanted.kind.key() { <Shortage line={line}/> }
   if order.counted is some(counted) {
     <Comparison ordered={order.wanted} packed={@packed} counted={counted}/>
+    if order.steps.has(:sign_off) {
+      <SignOffForm number={order.summary.number}/>
+    } else if order.summary.status is :differs {
+      <p class="alert">
+        "A clerk or a manager who neither packed nor counted this bag has to sign it off."
+      </p>
+    }
   } else if order.steps.has(:count) {
     <CountForm number={order.summary.number} packed={@packed}/>
   } else {

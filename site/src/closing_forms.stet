@@ -1,0 +1,36 @@
+// The two ways to close an order that didn't go to plan.
+import calls
+import ../../src/orders { Summary }
+import ../../src/receiving
+import ./form_parts { DialogButtons, Field, FormDialog }
+
+pub view CancelButton(order: Summary) {
+  live decision = calls.deciding_on(order)
+  var is_asking = false
+
+  <button on.click={@is_asking = true}>"Cancel the order"</button>
+  if @is_asking {
+    <FormDialog title="Cancel order {order.number}?" on.close={@is_asking = false}>
+      <form on.submit={await Server.orders.cancel(@decision.seen, form)}>
+        if order.status is :packed {
+          <p class="alert warning">
+            "Only do this if you have the bag. All that was packed goes back into the stock."
+          </p>
+        }
+        <Field label="Why (optional)" name="note" autofocus/>
+        <DialogButtons submit="Cancel it" on.close={@is_asking = false}/>
+      </form>
+    </FormDialog>
+  }
+}
+
+pub view SignOffForm(number: Int) {
+  <form class="card" on.submit={await Server.receiving.sign_off(number, form)}>
+    <hgroup>
+      <h2>"Look into the difference"</h2>
+      <p>"Both figures are kept. If the rolls turn up in the office, recount the stock too."</p>
+    </hgroup>
+    <Field label="What you found" name="note" required/>
+    <footer><button class="primary">"Sign off"</button></footer>
+  </form>
+}
