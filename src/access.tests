@@ -35,7 +35,7 @@ test "only a manager can tell what a member's email address is" with scenarios {
   })
 }
 
-const only_for_the_office = "/_calls/stock/* /_calls/packing/*"
+const only_for_the_office = "/_calls/stock/* /_calls/packing/* /_calls/history/of_stock"
 
 const only_for_managers = """
   /_calls/people/* /_calls/machines/add /_calls/machines/move /_calls/machines/remove

@@ -27,6 +27,10 @@ pub fn Order.status(self) -> Status {
   if receipt.counted == bag.contents(packed.lines) { :received } else { :differs }
 }
 
+pub fn Order.difference(self) -> Int? {
+  cash.total((try @receipt).counted) - cash.total(bag.contents((try @bag).lines))
+}
+
 // Whether its machine is still waiting for the change.
 pub fn Order.is_open(self) -> Bool { @receipt is none and @cancellation is none }
 

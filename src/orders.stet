@@ -80,6 +80,7 @@ export mutation cancel(user: User, edit db: State, edit tx: Tx, seen: Seen<Summa
 // ## What the page shows
 
 // An order in a list. `value` is what was ordered, and `outcome` is none until it's packed.
+// `difference` is the value that was counted, less the value that was packed.
 pub data Summary {
   key number: Int,
   machine: Int,
@@ -87,6 +88,7 @@ pub data Summary {
   placed: Signature,
   value: Int,
   outcome: Outcome?,
+  difference: Int?,
 }
 
 pub Summary is fields.Fields
@@ -99,6 +101,7 @@ pub fn summary(db: State, number: Int, order: Order) -> Summary {
     placed: account.signature(db, order.request.stamp),
     value: cash.total(order.request.lots),
     outcome: order.bag.map(packed => bag.outcome(packed.lines)),
+    difference: order.difference(),
   }
 }
 

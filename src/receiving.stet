@@ -6,6 +6,7 @@ import ../share/cash { Lot }
 import ../share/words
 import ./access
 import ./order { Receipt, Remark }
+import ./orders { Summary }
 import ./stamp { Note, Stamp }
 import ./state { State }
 import ./stock
@@ -37,6 +38,11 @@ fn check_count(db: State, packed: [Lot], counted: [Lot]) {
   for kind in entered {
     if not expected.has(kind) { stock.check_listed(db, kind) }
   }
+}
+
+export query differences(user: User, db: State) -> List<Summary> {
+  access.orders_that_are(db, user, :differs)
+    .map(((number, order)) => orders.summary(db, number, order))
 }
 
 // Says that a difference has been looked into. Both figures stay as they were.

@@ -5,6 +5,7 @@ import site
 import ./layout { Doorway }
 import ./account_screen
 import ./checkouts_screen
+import ./history_screen
 import ./new_order_screen
 import ./order_screen
 import ./people_screen

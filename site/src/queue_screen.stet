@@ -4,11 +4,14 @@ import widgets/relative_time { RelativeTime }
 import ../../share/words
 import ../../src/machines
 import ../../src/packing { Waiting }
+import ../../src/receiving
 import ./layout { Shell }
+import ./order_views { OrderLink }
 
 view QueueScreen() at "/queue" in Shell {
   live queue = await Server.packing.queue()
   live cards = await Server.machines.list()
+  live differences = await Server.receiving.differences()
 
   <title>"To pack"</title>
   <header>
@@ -27,6 +30,12 @@ view QueueScreen() at "/queue" in Shell {
   <div class="queue">
     for entry in @queue key entry.summary.number { <QueueRow entry={entry}/> }
   </div>
+  if not @differences.is_empty() {
+    <section class="stack">
+      <h2>"Differences to sign off"</h2>
+      for order in @differences { <OrderLink order={order}/> }
+    </section>
+  }
 }
 
 view QueueRow(entry: Waiting) {

@@ -8,6 +8,7 @@ import ../../src/stock
 import ./cash_views { KindLabel }
 import ./layout { Shell }
 import ./stock_forms { DeliveryDialog, NewKindDialog, RecountDialog }
+import ./stock_log { StockLog }
 
 view StockScreen() at "/stock" in Shell {
   live lots = await Server.stock.list()
@@ -36,6 +37,7 @@ view StockScreen() at "/stock" in Shell {
   } else {
     <Totals lots={@lots}/>
     <StockTable lots={@lots}/>
+    <StockLog/>
   }
   if @is_adding_kind { <NewKindDialog on.close={@is_adding_kind = false}/> }
   if @is_delivering {

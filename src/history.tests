@@ -1,0 +1,50 @@
+import test_tabs
+import server/scenarios
+import ../share/cash { dimes, quarters }
+import ./cast { Cast, column, pack_call, place_order, store_with_a_bag }
+import ./main { play }
+import ./substitution { lot }
+import ./receiving
+
+with scenarios
+
+test "the history says how each order went, and can be narrowed" with test_tabs {
+  play(() => {
+    Cast { ann, cal, .. } = store_with_a_bag()
+    ann.send(Server.receiving.confirm(1, [lot(3, dimes), lot(1, quarters)], ""))
+    cal.send(pack_call(cal, place_order(ann, 2, [lot(8, dimes)])))
+    ann.send(Server.receiving.confirm(2, [lot(6, dimes)], ""))
+    _ = place_order(cal, 2, [lot(1, quarters)])
+
+    tab = ann.open_tab("/orders")
+    expect column(tab, "All orders", 2) == ["2", "2", "1"]
+    expect column(tab, "All orders", 3) == ["Waiting", "Received", "Count differs"]
+    expect column(tab, "All orders", 5) == ["$10.00", "$40.00", "$30.00"]
+    expect column(tab, "All orders", 6) == ["–", "Short", "With smaller coins"]
+    expect column(tab, "All orders", 7) == ["–", "$0.00", "−$5.00"]
+
+    for (query, numbers) in [
+      (Query {}.with_filter_value("machine", "2"), "3 2"),
+      (Query {}.with_filter_value("status", "differs"), "1"),
+      (Query { search: "ann" }, "2 1"),
+    ] {
+      expect ann.send(Server.history.of_orders(query)).rows.map(it => "{it.number}").join(" ")
+        == numbers
+    }
+
+    expect cal.open_tab("/queue").is_visible("Order 1 · $30.00")
+  })
+}
+
+test "the stock's log has each change, for the cash office alone" with test_tabs {
+  play(() => {
+    Cast { ann, cal, .. } = store_with_a_bag()
+    tab = cal.open_tab("/stock")
+    expect column(tab, "Log", 2) == ["−1", "−4", "+1", "+10"]
+    expect column(tab, "Log", 3) == ["0", "6", "1", "10"]
+    expect column(tab, "Log", 4)[1..3] == ["Packed for order 1", "Delivery"]
+    second_page = Server.history.of_stock(Query { page: 2, page_size: 3 })
+    expect cal.send(second_page).rows.map(entry => entry.change) == [10]
+    expect ann.send(second_page) fails e and e.kind is :forbidden
+  })
+}
