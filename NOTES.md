@@ -5,6 +5,10 @@
   A missing bundle is made up with coin rolls, or else is marked short.
 - **May the clerk turn a substitution down?** The brief says that the app "proposes" it, so they
   may. The line is then marked short.
+- **Must every way of sharing coins between short lines be tried?** It isn't. The smallest coin's
+  line chooses first, and a line that's left short then gets to try first. A line is only short if
+  what remains in stock can't make it up, but another split might sometimes have covered more.
+- **Is the money in US dollars?** The app assumes so.
 - **Should the receiver count blind?** They see what was packed, but every count starts blank.
 
 ## Rules that always hold
@@ -30,3 +34,15 @@
 ## Other rules
 - "Smaller" goes by a coin's value, and not by its size or by the value of its roll.
 - Rolls and bundles are never split.
+- Each line gets all that there is of its own kind before any substitution is made. A substitution
+  uses the largest coins that it can, and a short line gets no part of one.
+- What a bag is short of isn't owed. The attendant orders it again.
+- Among stopped machines, and among running ones, the oldest order comes first. A clerk may pack out
+  of turn, and is warned if that passes a stopped machine. Stock isn't held for a waiting order.
+- An empty bag can't be packed. Nor can one whose proposal has changed since the clerk saw it.
+- An order is refused if its machine's open orders have changed since the person looked.
+- An order is worth at most $10,000, and the office holds at most 9,999 of a kind.
+- A count differs if any kind differs, even when the values agree. It doesn't change the stock.
+- Counting a bag doesn't clear its machine's flag. Someone has to say that it's running again.
+- Canceling a packed order puts the whole bag back in the stock, and lists its kinds again.
+- A machine with an open order can't be removed, and nor can a kind that's in stock.

@@ -33,3 +33,14 @@ dialog { text-align: start; white-space: normal }
 
 .one-column { width: 100%; max-width: 38rem; margin-inline: auto }
 .tally { margin-inline-start: .35em; padding: 0 .45em; border-radius: 1em; background: var(--primary); color: var(--primary-foreground); font-size: .85em }
+form > .list, .card > .list { margin: 0 }
+.list > li { align-items: center }
+input.count::placeholder { font-weight: 400; opacity: .6 }
+
+/* A long dialog scrolls under its buttons. */
+dialog form > footer { position: sticky; bottom: 0; background: var(--popover); box-shadow: 0 1.5rem var(--popover) }
+
+@media (max-width: 40rem) {
+  .stats { grid-template-columns: repeat(3, 1fr); gap: .75rem }
+  .stats dd { font-size: 1.25rem }
+}

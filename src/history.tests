@@ -16,7 +16,8 @@ test "the history says how each order went, and can be narrowed" with test_tabs 
     ann.send(Server.receiving.confirm(2, [lot(6, dimes)], ""))
     _ = place_order(cal, 2, [lot(1, quarters)])
 
-    tab = ann.open_tab("/orders")
+    tab = ann.open_tab("/")
+    tab.click("Orders")
     expect column(tab, "All orders", 2) == ["2", "2", "1"]
     expect column(tab, "All orders", 3) == ["Waiting", "Received", "Count differs"]
     expect column(tab, "All orders", 5) == ["$10.00", "$40.00", "$30.00"]

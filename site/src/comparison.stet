@@ -44,7 +44,7 @@ pub view Comparison(ordered: [Lot], packed: [Lot], counted: [Lot]) {
 
 fn columns() -> List<data_table.Column> {
   [
-    data_table.column("name", "Kind", has_data: false),
+    data_table.column("name", "Kind", width: 220, has_data: false),
     data_table.column("ordered", "Ordered", sortable: false),
     data_table.column("packed", "Packed", sortable: false),
     data_table.column("counted", "Counted", sortable: false),

@@ -21,7 +21,9 @@ pub view Layout(children: view()) {
 }
 
 // Goes around the screens that a visitor can reach.
-pub view Doorway(children: view()) in Layout {
+pub view Doorway(children: view()) in Layout { <Entrance>children()</Entrance> }
+
+pub view Entrance(children: view()) {
   <main class="flow narrow doorway">
     <p class="app-name"><Icon name={icons.coins}/>"Change for the Checkouts"</p>
     children()
@@ -48,6 +50,7 @@ pub view Shell(children: view()) in Layout {
           </NavLink>
           <NavLink section="stock" href="/stock"><Icon name={icons.vault}/>"Stock"</NavLink>
         }
+        <NavLink section="orders" href="/orders"><Icon name={icons.receipt_text}/>"Orders"</NavLink>
         if @me.is_manager {
           <NavLink section="people" href="/people"><Icon name={icons.users}/>"People"</NavLink>
         }

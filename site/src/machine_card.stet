@@ -10,7 +10,7 @@ import ./stop_notice { StopNotice }
 pub view Card(card: MachineCard, may_set_up: Bool) {
   var is_flagging = false
 
-  <article class="card machine" class.stopped={card.flag is not none}>
+  <div class="card machine" class.stopped={card.flag is not none}>
     <header>
       <span class="lane-light" aria-hidden="true">"{card.number}"</span>
       <hgroup><h2>"Machine {card.number}"</h2><p>{card.place}</p></hgroup>
@@ -45,7 +45,7 @@ pub view Card(card: MachineCard, may_set_up: Bool) {
     if @is_flagging {
       <FlagDialog number={card.number} on.close={@is_flagging = false}/>
     }
-  </article>
+  </div>
 }
 
 view SetUpMenu(card: MachineCard) {

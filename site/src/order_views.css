@@ -10,4 +10,5 @@
   background: color-mix(in oklab, var(--tone) 10%, var(--card));
 }
 .shortage.short { --tone: var(--destructive) }
-.shortage p { display: grid; flex: 1 1 18rem }
+.shortage p { display: grid; flex: 1 1 18rem; max-width: none; margin: 0 }
+.shortage :global(button) { background: var(--card); box-shadow: 0 0 0 1px var(--border) }

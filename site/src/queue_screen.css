@@ -5,3 +5,4 @@
 .about { display: grid; flex: 1 1 14rem; gap: .15rem; overflow-wrap: anywhere }
 .outlook { display: grid; justify-items: end; margin-inline-start: auto }
 .outlook strong { font-size: 1.2rem }
+.about p { margin: 0 }

@@ -65,7 +65,7 @@ view StockTable(lots: [Lot]) {
     @rows,
     row => words.full_name(row.lot.kind),
     [
-      data_table.column("kind", "Kind", has_data: false),
+      data_table.column("kind", "Kind", width: 240, has_data: false),
       data_table.column("lot.count", "In stock"),
       data_table.column("value", "Value"),
       data_table.actions_column("Actions", width: 210),

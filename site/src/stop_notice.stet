@@ -9,9 +9,9 @@ pub view StopNotice(flag: Flag) {
   <div class="stop-notice">
     <p>
       <strong>
-        if flag.reason.is_blank() { "Stopped" } else { {flag.reason} }
+        if flag.reason.is_blank() { "Stopped" } else { "Stopped: {flag.reason}" }
       </strong>
-      <small>"Flagged by {flag.by.name} " <RelativeTime at={flag.by.at} is_past={true}/></small>
+      <small>"{flag.by.name} · " <RelativeTime at={flag.by.at} is_past={true}/></small>
     </p>
     <button
       class="small"
