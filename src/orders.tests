@@ -95,3 +95,32 @@ test "an order can't be canceled from a screen that's behind, or once it's count
       and e.message == "This bag has already been counted."
   })
 }
+
+test "a count that isn't a whole number stops the order, and isn't just left out" with test_tabs {
+  play(() => {
+    ann = open_store().ann
+    tab = ann.open_tab("/machines/1/order")
+    tab.type("Dimes, $5 roll", "2")
+    tab.type("Quarters, $10 roll", each("2.0", "-1", "10000"))
+    tab.click("Send the order")
+    expect tab.count(css(".field-error")) == 1
+    expect ann.send(Server.orders.one(1)) fails e and e.kind is :not_found
+  })
+}
+
+test "a kind that's removed while someone is ordering it can be taken off their order"
+    with test_tabs {
+  play(() => {
+    Cast { ann, cal, .. } = open_store()
+    tab = ann.open_tab("/machines/1/order")
+    tab.type("Dimes, $5 roll", "2")
+    tab.type("Quarters, $10 roll", "1")
+    cal.send(Server.stock.remove_kind(quarters))
+    wait(15s)
+    tab.click("Send the order")
+    expect tab.is_visible("The cash office doesn't list “Quarters, $10 roll”.")
+    tab.click("Fewer Quarters, $10 roll")
+    tab.click("Send the order")
+    expect ann.send(Server.orders.one(1)).wanted == [lot(2, dimes)]
+  })
+}

@@ -43,12 +43,15 @@ pub view KindLabel(kind: Kind) {
 
 // A row for each kind, to choose how many. `lots` has those that are above zero.
 pub view LotsPicker(kinds: [Kind], edit lots: List<Lot>) {
+  // A kind that's taken off the list after it was chosen keeps its row, so that it can be cleared.
+  live shown = cash.kinds_in(kinds.map(kind => Lot { kind, count: 0 }) + @lots)
+
   fn set(kind: Kind, count: Count) {
     @lots = cash.combined(@lots.filter(lot => lot.kind != kind) + [Lot { kind, count }])
   }
 
   <ul class="list">
-    for kind in kinds key kind.key() {
+    for kind in @shown key kind.key() {
       lot = @lots.first_where(it => it.kind == kind) else Lot { kind, count: 0 }
       <li>
         <KindLabel kind={kind}/>
@@ -71,7 +74,7 @@ view Stepper(label: Str, count: Count, on.set: Count) {
     on.set(next)
   }
 
-  // Anything that isn't a count adds nothing to the total, and the field's limits stop the form.
+  // Anything that isn't a count adds nothing to the total, and the field's pattern stops the form.
   fn enter(text: Str) { on.set(Count.of(text.to_int() else 0) else 0) }
 
   <span class="stepper">
@@ -86,10 +89,10 @@ view Stepper(label: Str, count: Count, on.set: Count) {
       <Icon name={icons.minus}/>
     </button>
     <input
-      type="number"
+      inputmode="numeric"
       class="count"
-      min="0"
-      max="9999"
+      pattern={`[0-9]{0,4}`}
+      title="A whole number, up to 9999"
       placeholder="0"
       data-never-store=""
       aria-label={label}
