@@ -4,7 +4,7 @@ import server/scenarios { TestClient, anonymous }
 import server/two_worlds
 import ../share/cash { dimes }
 import ./account { joined, signed_in }
-import ./cast { pack_call, place_order }
+import ./cast { Cast, open_store, pack_call, place_order }
 import ./main { play }
 import ./people { invited }
 import ./substitution { lot }
@@ -31,6 +31,20 @@ test "only a manager can tell what a member's email address is" with scenarios {
       outsiders: [bo, anonymous()],
       () => admin.post_call(Server.people.invite("Ann", "ann@example.com", :attendant)),
       () => admin.post_call(Server.people.invite("Ann", "amy@example.com", :attendant)),
+    )
+  })
+}
+
+test "an attendant can't tell how much cash has been delivered" with scenarios {
+  set_time_limit(5m)
+  two_worlds.run(play, worlds => {
+    Cast { ann, cal, .. } = open_store()
+    _ = place_order(ann, 1, [lot(5, dimes)])
+    _ = worlds.secretly_either(
+      owner: cal,
+      outsiders: [ann, anonymous()],
+      () => cal.post_call(Server.stock.take_delivery([lot(1, dimes)], "")),
+      () => cal.post_call(Server.stock.take_delivery([lot(900, dimes)], "")),
     )
   })
 }

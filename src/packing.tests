@@ -1,10 +1,11 @@
 import tasks
 import test_tabs { css }
-import server/scenarios { becomes_true }
+import server/scenarios { becomes_true, wait }
 import ../share/cash { dimes, nickels, ones, pennies, quarters }
 import ./cast { Cast, in_stock, open_store, pack_call, place_order }
 import ./main { play }
 import ./substitution { lot }
+import ./stock
 
 with scenarios
 
@@ -93,5 +94,33 @@ test "a bag leaves the stock once, even if the server crashes or its disk fails"
     same_call.send(call)
     expect in_stock(cal) == [lot(7, dimes)]
     expect ann.send(Server.orders.one(1)).summary.status is :packed
+  })
+}
+
+test "a clerk is stopped once if the list changes while they fill the bag" with test_tabs {
+  play(() => {
+    Cast { ann, cal, manager } = open_store([lot(9, dimes)])
+    _ = place_order(ann, 1, [lot(1, quarters)])
+    tab = cal.open_tab("/orders/1")
+    expect tab.texts(css(".tally, .times")) == ["1", "× 2"]
+    manager.send(Server.stock.take_delivery([lot(1, quarters)], ""))
+    wait(15s)
+    tab.click("The bag is packed")
+    expect tab.has_text(css("body"), "has changed since") and tab.texts(css(".times")) == ["× 1"]
+    tab.click("The bag is packed")
+    expect in_stock(cal) == [lot(9, dimes)] and tab.count(css(".tally")) == 0
+  })
+}
+
+test "the queue mentions a stopped machine until change is ordered for it" with test_tabs {
+  play(() => {
+    Cast { ann, cal, .. } = open_store()
+    ann.send(Server.machines.flag_stopped(2, ""))
+    tab = cal.open_tab("/queue")
+    expect tab.texts(css(".alert")) == ["Machine 2 has stopped, and has no change on order."]
+    _ = place_order(ann, 2, [lot(1, dimes), lot(2, ones)])
+    expect becomes_true(15s, () => tab.is_visible("1 roll of dimes, 2 bundles of $1 bills"))
+    expect tab.count(css(".alert")) == 0
+    expect ann.open_tab("/queue").is_visible("That's only for the cash office.")
   })
 }
