@@ -11,7 +11,7 @@ That account is the first manager. Sign in, add the machines under Checkouts, li
 
 ## What's proved, and what's tested
 **Proved**
-- A substitution has exactly the missing value, and only smaller coins from the stock that the search was given. A line that isn't marked short is worth exactly what it asks for.
+- Any substitution that the search returns has exactly the missing value, and only kinds of smaller coin that it was told are in stock. It gives up if its total isn't exact, so that it finds one is only tested.
 - No mutation lets the account that packed a bag confirm it, or lets its packer or its counter sign off a difference.
 - No mutation deletes an order, or changes what was ordered, packed or counted.
 - No mutation saves an order's step or a machine's flag in someone else's name.
@@ -19,6 +19,7 @@ That account is the first manager. Sign in, add the machines under Checkouts, li
 - Sorting the queue or the machines puts the stopped ones first, and loses none. Finding which have stopped is only tested.
 
 **Checked on every change, and tested, but not proved**
+- A line that isn't marked short is worth exactly what it asks for. Its type checks the substitutes whenever a line is made.
 - Only the cash office packs. Packing takes just the bag's contents out of the stock, and canceling puts them back.
 - The stock is never negative, and is the sum of its log, which is only added to.
 
