@@ -2,7 +2,7 @@ import tasks
 import test_tabs { css }
 import server/scenarios { kill, start }
 import ../share/cash { dimes, nickels, quarters }
-import ./cast { Cast, column, in_stock, place_order, store_with_a_bag }
+import ./cast { Cast, column, in_stock, pack_call, place_order, store_with_a_bag }
 import ./main { play }
 import ./people { invited }
 import ./substitution { lot }
@@ -116,5 +116,18 @@ test "a difference is signed off by a third person, and both figures stay" with 
     tab.click("Sign off")
     expect tab.is_visible("Signed off by Manager")
     expect tab.texts(css(".stats dd")) == ["$30.00", "$35.00", "+$5.00"]
+  })
+}
+
+test "a short bag is counted against what was packed, and not what was ordered" with test_tabs {
+  play(() => {
+    Cast { ann, cal, .. } = store_with_a_bag()
+    cal.send(pack_call(cal, place_order(ann, 2, [lot(8, dimes)])))
+    tab = ann.open_tab("/orders/2")
+    expect tab.is_visible("Missing 2 rolls of dimes, of 8 ordered") and tab.is_visible("6 packed")
+    tab.type("Dimes, $5 roll", "6")
+    tab.click("Confirm my count")
+    expect tab.is_visible("Dimes: short by $10.00")
+    expect tab.texts(css(".stats dd")) == ["$30.00", "$30.00", "$0.00"]
   })
 }
