@@ -1,5 +1,5 @@
 // What goes in a bag for each line of an order.
-import ./cash { Count, Lot }
+import ./cash { Count, Kind, Lot }
 
 // `given` counts the kind that was asked for. Any substitutes are smaller coins, and are worth
 // exactly the rest. A Line that breaks this can't be made, saved or read from a request.
@@ -37,8 +37,19 @@ pub fn short_by(lines: [Line]) -> Int {
   lines.sum(line => if line.outcome() is :short { line.missing().value() } else { 0 })
 }
 
+// What the claims mean by how many of a kind a bag has, whether they were ordered or stand in.
+pub spec fn number_in(lines: [Line], kind: Kind) -> Int {
+  lines.sum(line => line.own(kind) + cash.number_in(line.substitutes, kind))
+}
+
+pub spec fn Line.own(self, kind: Kind) -> Int {
+  if @wanted.kind == kind { Int(@given) } else { 0 }
+}
+
 // Everything in the bag, with one lot for each kind.
 pub fn contents(lines: [Line]) -> List<Lot> {
+  claim every kind: Kind { cash.number_in(result, kind) == number_in(lines, kind) }
+
   var lots = List<Lot>()
   for line in lines {
     lots.push(Lot { kind: line.wanted.kind, count: line.given })

@@ -35,16 +35,64 @@ pub fn total(lots: [Lot]) -> Int {
   lots.sum(lot => lot.value())
 }
 
+// What the claims mean by how many rolls or bundles of a kind there are.
+pub spec fn number_in(lots: [Lot], kind: Kind) -> Int {
+  lots.sum(lot => if lot.kind == kind { Int(lot.count) } else { 0 })
+}
+
+pub spec fn same_cash(these: [Lot], those: [Lot]) -> Bool {
+  every kind: Kind { number_in(these, kind) == number_in(those, kind) }
+}
+
+pub spec fn has_each_kind_once(lots: [Lot]) -> Bool { lots.all_distinct(lot => lot.kind) }
+
+// If no kind comes twice, the number of a kind is just what its own lot says.
+pub proof fn number_is_own_count(lots: [Lot]) {
+  require has_each_kind_once(lots)
+
+  claim every lot in lots { number_in(lots, lot.kind) == lot.count }
+
+  if lots.size > 0 { number_is_own_count(lots[..lots.size - 1]) }
+}
+
 pub fn count_of(lots: [Lot], kind: Kind) -> Int {
+  claim result == number_in(lots, kind)
+
   lots.sum(lot => if lot.kind == kind { Int(lot.count) } else { 0 })
 }
 
 // Returns the same cash as one lot of each kind, in a till's order and with none that's empty.
 pub fn combined(lots: [Lot]) -> List<Lot> {
+  claim has_each_kind_once(result)
+  claim same_cash(result, lots) by {
+    number_is_own_count(result)
+    prove every kind: Kind {
+      if result.any(lot => lot.kind == kind) { number_in(result, kind) == number_in(lots, kind) }
+    }
+
+    prove every lot in lots {
+      lot.count == 0 or result.any(merged => merged.kind == lot.kind)
+    }
+
+    prove every kind: Kind {
+      if not result.any(lot => lot.kind == kind) {
+        number_in(result, kind) == 0 and number_in(lots, kind) == 0
+      }
+    }
+  }
+
+  claim every lot in result { lot.count > 0 }
+
   kinds_in(lots.filter(lot => lot.count > 0)).map(kind => Lot { kind, count: count_of(lots, kind) })
 }
 
 pub fn kinds_in(lots: [Lot]) -> List<Kind> {
+  claim result.all_distinct(kind => kind)
+  claim every lot in lots { result.has(lot.kind) }
+  claim every kind in result {
+    any lot in lots { lot.kind == kind }
+  }
+
   Map.of(lots, lot => (lot.kind, true)).keys().sorted_by(kind => kind.key())
 }
 

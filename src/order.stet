@@ -1,7 +1,7 @@
 // An order for change, as it's saved. Each step adds a part to it, and none changes an earlier one.
 import server/store
 import ../share/bag { Line }
-import ../share/cash { Lot }
+import ../share/cash { Kind, Lot }
 import ./stamp { Note, Stamp }
 
 pub data Request { machine: Int, lots: List<Lot>, note: Note, stamp: Stamp }
@@ -20,6 +20,13 @@ pub data Order {
 pub type Status = waiting | packed | received | differs | signed_off | canceled
 
 pub fn Order.status(self) -> Status {
+  // A count that's wrong in any kind is never shown as a match.
+  claim if result is :received {
+    @bag is some(packed) and @receipt is some(receipt) and every kind: Kind {
+      cash.number_in(receipt.counted, kind) == bag.number_in(packed.lines, kind)
+    }
+  }
+
   if @cancellation is not none { return :canceled }
   packed = @bag else return :waiting
   receipt = @receipt else return :packed

@@ -40,6 +40,14 @@ export mutation place(
   lots: List<Lot>,
   note: Note,
 ) -> Int {
+  // The order is a new one, and asks for just what was entered.
+  claim if succeeds {
+    (old db).orders.row(result) is none
+      and db.orders.row(result)?.request is some(request)
+      and request.machine == machine
+      and cash.same_cash(request.lots, lots)
+  }
+
   _ = access.machine(db, user, machine)
   on_order.check_unchanged(
     access.open_orders_for(db, user, machine).map(((number, _)) => number),
@@ -119,6 +127,14 @@ pub data Details {
 }
 
 export query one(user: User, db: State, number: Int) -> Details {
+  // The page is sent each figure as it was saved, with the count beside what was packed.
+  claim if succeeds {
+    db.orders.row(number) is some(saved)
+      and result.wanted == saved.request.lots
+      and result.lines == saved.bag?.lines
+      and result.counted == saved.receipt?.counted
+  }
+
   order = access.order(db, user, number)
   Details {
     summary: summary(db, number, order),

@@ -20,6 +20,11 @@ export mutation confirm(
   counted: List<Lot>,
   note: Note,
 ) {
+  // What's saved as the count is what was entered, whatever was packed.
+  claim if succeeds {
+    db.orders.row(number)?.receipt is some(receipt) and cash.same_cash(receipt.counted, counted)
+  }
+
   var order = access.order_for(db, user, number, :count)
   packed = order.bag else panic("only a packed order can be counted")
   check_count(db, bag.contents(packed.lines), counted)
