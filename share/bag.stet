@@ -14,6 +14,10 @@ pub proof fn substitutes_are_smaller_coins(line: Line) {
   claim every lot in line.substitutes { lot.kind.can_replace(line.wanted.kind) }
 }
 
+pub proof fn is_never_worth_more_than_ordered(line: Line) {
+  claim line.worth() <= line.wanted.kind.value * line.wanted.count
+}
+
 pub type Outcome = in_full | made_up | short
 
 pub fn Line.missing(self) -> Lot { Lot { kind: @wanted.kind, count: @wanted.count - @given } }

@@ -88,6 +88,7 @@ pub fn combined(lots: [Lot]) -> List<Lot> {
 
 pub fn kinds_in(lots: [Lot]) -> List<Kind> {
   claim result.all_distinct(kind => kind)
+  claim result.size <= lots.size and (result.size == lots.size) == has_each_kind_once(lots)
   claim every lot in lots { result.has(lot.kind) }
   claim every kind in result {
     any lot in lots { lot.kind == kind }
@@ -96,7 +97,11 @@ pub fn kinds_in(lots: [Lot]) -> List<Kind> {
   Map.of(lots, lot => (lot.kind, true)).keys().sorted_by(kind => kind.key())
 }
 
-pub fn has_repeats(lots: [Lot]) -> Bool { kinds_in(lots).size < lots.size }
+pub fn has_repeats(lots: [Lot]) -> Bool {
+  claim result != has_each_kind_once(lots)
+
+  kinds_in(lots).size < lots.size
+}
 
 // ## What banks in the United States supply
 

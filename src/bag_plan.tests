@@ -30,6 +30,10 @@ test "a line gives up its first choice if that lets another be made up too" {
   expect lines[1].substitutes == [lot(1, dimes), lot(10, nickels)]
 }
 
+test "with nothing in stock, every line is short" {
+  expect plan([lot(2, dimes)], []) == [Line { wanted: lot(2, dimes), given: 0 }]
+}
+
 type Few = Int where 0 <= it <= 4
 type Many = Int where 0 <= it <= 30
 
@@ -38,10 +42,36 @@ const kinds = [pennies, nickels, dimes, quarters, dollar_coins, ones]
 test "a bag fits the stock, and a line is only short if what's left can't make it up" (
   ordered: [Few; 6],
   held: [Many; 6],
+  turned_down: [Bool; 6],
 ) {
   wanted = cash.combined(List.filled_by(6, i => lot(ordered[i], kinds[i])))
   stock = List.filled_by(6, i => lot(held[i], kinds[i]))
-  lines = plan(wanted, stock)
+  declined = List.filled_by(6, i => i).filter(i => turned_down[i]).map(i => kinds[i])
+  check_plan(wanted, stock, [])
+  check_plan(wanted, stock, declined)
+}
+
+// Two sizes of roll have the same coin, and nothing is in a till's order.
+const odd_kinds = [
+  quarters,
+  Kind { form: :roll, face: 10, value: 250 },
+  dollar_coins,
+  Kind { form: :roll, face: 1, value: 49 },
+  dimes,
+]
+
+test "so it does when coins tie, and neither list is sorted" (
+  ordered: [Few; 5],
+  held: [Many; 5],
+  declined: Few,
+) {
+  wanted = List.filled_by(5, i => lot(ordered[i], odd_kinds[i])).filter(it => it.count > 0)
+  stock = List.filled_by(5, i => lot(held[i], odd_kinds[i])).reversed()
+  check_plan(wanted, stock, [odd_kinds[declined]])
+}
+
+fn check_plan(wanted: [Lot], stock: [Lot], declined: [Kind]) {
+  lines = plan(wanted, stock, declined: declined)
   packed = bag.contents(lines)
 
   expect lines.map(line => line.wanted) == wanted
@@ -50,6 +80,12 @@ test "a bag fits the stock, and a line is only short if what's left can't make i
   left = without(stock, packed)
   for line in lines.filter(it => it.outcome() is :short) {
     expect cash.count_of(left, line.wanted.kind) == 0
+    if declined.has(line.wanted.kind) { continue }
     expect substitution.find(line.wanted.kind, line.missing().value(), left) is none
+  }
+
+  for line in lines {
+    expect line.given == min(line.wanted.count, cash.count_of(stock, line.wanted.kind))
+    expect line.substitutes.is_empty() or not declined.has(line.wanted.kind)
   }
 }

@@ -1,5 +1,5 @@
 // Finds smaller coins that are worth exactly what's missing.
-import ../share/cash { Cents, Kind, Lot, total, worth }
+import ../share/cash { Cents, Kind, Lot, number_in, total, worth }
 
 // Returns rolls from `stock` that make up `amount` of the `missing` kind, or none if no choice of
 // them does. It uses as many of the largest coins as it can.
@@ -13,6 +13,10 @@ pub fn find(missing: Kind, amount: Cents, stock: [Lot]) -> List<Lot>? {
     every lot in lots {
       any held in stock { held.kind == lot.kind and 0 < lot.count <= held.count }
     }
+  }
+
+  claim if result is some(lots) {
+    every kind: Kind { number_in(lots, kind) <= number_in(stock, kind) }
   }
 
   smaller = stock.filter(lot => lot.count > 0 and lot.kind.can_replace(missing))
@@ -29,11 +33,18 @@ fn pay(amount: Cents, supply: [Lot]) -> List<Lot>? {
     }
   }
 
+  claim if result is some(lots) {
+    every kind: Kind { number_in(lots, kind) <= number_in(supply, kind) }
+  }
+
   if total(supply) < amount { return none }
   sums = Sums(amount, supply)
   var lots = List<Lot>(), owed: Int = amount
   for i, Lot { kind, count: in_stock } in supply {
     invariant owed >= 0 and worth(lots) + owed == amount
+    invariant every any_kind: Kind {
+      number_in(lots, any_kind) <= number_in(supply[..i], any_kind)
+    }
 
     var count: Int = min(in_stock, owed / kind.value)
     while count > 0 and not sums.can_pay(i + 1, owed - count * kind.value) { count -= 1 }
