@@ -55,9 +55,26 @@ pub type Step = pack | count | sign_off | cancel
 
 // Returns the order if `user` may take this step now. Otherwise the page shows why they may not.
 pub fn order_for(db: State, user: User, number: Int, step: Step) -> Order {
+  // A step is refused just when NOTES.md says so.
+  claim if db.orders.row(number) is some(found) and found.status() returns status {
+    succeeds == may_take(user, found, status, step)
+  }
+
   saved = order(db, user, number)
   if refusal(user, saved, step) is some(reason) { fail calls.forbidden(reason) }
   saved
+}
+
+pub spec fn may_take(user: User, saved: Order, status: Status, step: Step) -> Bool {
+  is_office = user.role >= Role.clerk.rank()
+  (packer, counter) = (saved.bag?.stamp.by, saved.receipt?.stamp.by)
+  is_own_and_waiting = status is :waiting and saved.request.stamp.by == user.id
+  match step {
+    :pack => status is :waiting and is_office
+    :count => status is :packed and packer != user.id
+    :sign_off => status is :differs and is_office and packer != user.id and counter != user.id
+    :cancel => saved.is_open() and (is_office or is_own_and_waiting)
+  }
 }
 
 // The page offers just these.

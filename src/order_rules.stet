@@ -34,6 +34,23 @@ pub fn has_third_signer(order: Order) -> Bool {
   order.receipt is some(receipt) and receipt.stamp.by != signer and order.bag?.stamp.by != signer
 }
 
+// An order begins with no steps, and then takes one at a time.
+pub fn is_in_sequence(was: Order?, now: Order) -> Bool {
+  earlier = was else return now == Order { request: now.request }
+  is_cancellation = now == Order { ..earlier, cancellation: now.cancellation }
+  match earlier.status() {
+    :waiting => is_cancellation or now == Order { ..earlier, bag: now.bag }
+    :packed => is_cancellation or now == Order { ..earlier, receipt: now.receipt }
+    :differs => now == Order { ..earlier, sign_off: now.sign_off }
+    :received | :signed_off | :canceled => now == earlier
+  }
+}
+
+// All that someone outside the cash office may cancel.
+pub fn is_own_and_unpacked(order: Order, user_id: Str) -> Bool {
+  order.request.stamp.by == user_id and order.bag is none
+}
+
 // For each kind in the bag, the stock loses what the bag gains, and gains what it loses.
 pub fn keeps_cash(was: Order?, now: Order?, stock_change: fn(Kind) -> Int) -> Bool {
   (earlier, later) = (cash_out(was), cash_out(now))

@@ -111,7 +111,43 @@ pub State is saved_state.Stored {
     proved require kept_three_people
 
     same_bags = orders.all_changes(before.orders, (_, was, now) => was?.bag == now?.bag)
-    tx.guard_rule("only the cash office packs bags", same_bags or is_in_office)
+    kept_packers = tx.keeps_rule("only the cash office packs bags", same_bags or is_in_office)
+    proved require kept_packers
+
+    same_sign_offs =
+      orders.all_changes(before.orders, (_, was, now) => was?.sign_off == now?.sign_off)
+    kept_signers = tx.keeps_rule("only the cash office signs off", same_sign_offs or is_in_office)
+    proved require kept_signers
+
+    cancels_own = orders.all_changes(before.orders, (_, was, now) => {
+      was?.cancellation == now?.cancellation
+        or (was is some(earlier) and order_rules.is_own_and_unpacked(earlier, own_stamp.by))
+    })
+
+    kept_cancelers = tx.keeps_rule(
+      "an attendant cancels only their own order, before it's packed",
+      cancels_own or is_in_office,
+    )
+    proved require kept_cancelers
+
+    // These two say what would do harm, and don't rest on `Order.status` as the sequence does.
+    stays_canceled = orders.all_old_rows(before.orders, order => order.cancellation is none)
+    kept_canceled = tx.keeps_rule("nothing more is done with a canceled order", stays_canceled)
+    proved require kept_canceled
+
+    stays_delivered = orders.all_changes(before.orders, (_, _, now) => {
+      now?.receipt is none or now?.cancellation is none
+    })
+
+    kept_delivered = tx.keeps_rule("a counted bag is never canceled", stays_delivered)
+    proved require kept_delivered
+
+    is_in_sequence = orders.all_changes(before.orders, (_, was, now) => {
+      now is some(later) and order_rules.is_in_sequence(was, later)
+    })
+
+    kept_sequence = tx.keeps_rule("an order's steps are taken in sequence", is_in_sequence)
+    proved require kept_sequence
 
     comes_from_stock = orders.all_changes(before.orders, (_, was, now) => {
       order_rules.keeps_cash(was, now, kind => {
@@ -123,6 +159,14 @@ pub State is saved_state.Stored {
   }
 
   fn invariants(before: State, after: State, edit checks: saved_state.Checks) {
+    is_as_ordered = after.orders.all_new_values(
+      before.orders,
+      order => (order.request.lots, order.bag),
+      ((wanted, packed)) => packed is none or packed?.lines.map(line => line.wanted) == wanted,
+    )
+    kept_lines = checks.keeps_rule("a bag has just the lines that were ordered", is_as_ordered)
+    proved require kept_lines
+
     reader = private_rows.read_as(safe.office)
     adds_up = after.stock_log.totals_match(
       before.stock_log,

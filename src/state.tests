@@ -41,8 +41,13 @@ fn remark_by(user_id: Str) -> Remark { Remark { note: "", stamp: stamp_of(user_i
 // Returns the name of the rule that refuses this edit of the sample, or "" if none does.
 fn broken_by(user_id: Str, role: Role, make_edit: fn(edit State)) -> Text {
   before = sample_state()
-  var after = copy before, tx = saved_state.fake_tx(user_id, Moment.epoch(), role.rank())
+  var after = copy before
   make_edit(edit after)
+  broken_between(before, after, user_id, role)
+}
+
+fn broken_between(before: State, after: State, user_id: Str, role: Role) -> Text {
+  var tx = saved_state.fake_tx(user_id, Moment.epoch(), role.rank())
   saved_state.run_rules(before, after, edit tx)
   if tx.broken_rule is some(rule) { "{rule.text()}" } else { "" }
 }
@@ -162,4 +167,95 @@ test "a third person signs off a difference" {
 test "a canceled bag has to go back in the stock" {
   expect broken_in_order(2, "cal", :clerk, order => { order.cancellation = remark_by("cal") })
     == "what's in a bag has come out of the stock"
+}
+
+// ## An order's sequence, and who takes each step
+
+// Like `broken_by`, for a change of one order from `was` to `now`. The stock follows its bag.
+fn broken_by_step(was: Order?, now: Order, user_id: Str, role: Role) -> Text {
+  var before = State {}
+  deliver_dimes(edit before, "cal")
+  if was is some(earlier) { before.orders.insert(1, earlier) }
+  var after = copy before
+  after.orders.put(1, now)
+  change = dimes_out(was) - dimes_out(now)
+  if change != 0 {
+    cause: safe.Cause = if change < 0 { :packed(1) } else { :put_back(1) }
+    safe.move(
+      edit after,
+      private_rows.read_as(safe.office),
+      dimes,
+      change,
+      cause,
+      stamp_of(user_id),
+    )
+  }
+
+  broken_between(before, after, user_id, role)
+}
+
+fn dimes_out(order: Order?) -> Int {
+  if order?.cancellation is not none { return 0 }
+  order?.bag?.lines.sum(line => Int(line.given)) else 0
+}
+
+fn packed_order() -> Order { Order { ..order_by("ann"), bag: bag_by("cal", 2) } }
+
+fn counted_order(count: Count) -> Order {
+  Order { ..packed_order(), receipt: count_by("ann", count) }
+}
+
+fn canceling(order: Order, user_id: Str, role: Role) -> Text {
+  broken_by_step(order, Order { ..order, cancellation: remark_by(user_id) }, user_id, role)
+}
+
+fn signing_off(order: Order, user_id: Str, role: Role) -> Text {
+  broken_by_step(order, Order { ..order, sign_off: remark_by(user_id) }, user_id, role)
+}
+
+test "an attendant cancels only their own order, before it's packed" {
+  rule = "an attendant cancels only their own order, before it's packed"
+  expect canceling(order_by("ann"), "ann", :attendant) == ""
+  expect canceling(each(order_by("ann"), packed_order()), "di", :clerk) == ""
+  expect canceling(order_by("ann"), "bo", :attendant) == rule
+  expect broken_in_order(2, "ann", :attendant, order => { order.cancellation = remark_by("ann") })
+    == rule
+}
+
+test "only the cash office signs off" {
+  expect signing_off(counted_order(1), "di", :clerk) == ""
+  expect signing_off(counted_order(1), "di", :attendant) == "only the cash office signs off"
+}
+
+test "a counted bag is never canceled" {
+  expect canceling(counted_order(each(1, 2)), "max", :manager) == "a counted bag is never canceled"
+}
+
+test "nothing more is done with a canceled order" {
+  rule = "nothing more is done with a canceled order"
+  unpacked = Order { ..order_by("ann"), cancellation: remark_by("ann") }
+  expect broken_by_step(unpacked, Order { ..unpacked, bag: bag_by("cal", 2) }, "cal", :clerk)
+    == rule
+  put_back = Order { ..packed_order(), cancellation: remark_by("cal") }
+  counted = Order { ..put_back, receipt: count_by("ann", 2) }
+  expect broken_by_step(put_back, counted, "ann", :attendant) == rule
+}
+
+test "an order's steps are taken in sequence" {
+  rule = "an order's steps are taken in sequence"
+  expect broken_by_step(none, order_by("cal"), "cal", :clerk) == ""
+  expect broken_by_step(none, Order { ..order_by("cal"), bag: bag_by("cal", 2) }, "cal", :clerk)
+    == rule
+  two_steps = Order { ..packed_order(), cancellation: remark_by("cal") }
+  expect broken_by_step(order_by("ann"), two_steps, "cal", :clerk) == rule
+  expect signing_off(counted_order(2), "max", :manager) == rule  // It has no difference.
+}
+
+test "a bag has just the lines that were ordered" {
+  right = Line { wanted: lot(2, dimes), given: 2 }
+  expect broken_by_step(order_by("ann"), packed_order(), "cal", :clerk) == ""
+  lines = each<List<Line>>([], [right, right], [Line { ..right, wanted: lot(3, dimes) }])
+  packed = Order { ..order_by("ann"), bag: Bag { lines, stamp: stamp_of("cal") } }
+  expect broken_by_step(order_by("ann"), packed, "cal", :clerk)
+    == "a bag has just the lines that were ordered"
 }
