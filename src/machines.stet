@@ -13,7 +13,13 @@ pub data Flag { machine: Int, by: Signature, reason: Text }
 // `orders` has those that are still to be packed or counted.
 pub data MachineCard { key number: Int, place: Place, flag: Flag?, orders: List<Summary> }
 
+pub spec fn has_stopped(db: State, number: Int) -> Bool {
+  db.machines.row(number)?.stop is not none
+}
+
 pub fn flag_of(db: State, number: Int) -> Flag? {
+  claim (result is not none) == has_stopped(db, number)
+
   stop = try db.machines.get(number)?.stop
   Flag { machine: number, by: account.signature(db, stop.stamp), reason: stop.reason }
 }
@@ -25,6 +31,16 @@ pub fn card_for(db: State, user: User, number: Int, saved: Machine) -> MachineCa
 }
 
 export query list(user: User, db: State) -> List<MachineCard> {
+  claim succeeds and every number: Int {
+    (db.machines.row(number) is not none) == result.any(card => card.number == number)
+  }
+
+  claim succeeds
+    and every card in result { (card.flag is not none) == has_stopped(db, card.number) }
+  claim succeeds and every i in 1..result.size {
+    if has_stopped(db, result[i].number) { has_stopped(db, result[i - 1].number) }
+  }
+
   cards = access.machines(db, user).map(((number, saved)) => card_for(db, user, number, saved))
   stopped_first(cards)
 }

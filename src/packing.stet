@@ -16,6 +16,21 @@ import ./state { State }
 pub data Waiting { summary: Summary, flag: Flag?, wanted: List<Lot>, note: Text, outlook: Outcome }
 
 export query queue(user: User, db: State) -> List<Waiting> {
+  // It has the orders that are waiting, and no others.
+  claim if succeeds {
+    every number: Int {
+      is_waiting(db, number) == result.any(entry => entry.summary.number == number)
+    }
+  }
+
+  claim if succeeds {
+    every later in 0..result.size {
+      every earlier in 0..later {
+        goes_before(db, result[earlier].summary.number, result[later].summary.number)
+      }
+    }
+  }
+
   stock = safe.contents(db, access.office(user))
   waiting = access.orders_that_are(db, user, :waiting).map(((number, order)) => Waiting {
     summary: orders.summary(db, number, order),
@@ -26,6 +41,19 @@ export query queue(user: User, db: State) -> List<Waiting> {
   })
 
   most_urgent_first(waiting)
+}
+
+spec fn is_waiting(db: State, number: Int) -> Bool {
+  db.orders.row(number) is some(order) and order.bag is none and order.cancellation is none
+}
+
+// Stopped machines come first, and then the older order, which has the lower number.
+spec fn goes_before(db: State, first: Int, second: Int) -> Bool {
+  if is_urgent(db, first) == is_urgent(db, second) { first < second } else { is_urgent(db, first) }
+}
+
+spec fn is_urgent(db: State, number: Int) -> Bool {
+  db.orders.row(number) is some(order) and machines.has_stopped(db, order.request.machine)
 }
 
 fn most_urgent_first(waiting: [Waiting]) -> List<Waiting> {

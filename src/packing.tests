@@ -38,6 +38,17 @@ test "an order moves to the front when its machine stops" with test_tabs {
   })
 }
 
+test "among stopped machines the oldest order is first, whichever stopped first" with test_tabs {
+  play(() => {
+    Cast { ann, cal, .. } = open_store()
+    for machine in [1, 3, 2, 1, 3] { _ = place_order(ann, machine, [lot(1, dimes)]) }
+    for machine in [2, 3] { ann.send(Server.machines.flag_stopped(machine, "")) }
+    expect cal.send(Server.packing.queue()).map(entry => entry.summary.number) == [2, 3, 5, 1, 4]
+    expect cal.open_tab("/queue").texts(css(".entry h2"))
+      == ["Machine 3", "Machine 2", "Machine 3", "Machine 1", "Machine 1"]
+  })
+}
+
 test "a clerk is shown each shortage, can decline a substitution, and packs the bag"
     with test_tabs {
   play(() => {

@@ -89,6 +89,14 @@ pub State is saved_state.Stored {
       tx.keeps_rule("what was ordered, packed or counted never changes", is_only_added_to)
     proved require kept_steps
 
+    // So the lower of two numbers is the older order.
+    is_numbered = orders.all_changes(before.orders, (number, was, _) => {
+      was is not none or before.orders.size() < number <= orders.size()
+    })
+
+    kept_numbers = tx.keeps_rule("a new order gets the next number", is_numbered)
+    proved require kept_numbers
+
     is_stamped = orders.all_changes(before.orders, (_, was, now) => {
       now is some(later) and order_rules.is_stamped(was, later, own_stamp)
     })

@@ -117,6 +117,12 @@ test "what was ordered, packed or counted never changes" {
     == rule
 }
 
+test "a new order gets the next number" {
+  number = each(0, 4, 5)
+  expect broken_by("ann", :attendant, db => db.orders.put(number, order_by("ann")))
+    == if number == 4 { "" } else { "a new order gets the next number" }
+}
+
 test "nobody takes a step in someone else's name" {
   rule = "nobody takes a step in someone else's name"
   expect broken_by("max", :manager, db => db.orders.put(4, order_by("ann"))) == rule
