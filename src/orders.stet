@@ -73,12 +73,14 @@ export mutation cancel(user: User, edit db: State, edit tx: Tx, seen: Seen<Summa
   var order = access.order_for(db, user, number, :cancel)
   seen.check_unchanged(summary(db, number, order))
   if order.bag is some(packed) {
-    reader = access.office(user)
-    for lot in bag.contents(packed.lines) {
-      // Its kind may have run out and been taken off the list meanwhile.
+    (reader, contents) = (access.office(user), bag.contents(packed.lines))
+
+    // A kind may have run out and been taken off the list meanwhile.
+    for lot in contents {
       db.kinds.put(lot.kind.key(), safe.Listing { kind: lot.kind })
-      safe.move(edit db, reader, lot.kind, lot.count, :put_back(number), Stamp(tx))
     }
+
+    safe.move_lots(edit db, reader, contents, :put_back(number), Stamp(tx))
   }
 
   order.cancellation = Remark { note, stamp: Stamp(tx) }

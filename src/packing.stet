@@ -86,9 +86,7 @@ export mutation pack(user: User, edit db: State, edit tx: Tx, seen: Seen<Proposa
 
   contents = bag.contents(planned.lines)
   if contents.is_empty() { fail calls.invalid("There's nothing to put in this bag.") }
-  for lot in contents {
-    safe.move(edit db, reader, lot.kind, -lot.count, :packed(number), Stamp(tx))
-  }
+  safe.move_lots(edit db, reader, contents, :packed(number), Stamp(tx))
 
   order.bag = Bag { lines: planned.lines, stamp: Stamp(tx) }
   db.orders.put(number, order)

@@ -2,7 +2,7 @@
 // either takes the Reader that `access.office` gives.
 import calls
 import server/private_rows { Private, Reader }
-import ../share/cash { Count, Kind, Lot }
+import ../share/cash { Count, Kind, KindKey, Lot }
 import ../share/words
 import ./stamp { Note, Stamp }
 import ./state { State }
@@ -25,7 +25,15 @@ pub data Movement {
   note: Note,
 }
 
+// What the claims mean by how many the office holds of the kind with this key.
+pub spec fn held(db: State, reader: Reader, key: KindKey) -> Int {
+  row = db.stock.row(key) else return 0
+  row.read(reader) else 0
+}
+
 pub fn on_hand(db: State, reader: Reader, kind: Kind) -> Count {
+  claim result == held(db, reader, kind.key())
+
   row = db.stock.get(kind.key()) else return 0
   row.read(reader) else panic("the office owns all of the stock")
 }
@@ -52,4 +60,61 @@ pub fn move(
   db.stock.put(kind.key(), Private(office, left))
   movement = Movement { kind, change, left, cause, stamp, note }
   db.stock_log.insert(db.stock_log.size() + 1, Private(office, movement))
+}
+
+// Moves each of the lots, which go out if they're being packed and otherwise come in.
+pub fn move_lots(
+  edit db: State,
+  reader: Reader,
+  lots: [Lot],
+  cause: Cause,
+  stamp: Stamp,
+  note: Note = "",
+) {
+  proved require reader.owner == office
+
+  spec direction = if cause is :packed(_) { -1 } else { 1 }
+  claim if succeeds { has_moved(db, old db, reader, lots, direction) }
+  claim if succeeds { log_only_grew(db, old db, reader, stamp) }
+  claim if succeeds { log_explains_stock(db, old db, reader) }
+
+  for done, lot in lots {
+    invariant has_moved(db, old db, reader, lots[..done], direction)
+    invariant log_only_grew(db, old db, reader, stamp)
+    invariant log_explains_stock(db, old db, reader)
+
+    change: Change = if cause is :packed(_) { -lot.count } else { lot.count }
+    move(edit db, reader, lot.kind, change, cause, stamp, note: note)
+  }
+}
+
+// The stock of every kind has changed by just these lots, in this direction.
+pub spec fn has_moved(db: State, was: State, reader: Reader, lots: [Lot], direction: Int) -> Bool {
+  every kind: Kind {
+    held(db, reader, kind.key())
+      == held(was, reader, kind.key()) + direction * cash.number_in(lots, kind)
+  }
+}
+
+// Every row of the log is as it was, apart from new ones that have this stamp.
+pub spec fn log_only_grew(db: State, was: State, reader: Reader, stamp: Stamp) -> Bool {
+  db.stock_log.has_same_origin(was.stock_log) and every id: Int {
+    identical(db.stock_log.row(id), was.stock_log.row(id))
+      or (was.stock_log.row(id) is none
+        and db.stock_log.row(id) is some(row)
+        and row.read(reader)?.stamp == stamp)
+  }
+}
+
+// The stock of each kind has changed by just as much as its rows in the log have.
+pub spec fn log_explains_stock(db: State, was: State, reader: Reader) -> Bool {
+  db.stock.has_same_origin(was.stock) and every key: KindKey {
+    db.stock_log.sum_change(was.stock_log, row => {
+      if (row.read(reader)?.kind.key() else (0, 0, 0)) == key {
+        row.read(reader)?.change else 0
+      } else {
+        0
+      }
+    }) == held(db, reader, key) - held(was, reader, key)
+  }
 }

@@ -78,7 +78,13 @@ pub State is saved_state.Stored {
       was is none and now is some(row) and row.read(reader)?.stamp == own_stamp
     })
 
-    tx.guard_rule("the log is only added to, and in one's own name", only_grows)
+    kept_log = tx.keeps_rule("the log is only added to, and in one's own name", only_grows)
+    proved require kept_log
+
+    // This proves of every change what `invariants` tests: that the stock is the sum of its log.
+    if not tx.skips_proof {
+      proved require safe.log_explains_stock(after, before, reader)
+    }
 
     is_only_added_to = orders.all_changes(before.orders, (_, was, now) => {
       earlier = was else return true

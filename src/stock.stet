@@ -67,10 +67,10 @@ export mutation take_delivery(
   lots: List<Lot>,
   note: Note,
 ) {
+  claim if succeeds { safe.has_moved(db, old db, access.office(user), lots, 1) }
+
   reader = access.office(user)
-  for lot in entered_lots(db, lots) {
-    safe.move(edit db, reader, lot.kind, lot.count, :delivery, Stamp(tx), note: note)
-  }
+  safe.move_lots(edit db, reader, entered_lots(db, lots), :delivery, Stamp(tx), note: note)
 }
 
 // Returns the lots that aren't empty, from a form that has a field for each listed kind.
@@ -92,6 +92,10 @@ export mutation recount(
   count: Count,
   note: Note,
 ) {
+  claim if succeeds {
+    safe.held(db, access.office(user), seen.value.kind.key()) == count
+  }
+
   reader = access.office(user)
   kind = seen.value.kind
   check_listed(db, kind)
