@@ -1,8 +1,11 @@
 // How an order may change. `State.rules` applies these to every change, whatever made it.
+import server/private_rows { Reader }
 import ../share/bag
 import ../share/cash { Kind, Lot, count_of }
 import ./order { Order }
+import ./safe
 import ./stamp { Stamp }
+import ./state { State }
 
 // A step that has been taken stays as it was.
 pub fn keeps_earlier_steps(was: Order, now: Order) -> Bool {
@@ -61,4 +64,20 @@ pub fn keeps_cash(was: Order?, now: Order?, stock_change: fn(Kind) -> Int) -> Bo
 fn cash_out(order: Order?) -> List<Lot> {
   if order?.cancellation is not none { return [] }
   bag.contents(order?.bag?.lines else return [])
+}
+
+// Of each kind, the stock has lost just what the bags have gained, or gained what they've lost.
+pub spec fn conserves_cash(db: State, was: State, reader: Reader) -> Bool {
+  every kind: Kind {
+    db.orders.sum_change(was.orders, order => number_out(order, kind))
+      == safe.held(was, reader, kind.key()) - safe.held(db, reader, kind.key())
+  }
+}
+
+spec fn number_out(order: Order, kind: Kind) -> Int {
+  if order.bag is some(packed) and order.cancellation is none {
+    bag.number_in(packed.lines, kind)
+  } else {
+    0
+  }
 }

@@ -1,6 +1,7 @@
 // The cash office's queue, and packing a bag.
 import calls { Seen }
 import server/backend { Tx, User }
+import server/private_rows { Reader }
 import ../share/bag { Line, Outcome }
 import ../share/cash { Kind, Lot }
 import ./access
@@ -69,13 +70,37 @@ fn most_urgent_first(waiting: [Waiting]) -> List<Waiting> {
 pub data Proposal { order: Int, declined: List<Kind>, lines: List<Line> }
 
 export query proposal(user: User, db: State, number: Int, declined: List<Kind>) -> Proposal {
+  claim if succeeds {
+    is_planned_from(db, access.office(user), result.lines, declined)
+  }
+
   stock = safe.contents(db, access.office(user))
   wanted = access.order(db, user, number).request.lots
+  proof {
+    if cash.has_each_kind_once(stock) { cash.number_is_own_count(stock) }
+  }
+
   Proposal { order: number, declined, lines: bag_plan.plan(wanted, stock, declined: declined) }
+}
+
+// Each line has all that the office holds of its own kind, and no substitutes that were declined.
+pub spec fn is_planned_from(db: State, reader: Reader, lines: [Line], declined: [Kind]) -> Bool {
+  bag_plan.respects(lines, declined) and every line in lines {
+    if safe.is_listed(db, line.wanted.kind) {
+      line.given == min(line.wanted.count, safe.held(db, reader, line.wanted.kind.key()))
+    }
+  }
 }
 
 // The lines that the browser sends are only compared. What's saved is planned afresh.
 export mutation pack(user: User, edit db: State, edit tx: Tx, seen: Seen<Proposal>) {
+  // What's saved is the bag that the clerk was shown.
+  claim if succeeds {
+    db.orders.row(seen.value.order)?.bag is some(packed)
+      and packed.lines == seen.value.lines
+      and is_planned_from(old db, access.office(user), packed.lines, seen.value.declined)
+  }
+
   (reader, number) = (access.office(user), seen.value.order)
   var order = access.order_for(db, user, number, :pack)
   planned = proposal(user, db, number, seen.value.declined)

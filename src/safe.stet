@@ -38,8 +38,18 @@ pub fn on_hand(db: State, reader: Reader, kind: Kind) -> Count {
   row.read(reader) else panic("the office owns all of the stock")
 }
 
+pub spec fn is_listed(db: State, kind: Kind) -> Bool { db.kinds.row(kind.key())?.kind == kind }
+
 // Has a lot for each kind that's listed, even if there's none of it.
 pub fn contents(db: State, reader: Reader) -> List<Lot> {
+  claim every kind: Kind {
+    if is_listed(db, kind) {
+      any lot in result {
+        lot.kind == kind and lot.count == held(db, reader, kind.key())
+      }
+    }
+  }
+
   db.kinds.all().values().map((Listing { kind }) => Lot { kind, count: on_hand(db, reader, kind) })
 }
 
@@ -72,14 +82,18 @@ pub fn move_lots(
   note: Note = "",
 ) {
   proved require reader.owner == office
+  proved require cause is :packed(_)
+    or every lot in lots { db.kinds.row(lot.kind.key()) is not none }
 
   spec direction = if cause is :packed(_) { -1 } else { 1 }
   claim if succeeds { has_moved(db, old db, reader, lots, direction) }
+  claim if succeeds { gains_are_listed(db, old db, reader) }
   claim if succeeds { log_only_grew(db, old db, reader, stamp) }
   claim if succeeds { log_explains_stock(db, old db, reader) }
 
   for done, lot in lots {
     invariant has_moved(db, old db, reader, lots[..done], direction)
+    invariant gains_are_listed(db, old db, reader)
     invariant log_only_grew(db, old db, reader, stamp)
     invariant log_explains_stock(db, old db, reader)
 
@@ -93,6 +107,13 @@ pub spec fn has_moved(db: State, was: State, reader: Reader, lots: [Lot], direct
   every kind: Kind {
     held(db, reader, kind.key())
       == held(was, reader, kind.key()) + direction * cash.number_in(lots, kind)
+  }
+}
+
+// Whatever the office now has more of is on the list.
+pub spec fn gains_are_listed(db: State, was: State, reader: Reader) -> Bool {
+  every key: KindKey {
+    db.kinds.row(key) is not none or held(db, reader, key) <= held(was, reader, key)
   }
 }
 

@@ -48,7 +48,7 @@ pub State is saved_state.Stored {
   // This runs after every change, whichever mutation, job or sign-up made it. If a rule is broken,
   // nothing is saved. Each `proved require` shows that no mutation can break the rule above it.
   fn rules(before: State, after: State, edit tx: saved_state.Tx) {
-    State { names, machines, kinds, stock: _, stock_log, orders } = after
+    State { names, machines, kinds, stock, stock_log, orders } = after
     is_manager = tx.role >= Role.manager.rank()
 
     only_own_name = names.all_changes(before.names, (member_id, _, _) => member_id == tx.user_id)
@@ -170,6 +170,29 @@ pub State is saved_state.Stored {
     })
 
     tx.guard_rule("what's in a bag has come out of the stock", comes_from_stock)
+
+    // That only tests the kinds in one bag. This covers every kind, and any number of bags.
+    if not tx.skips_proof {
+      proved require identical(orders, before.orders)
+        or order_rules.conserves_cash(after, before, reader)
+    }
+
+    // Only listed kinds are planned with, so a line would be short of cash that's in the safe.
+    stays_listed = kinds.all_changes(before.kinds, (key, _, now) => {
+      if now is some(listing) {
+        listing.kind.key() == key
+      } else {
+        (stock.get(key)?.read(reader) else 0) == 0
+      }
+    })
+
+    comes_in_listed = stock.all_changes(before.stock, (key, was, now) => {
+      kinds.has(key) or (now?.read(reader) else 0) <= (was?.read(reader) else 0)
+    })
+
+    kept_listed =
+      tx.keeps_rule("a kind that's in stock is listed", stays_listed and comes_in_listed)
+    proved require kept_listed
   }
 
   fn invariants(before: State, after: State, edit checks: saved_state.Checks) {

@@ -1,7 +1,7 @@
 // These tests break each rule on purpose. The mutations never do, so nothing else would notice if a
 // rule were weakened or removed.
 import ../share/bag { Line }
-import ../share/cash { dimes }
+import ../share/cash { dimes, ones }
 import ./order { Bag, Receipt, Remark, Request }
 import ./substitution { lot }
 
@@ -77,6 +77,7 @@ test "nobody flags a machine in someone else's name" {
 }
 
 fn deliver_dimes(edit db: State, by: Str) {
+  db.kinds.put(dimes.key(), Listing { kind: dimes })
   safe.move(edit db, private_rows.read_as(safe.office), dimes, 9, :delivery, stamp_of(by))
 }
 
@@ -84,7 +85,7 @@ test "only the cash office changes the stock" {
   rule = "only the cash office changes the stock"
   expect broken_by("cal", :clerk, db => deliver_dimes(edit db, "cal")) == ""
   expect broken_by("ann", :attendant, db => deliver_dimes(edit db, "ann")) == rule
-  expect broken_by("ann", :attendant, db => db.kinds.put(dimes.key(), Listing { kind: dimes }))
+  expect broken_by("ann", :attendant, db => db.kinds.put(ones.key(), Listing { kind: ones }))
     == rule
 }
 
@@ -100,6 +101,21 @@ test "the log is only added to, and in one's own name" {
 test "the stock is the sum of its log" {
   expect broken_by("cal", :clerk, db => db.stock.remove(dimes.key()))
     == "the stock is the sum of its log"
+}
+
+test "a kind that's in stock is listed" {
+  rule = "a kind that's in stock is listed"
+  reader = private_rows.read_as(safe.office)
+  expect broken_by("cal", :clerk, db => db.kinds.remove(dimes.key())) == rule
+  expect broken_by("cal", :clerk, db => db.kinds.put(dimes.key(), Listing { kind: ones })) == rule
+  expect rule == broken_by("cal", :clerk, db => {
+    safe.move(edit db, reader, ones, 1, :delivery, stamp_of("cal"))
+  })
+
+  expect "" == broken_by("cal", :clerk, db => {
+    safe.move(edit db, reader, dimes, -9, :recount, stamp_of("cal"))
+    db.kinds.remove(dimes.key())
+  })
 }
 
 // ## Orders
