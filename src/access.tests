@@ -1,11 +1,14 @@
-import calls { Seen }
+import calls { Edit, Seen }
 import server/access_test { Customer }
 import server/scenarios { TestClient, anonymous }
 import server/two_worlds
-import ../share/cash { dimes }
+import ../share/bag { Line }
+import ../share/cash { Lot, dimes, ones, quarters }
 import ./account { joined, signed_in }
 import ./cast { Cast, open_store, pack_call, place_order }
+import ./machine { Place }
 import ./main { play }
+import ./packing { Proposal }
 import ./people { invited }
 import ./substitution { lot }
 import ./machines
@@ -25,31 +28,61 @@ test "each route is closed to those who may not use it" with scenarios {
 test "only a manager can tell what a member's email address is" with scenarios {
   set_time_limit(5m)
   two_worlds.run(play, worlds => {
-    (admin, (bo, _)) = (signed_in("admin"), invited("bo"))
+    Cast { manager: admin, ann: attendant, cal } = open_store([lot(1, dimes)])
     _ = worlds.secretly_either(
       owner: admin,
-      outsiders: [bo, anonymous()],
-      () => admin.post_call(Server.people.invite("Ann", "ann@example.com", :attendant)),
-      () => admin.post_call(Server.people.invite("Ann", "amy@example.com", :attendant)),
+      outsiders: [copy attendant, copy cal, anonymous()],
+      () => admin.post_call(Server.people.invite("Amy", "amy@example.com", :attendant)),
+      () => admin.post_call(Server.people.invite("Amy", "may@example.com", :attendant)),
     )
+    for outsider in [copy attendant, cal, anonymous()] { try_to_tell(outsider, attendant) }
   })
 }
 
+// The second world has other amounts, or else has a row for a kind that the first never had.
 test "an attendant can't tell how much cash has been delivered" with scenarios {
   set_time_limit(5m)
+  other_delivery = each<List<Lot>>([lot(900, dimes)], [lot(1, dimes), lot(1, quarters)])
   two_worlds.run(play, worlds => {
     Cast { ann, cal, .. } = open_store()
     _ = place_order(ann, 1, [lot(5, dimes)])
     _ = worlds.secretly_either(
       owner: cal,
-      outsiders: [ann, anonymous()],
+      outsiders: [copy ann, anonymous()],
       () => cal.post_call(Server.stock.take_delivery([lot(1, dimes)], "")),
-      () => cal.post_call(Server.stock.take_delivery([lot(900, dimes)], "")),
+      () => cal.post_call(Server.stock.take_delivery(other_delivery, "")),
     )
+    for outsider in [copy ann, anonymous()] { try_to_tell(outsider, ann) }
   })
 }
 
+// These are the writes that the test can't make up. The ones about cash would each work with one
+// roll of dimes in stock, and be refused with 900.
+fn try_to_tell(outsider: TestClient, attendant: TestClient) {
+  number = place_order(attendant, 2, [lot(5, dimes)])
+  lines: List<Line> = [Line { wanted: lot(5, dimes), given: 1 }]
+  _ = outsider.post_call(Server.stock.recount(Seen.of(lot(1, dimes)), 1, ""))
+  _ = outsider.post_call(Server.packing.pack(Seen.of(Proposal {
+    order: number,
+    declined: [],
+    lines,
+  })))
+
+  _ = outsider.post_call(Server.stock.take_delivery([lot(9_500, dimes)], ""))
+  _ = outsider.post_call(Server.stock.remove_kind(quarters))
+
+  _ = outsider.post_call(Server.machines.move(2, Edit.of<Place>("", "By the deli")))
+  _ = attendant.post_call(Server.machines.flag_stopped(2, ""))
+  flag = attendant.send(Server.orders.one(number)).flag else never
+  _ = outsider.post_call(Server.machines.mark_running(Seen.of(flag)))
+}
+
 const only_for_the_office = "/_calls/stock/* /_calls/packing/* /_calls/history/of_stock"
+
+const only_for_members = """
+  /_calls/* except /_calls/account/join /_calls/account/sign_in /_calls/reset/* /_calls/session
+  /_calls/sign_out
+  """
 
 const only_for_managers = """
   /_calls/people/* /_calls/machines/add /_calls/machines/move /_calls/machines/remove
@@ -63,11 +96,19 @@ fn set_up_users(name: Str) -> Customer {
   ((clerk, _), (leaver, leaver_id)) =
     (invited("clerk-{name}", :clerk), invited("left-{name}", :clerk))
   fill_an_order(admin, clerk, user)
+
+  // Every row is shared, so `leavers` finds nothing that they should lose. This one loses it all.
+  (disabled, disabled_id) = invited("gone-{name}", :clerk)
+  admin.send(Server.people.set_disabled(disabled_id, true))
   Customer {
     people: [clerk, user],
     staff: [copy admin],
     staff_only: [only_for_managers],
-    refused: [(signed_out, "/_calls/account/me"), (user, only_for_the_office)],
+    refused: [
+      (signed_out, "/_calls/account/me"),
+      (user, only_for_the_office),
+      (disabled, only_for_members),
+    ],
     leavers: [(leaver, admin.new_call(Server.people.set_disabled(leaver_id, true)))],
   }
 }
@@ -78,10 +119,10 @@ fn fill_an_order(manager: TestClient, clerk: TestClient, attendant: TestClient) 
   manager.send(Server.machines.add(machine, ""))
   clerk.send(Server.stock.add_usual_kinds())
   clerk.send(Server.stock.add_kind(:roll, 0.01, stock.Dollars.units(machine)))
-  clerk.send(Server.stock.take_delivery([lot(50, dimes)], ""))
-  number = place_order(attendant, machine, [lot(2, dimes)])
+  clerk.send(Server.stock.take_delivery([lot(50, dimes), lot(50, ones)], ""))
+  number = place_order(attendant, machine, [lot(2, dimes), lot(1, ones)])
   clerk.send(pack_call(clerk, number))
-  attendant.send(Server.receiving.confirm(number, [lot(1, dimes)], ""))
+  attendant.send(Server.receiving.confirm(number, [lot(1, dimes), lot(1, ones)], ""))
   manager.send(Server.receiving.sign_off(number, "Found it"))
   unwanted = attendant.send(Server.orders.one(place_order(attendant, machine, [lot(1, dimes)])))
   attendant.send(Server.orders.cancel(Seen.of(unwanted.summary), ""))
