@@ -42,6 +42,10 @@ pub fn pack_call(clerk: TestClient, number: Int) -> ExportCall<()> {
   Server.packing.pack(Seen.of(clerk.send(Server.packing.proposal(number, []))))
 }
 
+pub fn cancel_call(person: TestClient, number: Int) -> ExportCall<()> {
+  Server.orders.cancel(Seen.of(person.send(Server.orders.one(number)).summary), "")
+}
+
 // Ann has ordered three rolls of quarters. Cal has packed one, with four of his ten rolls of dimes.
 pub fn store_with_a_bag() -> Cast {
   cast = open_store([lot(10, dimes), lot(1, quarters)])

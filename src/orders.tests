@@ -2,7 +2,7 @@ import tasks
 import test_tabs { css }
 import server/scenarios { TestClient, wait }
 import ../share/cash { dimes, pennies, quarters, tens }
-import ./cast { Cast, in_stock, open_store, pack_call, place_order, store_with_a_bag }
+import ./cast { Cast, cancel_call, in_stock, open_store, pack_call, place_order, store_with_a_bag }
 import ./main { play }
 import ./substitution { lot }
 import ./receiving
@@ -51,10 +51,6 @@ test "an order needs a machine that exists, and a value that fits in a bag" {
     expect manager.send(Server.machines.remove(1)) fails e
       and e.message.contains("still has change on order")
   })
-}
-
-fn cancel_call(person: TestClient, number: Int) -> calls.ExportCall<()> {
-  Server.orders.cancel(Seen.of(person.send(Server.orders.one(number)).summary), "")
 }
 
 test "an attendant can cancel only their own order, and only until it's packed" {
