@@ -1,11 +1,12 @@
 import calls { Edit, Seen }
 import server/access_test { Customer }
+import server/request_search
 import server/scenarios { TestClient, anonymous }
 import server/two_worlds
 import ../share/bag { Line }
 import ../share/cash { Lot, dimes, ones, quarters }
 import ./account { joined, signed_in }
-import ./cast { Cast, open_store, pack_call, place_order }
+import ./cast { Cast, cancel_call, open_store, pack_call, place_order }
 import ./machine { Place }
 import ./main { play }
 import ./packing { Proposal }
@@ -21,6 +22,33 @@ import ./orders
 test "each route is closed to those who may not use it" with scenarios {
   set_time_limit(5m)
   access_test.run(play, set_up_users, [:shared("/*")])
+}
+
+// The rules are proved, so this is mostly a search for panics. Each seed takes some 15 seconds. For
+// a longer search, make the seed a parameter of the test and pass --thorough.
+test "no request breaks a rule, or gets a 500" with scenarios {
+  set_time_limit(10m)
+  request_search.run(play, u8(each(0..4)), set_up_open_orders)
+}
+
+// Leaves orders at each step, and so little stock that the next bag runs short.
+fn set_up_open_orders(name: Str) -> Customer {
+  (attendant, (clerk, _), manager) =
+    (joined(name), invited("clerk-{name}", :clerk), signed_in("admin"))
+  machine = manager.send(Server.machines.list()).size + 1
+  manager.send(Server.machines.add(machine, ""))
+  clerk.send(Server.stock.add_usual_kinds())
+  clerk.send(Server.stock.take_delivery([lot(12, dimes), lot(1, quarters)], ""))
+  numbers = List.filled_by(8, _ => place_order(attendant, machine, [lot(1, quarters)]))
+  for number in numbers[..5] { clerk.send(pack_call(clerk, number)) }
+  for number in numbers[..2] {
+    attendant.send(Server.receiving.confirm(number, [lot(1, dimes), lot(0, quarters)], ""))
+  }
+
+  manager.send(Server.receiving.sign_off(numbers[0], "Found it"))
+  clerk.send(cancel_call(clerk, numbers[2]))
+  _ = manager.send(Server.machines.move(machine, Edit.of<Place>("", "By the deli")))
+  Customer { people: [manager, clerk, attendant] }
 }
 
 // This plays a scene twice, changing only a secret, and fails if any route then sends an outsider

@@ -80,6 +80,17 @@ test "canceling a packed order puts its bag back in the stock, once" with test_t
   })
 }
 
+test "a bag that the stock has no room for stays packed, and none of it is put back" {
+  play(() => {
+    Cast { ann, cal, .. } = store_with_a_bag()
+    cal.send(Server.stock.take_delivery([lot(9_999, quarters)], ""))
+    expect cal.send(cancel_call(cal, 1)) fails e
+      and e.message == "The stock of quarters has to stay between 0 and 9,999."
+    expect in_stock(cal) == [lot(6, dimes), lot(9_999, quarters)]
+    expect ann.send(Server.orders.one(1)).summary.status is :packed
+  })
+}
+
 test "an order can't be canceled from a screen that's behind, or once it's counted" {
   play(() => {
     Cast { ann, cal, manager } = open_store([lot(1, dimes)])
@@ -89,6 +100,29 @@ test "an order can't be canceled from a screen that's behind, or once it's count
     ann.send(Server.receiving.confirm(1, [lot(1, dimes)], ""))
     expect manager.send(cancel_call(manager, 1)) fails e
       and e.message == "This bag has already been counted."
+  })
+}
+
+test "a bag that's counted and canceled at once is either delivered or put back" {
+  play(() => {
+    Cast { ann, cal, .. } = store_with_a_bag()
+    (people, steps) = (
+      [copy ann, copy cal],
+      [Server.receiving.confirm(1, [lot(4, dimes), lot(1, quarters)], ""), cancel_call(cal, 1)],
+    )
+    first = each(0, 1)
+    replies = tasks.map_index(2, i => people[(first + i) % 2].post_call(steps[(first + i) % 2]))
+    expect replies.map(reply => reply.status()).sorted() == [200, 403]
+    is_delivered = replies[first].status() == 200
+    expect ann.send(Server.orders.one(1)).summary.status
+      == if is_delivered { :received } else { :canceled }
+    left: List<Lot> = if is_delivered {
+      [lot(6, dimes)]
+    } else {
+      [lot(10, dimes), lot(1, quarters)]
+    }
+
+    expect in_stock(cal) == left
   })
 }
 

@@ -10,6 +10,9 @@ pub table Role.rank(self) -> Int {
   :manager   => 5
 }
 
+// The rules and the code both go by these ranks, so no other claim would notice a slip in them.
+claim Role.attendant.rank() < Role.clerk.rank() < Role.manager.rank()
+
 pub fn with_rank(rank: Int) -> Role {
   Role.all.filter(role => role.rank() <= rank).max_by(role => role.rank()) else :attendant
 }
