@@ -30,6 +30,9 @@
 9. Every change to the stock is in the log, and the log is never rewritten.
 10. Attendants aren't shown how much cash the office holds.
 11. A difference is signed off by someone who neither packed nor counted the bag.
+12. A bag has just the lines that its order asked for.
+13. An order is packed, then counted, and then signed off if it differs. A counted bag is never
+    canceled, and nothing more is done with a canceled order.
 
 ## Other rules
 - "Smaller" goes by a coin's value, and not by its size or by the value of its roll.
@@ -44,5 +47,6 @@
 - An order is worth at most $10,000, and the office holds at most 9,999 of a kind.
 - A count differs if any kind differs, even when the values agree. It doesn't change the stock.
 - Counting a bag doesn't clear its machine's flag. Someone has to say that it's running again.
-- Canceling a packed order puts the whole bag back in the stock, and lists its kinds again.
+- Canceling a packed order puts the whole bag back in the stock, and lists its kinds again. It's
+  refused if that would take a kind over 9,999.
 - A machine with an open order can't be removed, and nor can a kind that's in stock.

@@ -10,25 +10,43 @@ That account is the first manager. Sign in, add the machines under Checkouts, li
     stet prove --thorough && stet test --thorough --scripts
 
 ## What's proved, and what's tested
-**Proved**
-- Any substitution that the search returns has exactly the missing value, and only kinds of smaller coin that it was told are in stock. It gives up if its total isn't exact, so that it finds one is only tested.
-- No mutation lets the account that packed a bag confirm it, or lets its packer or its counter sign off a difference.
-- No mutation deletes an order, or changes what was ordered, packed or counted.
-- No mutation saves an order's step or a machine's flag in someone else's name.
-- Only a manager adds, moves or removes a machine. Only the cash office changes the list of kinds or writes to the stock's log.
-- Sorting the queue or the machines puts the stopped ones first, and loses none. Finding which have stopped is only tested.
+The proofs are about the server. They cover calls that return, and take Stet's store and sign-in on trust. A call that panics saves nothing.
 
-**Checked on every change, and tested, but not proved**
-- A line that isn't marked short is worth exactly what it asks for. Its type checks the substitutes whenever a line is made.
-- Only the cash office packs. Packing takes just the bag's contents out of the stock, and canceling puts them back.
-- The stock is never negative, and is the sum of its log, which is only added to.
+**Proved of every mutation,** including any that's added later
+- The account that packed a bag can't confirm it. Only the cash office packs or signs off, and nobody signs off a bag that they packed or counted.
+- An attendant cancels only their own order, and only before it's packed.
+- An order takes its steps one at a time and in sequence. A counted bag is never canceled, and nothing more is done with a canceled order.
+- A new order gets the next number. No order is deleted, and what was ordered, packed or counted never changes.
+- A bag has just the lines that its order asked for.
+- Packing takes just the bag's contents out of the stock, and canceling puts them back. No other step of an order changes the stock.
+- The stock's log is only added to, and the stock changes by just what the log says. A kind that's in stock stays listed.
+- No step, flag or entry in the log is saved in someone else's name.
+- Only a manager adds, moves or removes a machine. Only the cash office changes the list of kinds or the stock.
 
-The compiler checks that a query can read the stock or its log only through the test for the cash office. Attendants do see each bag, so they can tell when a kind has run out.
+These are about changes, so they say nothing of rows that an older release saved. When the invariants change, the next start tests all the rows for two of them: a bag's lines, and the stock's sum.
+
+**Proved of today's queries and mutations.** A new one would need claims of its own.
+- A substitution has exactly the missing value, and only smaller coins. The search gives up if its total isn't exact, so that it finds one is only tested.
+- A bag's plan fits the stock, with all its lines and substitutes together. Each line gets all that there is of its own kind first, and a declined kind gets no substitutes. The bag that's saved is the plan that the clerk was shown.
+- The receiver's count is saved as it was entered, and so are an order's lots, a delivery and a recount. The page is sent what was ordered, packed and counted as they were saved.
+- An order is only "received" if its count matches the bag in every kind. That a matching count is never called a difference is only tested.
+- The queue that the clerk is sent has each waiting order once, and no others. Those for stopped machines come first, and within each group the oldest does. The list of machines has them all, with the stopped ones first.
+- The test of who may take a step refuses nobody whom NOTES.md allows. That the rest of the step then goes through is only tested.
+- What an attendant gets from a query, even a refusal, doesn't depend on the stock or its log. That covers the queries listed in src/privacy.stet, which is all but the managers' list of people. Attendants do see each bag, so they can tell when a kind has run out.
+
+**Checked as it runs**
+- Whenever a line is made or read, its type checks that any substitutes are smaller coins that are worth exactly what's missing. It's proved from this that a line is marked short just when it isn't worth what was ordered, and that it's never worth more.
+- A plan is only made if neither the order nor the stock has a kind twice.
+- The stock of a kind stays between 0 and 9,999, and only a manager sets someone else's name.
+
+The compiler also checks that only the rules, and the test for the cash office, can open a row of the stock or its log.
 
 **Only tested**
 - That a substitution is found whenever a line has one, which is compared with trying every choice, and how an order's lines share the spare coins.
-- That the figures which are saved are the ones that were entered, and that allowed steps are accepted.
-- Who may cancel, which roles may sign off, accounts, people acting at once, lost replies, crashes, and all that the page shows.
+- That the whole server accepts, refuses and shows what a plain model does, on drawn steps by four people.
+- That an attendant's writes give nothing away about the stock, and that only a manager can tell someone's email address. Timing isn't tested.
+- That no request panics. The search for one never manages to cancel an order, so only the model and the scenes try that.
+- The limit on an order's value, the reasons and balances in the log, the history, accounts, people acting at once, lost replies, crashes, and all that the page shows.
 
 The two-person rule goes by account. A manager could invite a second address of their own, and any manager can demote or disable another.
 
