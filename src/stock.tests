@@ -1,8 +1,8 @@
 import test_tabs { css }
-import server/scenarios
+import server/scenarios { wait }
 import ../share/cash { dimes, quarters }
 import ./account { signed_in }
-import ./cast { Cast, column, in_stock, open_store }
+import ./cast { Cast, cancel_call, column, in_stock, open_store, pack_call, place_order }
 import ./main { play }
 import ./substitution { lot }
 
@@ -83,6 +83,30 @@ test "a clerk lists the usual kinds, enters a delivery and recounts" with test_t
     tab.click("Save the count")
     expect column(tab, "Stock", 2) == ["3", "Out", "9", "Out", "Out", "Out", "1"]
     expect column(tab, "Stock", 3)[..3] == ["$1.50", "$0.00", "$45.00"]
+  })
+}
+
+test "a clerk is stopped if a bag went out and came back during their count" with test_tabs {
+  play(() => {
+    Cast { ann, cal, manager } = open_store([lot(9, dimes)])
+    tab = cal.open_tab("/stock")
+    tab.click("Recount Dimes, $5 roll")
+
+    // There's no signal in the safe, so the page never sees the stock at 7.
+    tab.set_network(:offline)
+    wait(1m)
+    manager.send(pack_call(manager, place_order(ann, 1, [lot(2, dimes)])))
+    tab.type("How many there are", "7")
+    manager.send(cancel_call(manager, 1))
+    tab.set_network(:ok)
+    wait(1m)
+    tab.click("Save the count")
+    expect in_stock(cal) == [lot(9, dimes)]
+    expect tab.has_text(css("body"), "has changed since")
+
+    tab.type("How many there are", "8")
+    tab.click("Save the count")
+    expect in_stock(cal) == [lot(8, dimes)]
   })
 }
 
