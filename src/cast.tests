@@ -2,7 +2,7 @@
 import calls { ExportCall, Seen }
 import test_tabs { BrowserTab, css }
 import server/scenarios { TestClient }
-import ../share/cash { Lot, dimes, quarters }
+import ../share/cash { Count, Kind, Lot, dimes, quarters }
 import ./account { signed_in }
 import ./machines
 import ./orders
@@ -44,6 +44,12 @@ pub fn pack_call(clerk: TestClient, number: Int) -> ExportCall<()> {
 
 pub fn cancel_call(person: TestClient, number: Int) -> ExportCall<()> {
   Server.orders.cancel(Seen.of(person.send(Server.orders.one(number)).summary), "")
+}
+
+// The call that saves a recount which the clerk begins now.
+pub fn recount_call(clerk: TestClient, kind: Kind, count: Count) -> ExportCall<()> {
+  expected = Lot { kind, count: cash.count_of(in_stock(clerk), kind) }
+  Server.stock.recount(Seen.of(expected), count, "")
 }
 
 // Ann has ordered three rolls of quarters. Cal has packed one, with four of his ten rolls of dimes.

@@ -2,7 +2,9 @@ import test_tabs { css }
 import server/scenarios { wait }
 import ../share/cash { dimes, quarters }
 import ./account { signed_in }
-import ./cast { Cast, cancel_call, column, in_stock, open_store, pack_call, place_order }
+import ./cast {
+  Cast, cancel_call, column, in_stock, open_store, pack_call, place_order, recount_call,
+}
 import ./main { play }
 import ./substitution { lot }
 
@@ -32,6 +34,44 @@ test "a recount is refused if the stock has changed meanwhile" {
       and e.message.contains("changed while you were counting")
     expect in_stock(cal) == [lot(15, dimes)]
   })
+}
+
+type Move = deliver | pack | pack_and_put_back | recount_to_nine
+
+test "a recount is saved just when none of its kind has moved since it began" {
+  set_time_limit(2m)
+  moves = [dimes, quarters].flat_map(kind => Move.all.map(move => (kind, move)))
+  var sequences: List<List<(Kind, Move)>> = [[]]
+  for first in moves {
+    sequences.push([first])
+    for second in moves { sequences.push([first, second]) }
+  }
+
+  play(() => {
+    cast = open_store()
+    for meanwhile in sequences {
+      for kind in [dimes, quarters] { make_move(cast, kind, :recount_to_nine) }
+      recounting = recount_call(cast.cal, dimes, 20)
+      for (kind, move) in meanwhile { make_move(cast, kind, move) }
+
+      is_undisturbed = meanwhile.all(((kind, _)) => kind != dimes)
+      reply = cast.cal.post_call(recounting)
+      expect reply.contains("changed while you were counting") != is_undisturbed
+      expect (cash.count_of(in_stock(cast.cal), dimes) == 20) == is_undisturbed
+    }
+  })
+}
+
+fn make_move(cast: Cast, kind: Kind, move: Move) {
+  match move {
+    :deliver => cast.manager.send(Server.stock.take_delivery([lot(1, kind)], ""))
+    :pack | :pack_and_put_back => {
+      number = place_order(cast.ann, 1, [lot(1, kind)])
+      cast.manager.send(pack_call(cast.manager, number))
+      if move is :pack_and_put_back { cast.manager.send(cancel_call(cast.manager, number)) }
+    }
+    :recount_to_nine => cast.manager.send(recount_call(cast.manager, kind, 9))
+  }
 }
 
 test "a delivery with a mistake in it adds nothing" {
