@@ -43,6 +43,8 @@
 - Among stopped machines, and among running ones, the oldest order comes first. A clerk may pack out
   of turn, and is warned if that passes a stopped machine. Stock isn't held for a waiting order.
 - An empty bag can't be packed. Nor can one whose proposal has changed since the clerk saw it.
+- A recount is refused if any of its kind has come in, gone out or been recounted since it began,
+  even if the figure is the same again.
 - An order is refused if its machine's open orders have changed since the person looked.
 - An order is worth at most $10,000, and the office holds at most 9,999 of a kind.
 - A count differs if any kind differs, even when the values agree. It doesn't change the stock.

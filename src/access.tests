@@ -6,7 +6,7 @@ import server/two_worlds
 import ../share/bag { Line }
 import ../share/cash { Lot, dimes, ones, quarters }
 import ./account { joined, signed_in }
-import ./cast { Cast, cancel_call, open_store, pack_call, place_order }
+import ./cast { Cast, cancel_call, open_store, pack_call, place_order, recount_call }
 import ./machine { Place }
 import ./main { play }
 import ./packing { Proposal }
@@ -28,7 +28,7 @@ test "each route is closed to those who may not use it" with scenarios {
 // a longer search, make the seed a parameter of the test and pass --thorough.
 test "no request breaks a rule, or gets a 500" with scenarios {
   set_time_limit(10m)
-  request_search.run(play, u8(each(0..4)), set_up_open_orders)
+  request_search.run(play, u8(each(0..8)), set_up_open_orders)
 }
 
 // Leaves orders at each step, and so little stock that the next bag runs short.
@@ -47,6 +47,7 @@ fn set_up_open_orders(name: Str) -> Customer {
 
   manager.send(Server.receiving.sign_off(numbers[0], "Found it"))
   clerk.send(cancel_call(clerk, numbers[2]))
+  clerk.send(recount_call(clerk, ones, 1))
   _ = manager.send(Server.machines.move(machine, Edit.of<Place>("", "By the deli")))
   Customer { people: [manager, clerk, attendant] }
 }
@@ -89,7 +90,8 @@ test "an attendant can't tell how much cash has been delivered" with scenarios {
 fn try_to_tell(outsider: TestClient, attendant: TestClient) {
   number = place_order(attendant, 2, [lot(5, dimes)])
   lines: List<Line> = [Line { wanted: lot(5, dimes), given: 1 }]
-  _ = outsider.post_call(Server.stock.recount(Seen.of(lot(1, dimes)), 1, ""))
+  books = stock.Books { lot: lot(1, dimes), last_entry: 1 }
+  _ = outsider.post_call(Server.stock.recount(Seen.of(books), 1, ""))
   _ = outsider.post_call(Server.packing.pack(Seen.of(Proposal {
     order: number,
     declined: [],

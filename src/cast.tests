@@ -48,8 +48,7 @@ pub fn cancel_call(person: TestClient, number: Int) -> ExportCall<()> {
 
 // The call that saves a recount which the clerk begins now.
 pub fn recount_call(clerk: TestClient, kind: Kind, count: Count) -> ExportCall<()> {
-  expected = Lot { kind, count: cash.count_of(in_stock(clerk), kind) }
-  Server.stock.recount(Seen.of(expected), count, "")
+  Server.stock.recount(Seen.of(clerk.send(Server.stock.books_for(kind))), count, "")
 }
 
 // Ann has ordered three rolls of quarters. Cal has packed one, with four of his ten rolls of dimes.

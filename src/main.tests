@@ -4,7 +4,7 @@ import server/scenarios { TestClient, kill, start }
 import ../share/bag
 import ../share/cash { Kind, Lot }
 import ./account { joined }  // so that stet eval has it
-import ./cast { Cast, cancel_call, in_stock, open_store }
+import ./cast { Cast, cancel_call, in_stock, open_store, recount_call }
 import ./machines
 import ./order { Status }
 import ./orders
@@ -178,8 +178,7 @@ fn is_accepted(client: TestClient, clerk: TestClient, model: Model, action: Acti
     :cancel(number) => client.post_call(cancel_call(client, number))
     :deliver(dimes, quarters) =>
       client.post_call(Server.stock.take_delivery(Rolls { dimes, quarters }.lots(), ""))
-    :recount_dimes(dimes) =>
-      client.post_call(Server.stock.recount(Seen.of(lot(model.stock.dimes, cash.dimes)), dimes, ""))
+    :recount_dimes(dimes) => client.post_call(recount_call(clerk, cash.dimes, dimes))
     :flag(machine) => client.post_call(Server.machines.flag_stopped(machine, ""))
     :restart => {
       kill()

@@ -23,6 +23,7 @@ pub type Read =
   | differences
   | order_history(query: Query)
   | stock_list
+  | stock_books(kind: Kind)
   | stock_history(query: Query)
   | queue
   | proposal(number: Int, declined: List<Kind>)
@@ -44,6 +45,7 @@ pub fn stock_is_hidden(db: State, user: User, read: Read, elsewhere: State) -> P
     :differences => agree(db, other, it => receiving.differences(user, it))
     :order_history(query) => agree(db, other, it => history.of_orders(user, it, query))
     :stock_list => agree(db, other, it => stock.list(user, it))
+    :stock_books(kind) => agree(db, other, it => stock.books_for(user, it, kind))
     :stock_history(query) => agree(db, other, it => history.of_stock(user, it, query))
     :queue => agree(db, other, it => packing.queue(user, it))
     :proposal(number, declined) =>

@@ -53,6 +53,23 @@ pub fn contents(db: State, reader: Reader) -> List<Lot> {
   db.kinds.all().values().map((Listing { kind }) => Lot { kind, count: on_hand(db, reader, kind) })
 }
 
+// Returns the number of the kind's newest entry in the log, or 0 if it has none.
+pub fn last_entry(db: State, reader: Reader, kind: Kind) -> Int {
+  claim is_unmoved_since(db, reader, kind, result)
+
+  for id in reverse 1..=db.stock_log.size() {
+    if db.stock_log.get(id)?.read(reader)?.kind == kind { return id }
+  }
+
+  0
+}
+
+pub spec fn is_unmoved_since(db: State, reader: Reader, kind: Kind, entry: Int) -> Bool {
+  every id in 1..=db.stock_log.size() {
+    id <= entry or db.stock_log.row(id)?.read(reader)?.kind != kind
+  }
+}
+
 // Changes how many of a kind there are, and logs it.
 pub fn move(
   edit db: State,

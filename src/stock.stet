@@ -82,27 +82,43 @@ pub fn entered_lots(db: State, lots: [Lot]) -> List<Lot> {
   entered
 }
 
+// What the books say as a recount begins. A figure can change and change back, as when a bag is
+// packed and put back, so this also has the number of the kind's last entry in the log.
+pub data Books { lot: Lot, last_entry: Int }
+
+export query books_for(user: User, db: State, kind: Kind) -> Books {
+  reader = access.office(user)
+  Books {
+    lot: Lot { kind, count: safe.on_hand(db, reader, kind) },
+    last_entry: safe.last_entry(db, reader, kind),
+  }
+}
+
 // If a bag was packed during the count, nobody knows whether the count includes it. So this takes
-// the figure that the clerk saw, and refuses if it has changed.
+// the books as the clerk saw them, and refuses if any of the kind has moved since.
 export mutation recount(
   user: User,
   edit db: State,
   edit tx: Tx,
-  seen: Seen<Lot>,
+  seen: Seen<Books>,
   count: Count,
   note: Note,
 ) {
   claim if succeeds {
-    safe.held(db, access.office(user), seen.value.kind.key()) == count
+    safe.held(db, access.office(user), seen.value.lot.kind.key()) == count
+  }
+
+  claim if succeeds {
+    safe.is_unmoved_since(old db, access.office(user), seen.value.lot.kind, seen.value.last_entry)
   }
 
   reader = access.office(user)
-  kind = seen.value.kind
+  kind = seen.value.lot.kind
   check_listed(db, kind)
-  expected = safe.on_hand(db, reader, kind)
+  books = books_for(user, db, kind)
   seen.check_unchanged(
-    Lot { kind, count: expected },
+    books,
     message: "The stock changed while you were counting. Check your count, and save it again.",
   )
-  safe.move(edit db, reader, kind, count - expected, :recount, Stamp(tx), note: note)
+  safe.move(edit db, reader, kind, count - books.lot.count, :recount, Stamp(tx), note: note)
 }

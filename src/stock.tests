@@ -12,14 +12,15 @@ with scenarios
 
 test "an attendant can't see the stock or change it" {
   play(() => {
-    ann = open_store([lot(5, dimes)]).ann
+    Cast { ann, cal, .. } = open_store([lot(5, dimes)])
     expect ann.send(Server.stock.list()) fails e and e.kind is :forbidden
+    expect ann.send(Server.stock.books_for(dimes)) fails e and e.kind is :forbidden
     for call in [
       Server.stock.add_kind(:roll, 0.50, 10),
       Server.stock.add_usual_kinds(),
       Server.stock.remove_kind(quarters),
       Server.stock.take_delivery([lot(1, dimes)], ""),
-      Server.stock.recount(Seen.of(lot(5, dimes)), 4, ""),
+      recount_call(cal, dimes, 4),
     ] {
       expect ann.send(call) fails e and e.kind is :forbidden
     }
@@ -29,9 +30,9 @@ test "an attendant can't see the stock or change it" {
 test "a recount is refused if the stock has changed meanwhile" {
   play(() => {
     Cast { manager, cal, .. } = open_store([lot(5, dimes)])
+    recounting = recount_call(cal, dimes, 4)
     manager.send(Server.stock.take_delivery([lot(10, dimes)], ""))
-    expect cal.send(Server.stock.recount(Seen.of(lot(5, dimes)), 4, "")) fails e
-      and e.message.contains("changed while you were counting")
+    expect cal.send(recounting) fails e and e.message.contains("changed while you were counting")
     expect in_stock(cal) == [lot(15, dimes)]
   })
 }
@@ -119,6 +120,8 @@ test "a clerk lists the usual kinds, enters a delivery and recounts" with test_t
     expect tab.texts(css(".stats dd")) == ["$556.50", "$56.50", "$500.00"]
 
     tab.click("Recount Dimes, $5 roll")
+    expect tab.has_text(css("dialog"), "There should be 11 rolls of dimes.")
+    expect tab.is_focused("How many there are")
     tab.type("How many there are", "9")
     tab.click("Save the count")
     expect column(tab, "Stock", 2) == ["3", "Out", "9", "Out", "Out", "Out", "1"]

@@ -60,23 +60,34 @@ pub view DeliveryDialog(kinds: [Kind], on.close) {
   </FormDialog>
 }
 
-pub view RecountDialog(lot: Lot, on.close) {
-  live decision = calls.deciding_on(lot)
+pub view RecountDialog(kind: Kind, on.close) {
+  live latest = Server.stock.books_for(kind)
 
-  <FormDialog title="Recount the {words.name(lot.kind).lower_ascii()}" on.close={on.close()}>
-    <form
-      on.submit={
-        await Server.stock.recount(@decision.seen, form)
-        form.reset()
-        on.close()
-      }
-    >
-      <p class="muted">
-        "There should be {words.lot(lot)}. Leave out any that are in packed bags."
-      </p>
-      <Field label="How many there are" name="count" inputmode="numeric" required autofocus/>
-      <Field label="Note (optional)" name="note"/>
-      <DialogButtons submit="Save the count" on.close={on.close()}/>
-    </form>
+  <FormDialog title="Recount the {words.name(kind).lower_ascii()}" on.close={on.close()}>
+    if @latest is some(books) {
+      <RecountForm books={books} on.close={on.close()}/>
+    } else {
+      <p class="muted">{@latest.failure?.message else "Looking up the stock…"}</p>
+      <footer><button type="button" on.click={on.close()}>"Close"</button></footer>
+    }
   </FormDialog>
+}
+
+view RecountForm(books: stock.Books, on.close) {
+  live decision = calls.deciding_on(books)
+
+  <form
+    on.submit={
+      await Server.stock.recount(@decision.seen, form)
+      form.reset()
+      on.close()
+    }
+  >
+    <p class="muted">
+      "There should be {words.lot(books.lot)}. Leave out any that are in packed bags."
+    </p>
+    <Field label="How many there are" name="count" inputmode="numeric" required autofocus/>
+    <Field label="Note (optional)" name="note"/>
+    <DialogButtons submit="Save the count" on.close={on.close()}/>
+  </form>
 }

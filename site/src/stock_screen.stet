@@ -106,6 +106,6 @@ view RowButtons(lot: Lot) {
     "Recount"
   </button>
   if @is_counting {
-    <RecountDialog lot={lot} on.close={@is_counting = false}/>
+    <RecountDialog kind={lot.kind} on.close={@is_counting = false}/>
   }
 }
