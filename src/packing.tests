@@ -49,6 +49,21 @@ test "among stopped machines the oldest order is first, whichever stopped first"
   })
 }
 
+test "a clerk is warned of passing one stopped machine for another" with test_tabs {
+  play(() => {
+    Cast { ann, cal, .. } = open_store([lot(1, dimes)])
+    for machine in [3, 2] {
+      _ = place_order(ann, machine, [lot(1, dimes)])
+      ann.send(Server.machines.flag_stopped(machine, ""))
+    }
+
+    tab = cal.open_tab("/orders/2")
+    expect tab.texts(css(".alert")) == ["Machine 3 has stopped. Pack its bag first."]
+    tab.click("Pack its bag first.")
+    expect tab.address() == "/orders/1" and tab.count(css(".alert")) == 0
+  })
+}
+
 test "a clerk is shown each shortage, can decline a substitution, and packs the bag"
     with test_tabs {
   play(() => {
