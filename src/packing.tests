@@ -64,6 +64,33 @@ test "a clerk is warned of passing one stopped machine for another" with test_ta
   })
 }
 
+test "whichever machines have stopped, a clerk is warned of just the first that they'd pass"
+    with test_tabs {
+  stopped = each<List<Int>>([], [1], [2], [3], [1, 2], [1, 3], [2, 3], [1, 2, 3])
+  ordered_for = [1, 2, 1, 3, 3]
+  play(() => {
+    Cast { ann, cal, .. } = open_store([lot(1, dimes)])
+    for machine in ordered_for { _ = place_order(ann, machine, [lot(1, dimes)]) }
+    for machine in stopped { ann.send(Server.machines.flag_stopped(machine, "")) }
+
+    tab = cal.open_tab("/queue")
+    for i, own in ordered_for {
+      // A stopped machine waits for those that ordered before it, and a running one for them all.
+      rivals = if stopped.has(own) { ordered_for[..i] } else { ordered_for[..] }
+      passed = rivals.find_where(machine => machine != own and stopped.has(machine))
+      tab.visit("/orders/{i + 1}")
+      if passed is some(at) {
+        expect tab.texts(css(".alert"))
+          == ["Machine {ordered_for[at]} has stopped. Pack its bag first."]
+        tab.click("Pack its bag first.")
+        expect tab.address() == "/orders/{at + 1}"
+      } else {
+        expect tab.is_visible("The bag is packed") and tab.count(css(".alert")) == 0
+      }
+    }
+  })
+}
+
 test "a clerk is shown each shortage, can decline a substitution, and packs the bag"
     with test_tabs {
   play(() => {
