@@ -6,7 +6,8 @@ import widgets/toasts
 import ../../share/bag
 import ../../share/cash { Kind }
 import ../../share/words
-import ../../src/packing { Proposal }
+import ../../src/orders { Summary }
+import ../../src/packing { Proposal, Waiting }
 import ./order_views { LotList, Shortage }
 
 pub view PackingPanel(number: Int) {
@@ -32,16 +33,21 @@ pub view PackingPanel(number: Int) {
 view StoppedAhead(number: Int) {
   live queue = Server.packing.queue()
 
-  if @queue is some(waiting) and waiting.first() is some(first) and first.flag is not none {
-    if waiting.any(entry => entry.summary.number == number and entry.flag is none) {
-      <p class="alert warning">
-        <span>
-          "Machine {first.summary.machine} has stopped. "
-          <a href="/orders/{first.summary.number}">"Pack its bag first."</a>
-        </span>
-      </p>
-    }
+  if first_passed(@queue else [], number) is some(passed) {
+    <p class="alert warning">
+      <span>
+        "Machine {passed.machine} has stopped. "
+        <a href="/orders/{passed.number}">"Pack its bag first."</a>
+      </span>
+    </p>
   }
+}
+
+// Returns the first order that's ahead of this one, and is for another machine that has stopped.
+fn first_passed(queue: [Waiting], number: Int) -> Summary? {
+  at = try queue.find_where(entry => entry.summary.number == number)
+  own = queue[at].summary.machine
+  queue[..at].first_where(entry => entry.flag is not none and entry.summary.machine != own)?.summary
 }
 
 view ProposalCard(proposal: Proposal, is_stale: Bool, on.decline: List<Kind>) {
