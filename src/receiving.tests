@@ -131,3 +131,19 @@ test "a short bag is counted against what was packed, and not what was ordered" 
     expect tab.texts(css(".stats dd")) == ["$30.00", "$30.00", "$0.00"]
   })
 }
+
+test "a row that was added by mistake can be left at zero, even if its kind is then removed"
+    with test_tabs {
+  play(() => {
+    Cast { ann, cal, .. } = store_with_a_bag()
+    tab = ann.open_tab("/orders/1")
+    tab.type("Dimes, $5 roll", "4")
+    tab.type("Quarters, $10 roll", "1")
+    tab.click("There's something else in the bag")
+    tab.click("Nickels, $2 roll")
+    tab.type("Nickels, $2 roll", "0")
+    cal.send(Server.stock.remove_kind(nickels))
+    tab.click("Confirm my count")
+    expect tab.is_visible("Received")
+  })
+}
