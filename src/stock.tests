@@ -7,6 +7,8 @@ import ./cast {
 }
 import ./main { play }
 import ./substitution { lot }
+import ./orders
+import ./receiving
 
 with scenarios
 
@@ -89,6 +91,31 @@ test "a delivery with a mistake in it adds nothing" {
     expect cal.send(Server.stock.take_delivery([lot(1, dimes), second], "")) fails e
       and e.message == reason
     expect in_stock(cal) == [lot(9_999, quarters)]
+  })
+}
+
+type Pieces = Int where 1 <= it <= 100
+
+test "in a delivery, an order or a count, a row at zero changes nothing, listed or not" (
+  wrapping: Form,
+  face: Pieces,
+  pieces: Pieces,
+) {
+  drawn = Kind { form: wrapping, face, value: face * pieces }
+  play(() => {
+    Cast { ann, cal, .. } = open_store()
+    cal.send(Server.stock.remove_kind(quarters))
+    for other in [drawn, quarters, cash.ones].filter(kind => kind != dimes) {
+      rows = [lot(0, other), lot(2, dimes)]
+      cal.send(Server.stock.take_delivery(rows, ""))
+      expect in_stock(cal) == [lot(2, dimes)]
+
+      number = place_order(ann, 1, rows)
+      cal.send(pack_call(cal, number))
+      ann.send(Server.receiving.confirm(number, rows, ""))
+      order = ann.send(Server.orders.one(number))
+      expect order.wanted == [lot(2, dimes)] and order.counted == some([lot(2, dimes)])
+    }
   })
 }
 
