@@ -48,6 +48,7 @@
 - An order is refused if its machine's open orders have changed since the person looked.
 - An order is worth at most $10,000, and the office holds at most 9,999 of a kind.
 - A count differs if any kind differs, even when the values agree. It doesn't change the stock.
+- A count can include a kind that wasn't packed, if that kind is listed. A row at zero is ignored.
 - Counting a bag doesn't clear its machine's flag. Someone has to say that it's running again.
 - Canceling a packed order puts the whole bag back in the stock, and lists its kinds again. It's
   refused if that would take a kind over 9,999.

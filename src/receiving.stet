@@ -40,8 +40,8 @@ fn check_count(db: State, packed: [Lot], counted: [Lot]) {
     fail calls.invalid("Count the {words.name(skipped).lower_ascii()} too, even if there are none.")
   }
 
-  for kind in entered {
-    if not expected.has(kind) { stock.check_listed(db, kind) }
+  for Lot { kind, count } in counted {
+    if count > 0 and not expected.has(kind) { stock.check_listed(db, kind) }
   }
 }
 
