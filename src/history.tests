@@ -1,10 +1,11 @@
 import test_tabs
 import server/scenarios
 import ../share/cash { dimes, quarters }
-import ./cast { Cast, column, pack_call, place_order, store_with_a_bag }
+import ./cast { Cast, column, open_store, pack_call, place_order, recount_call, store_with_a_bag }
 import ./main { play }
 import ./substitution { lot }
 import ./receiving
+import ./stock
 
 with scenarios
 
@@ -47,5 +48,15 @@ test "the stock's log has each change, for the cash office alone" with test_tabs
     second_page = Server.history.of_stock(Query { page: 2, page_size: 3 })
     expect cal.send(second_page).rows.map(entry => entry.change) == [10]
     expect ann.send(second_page) fails e and e.kind is :forbidden
+  })
+}
+
+test "a clerk can't hide the log by writing off the stock and removing every kind" with test_tabs {
+  play(() => {
+    Cast { cal, manager, .. } = open_store([lot(90, dimes)])
+    cal.send(recount_call(cal, dimes, 0))
+    for kind in cash.usual_kinds { cal.send(Server.stock.remove_kind(kind)) }
+    tab = manager.open_tab("/stock")
+    expect tab.is_visible("Nothing is listed yet") and column(tab, "Log", 2) == ["−90", "+90"]
   })
 }
