@@ -1,9 +1,10 @@
-import test_tabs
+import test_tabs { BrowserTab, css }
 import server/scenarios
 import ../share/cash { dimes, quarters }
 import ./cast { Cast, column, open_store, pack_call, place_order, recount_call, store_with_a_bag }
 import ./main { play }
 import ./substitution { lot }
+import ./machines
 import ./receiving
 import ./stock
 
@@ -59,4 +60,38 @@ test "a clerk can't hide the log by writing off the stock and removing every kin
     tab = manager.open_tab("/stock")
     expect tab.is_visible("Nothing is listed yet") and column(tab, "Log", 2) == ["−90", "+90"]
   })
+}
+
+test "whatever is removed from the lists, the log and the orders are shown as before"
+    with test_tabs {
+  set_time_limit(2m)
+  play(() => {
+    Cast { ann, cal, manager } = store_with_a_bag()
+    ann.send(Server.receiving.confirm(1, [lot(4, dimes), lot(1, quarters)], ""))
+    cal.send(recount_call(cal, dimes, 0))
+    tab = manager.open_tab("/")
+    records = records_shown(tab)
+    expect records.map(rows => rows.size) == [5, 1, 2]
+
+    removals = List.filled_by(3, i => Server.machines.remove(i + 1))
+      + cash.usual_kinds.map(kind => Server.stock.remove_kind(kind))
+    for removal in removals {
+      manager.send(removal)
+      expect records_shown(tab) == records
+    }
+  })
+}
+
+fn records_shown(tab: BrowserTab) -> List<List<Text>> {
+  var tables = List<List<Text>>()
+  for (address, label) in [
+    ("/stock", "Log"),
+    ("/orders", "All orders"),
+    ("/orders/1", "Rolls and bundles"),
+  ] {
+    tab.visit(address)
+    tables.push(tab.texts(css("[aria-label='{label}'] tbody tr")))
+  }
+
+  tables
 }
