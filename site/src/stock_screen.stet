@@ -37,8 +37,8 @@ view StockScreen() at "/stock" in Shell {
   } else {
     <Totals lots={@lots}/>
     <StockTable lots={@lots}/>
-    <StockLog/>
   }
+  <StockLog/>
   if @is_adding_kind { <NewKindDialog on.close={@is_adding_kind = false}/> }
   if @is_delivering {
     <DeliveryDialog kinds={cash.kinds_in(@lots)} on.close={@is_delivering = false}/>
