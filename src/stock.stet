@@ -87,6 +87,9 @@ pub fn entered_lots(db: State, lots: [Lot]) -> List<Lot> {
 pub data Books { lot: Lot, last_entry: Int }
 
 export query books_for(user: User, db: State, kind: Kind) -> Books {
+  // A number past the log's end would let a recount ignore the entries that come next.
+  claim if succeeds { result.last_entry <= db.stock_log.size() }
+
   reader = access.office(user)
   Books {
     lot: Lot { kind, count: safe.on_hand(db, reader, kind) },
