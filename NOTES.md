@@ -1,13 +1,26 @@
 # Notes
 
 ## Open questions
+- **Should a new account need a second manager's approval?** It doesn't, and names needn't be
+  unique. So a manager can invite an address of their own under an attendant's name, and use it to
+  count a bag that they packed. The order then reads as if the attendant had counted it.
+- **May the packer cancel their own bag, with nobody else?** They may, until its count is saved. The
+  books take the whole bag back, and a differing count that was being entered is never recorded.
+- **May one clerk write off any amount?** A recount needs no reason and no second person. It's logged.
+- **Who signs off in an office of two?** If one packs and the other counts, nobody can, and the
+  difference stays open until a third clerk or manager is added.
+- **May a count include a kind that isn't listed?** It may not, unless that kind was packed. The
+  receiver has to have it listed first, or else mention it in their note.
 - **May smaller bills stand in for a bundle?** The brief says "only smaller coins", so they may not.
-  A missing bundle is made up with coin rolls, or else is marked short.
+  A missing bundle is made up with coin rolls, or else is marked short, however many smaller bills
+  are in stock.
 - **May the clerk turn a substitution down?** The brief says that the app "proposes" it, so they
   may. The line is then marked short.
 - **Must every way of sharing coins between short lines be tried?** It isn't. The smallest coin's
   line chooses first, and a line that's left short then gets to try first. A line is only short if
-  what remains in stock can't make it up, but another split might sometimes have covered more.
+  what remains in stock can't make it up, but another split sometimes covers more. With only 30
+  rolls of pennies, an order for a roll each of nickels, dimes and quarters is short by $5. It would
+  be short by $2 if the clerk declined the nickels' substitution.
 - **Is the money in US dollars?** The app assumes so.
 - **Should the receiver count blind?** They see what was packed, but every count starts blank.
 
@@ -41,11 +54,13 @@
   uses the largest coins that it can, and a short line gets no part of one.
 - What a bag is short of isn't owed. The attendant orders it again.
 - Among stopped machines, and among running ones, the oldest order comes first. A clerk may pack out
-  of turn, and is warned if that passes a stopped machine. Stock isn't held for a waiting order.
+  of turn, and is warned if that passes another machine that has stopped. Stock isn't held for a
+  waiting order.
 - An empty bag can't be packed. Nor can one whose proposal has changed since the clerk saw it.
 - A recount is refused if any of its kind has come in, gone out or been recounted since it began,
   even if the figure is the same again.
-- An order is refused if its machine's open orders have changed since the person looked.
+- An order is refused unless its machine's open orders are the ones that the person saw. One that was
+  placed and then counted or canceled in the meantime doesn't stop it.
 - An order is worth at most $10,000, and the office holds at most 9,999 of a kind.
 - A count differs if any kind differs, even when the values agree. It doesn't change the stock.
 - A count can include a kind that wasn't packed, if that kind is listed. A row at zero is ignored.

@@ -49,7 +49,7 @@ The compiler also checks that only the rules, and the test for the cash office, 
 - That no request panics. The search for one never manages to cancel an order or to save a recount, so only the model and the scenes try those.
 - The limit on an order's value, the reasons and balances in the log, the history, accounts, people acting at once, lost replies, crashes, and all that the page shows.
 
-The two-person rule goes by account. A manager could invite a second address of their own, and any manager can demote or disable another.
+Every rule about who took a step goes by account. A manager could invite a second address of their own, even under someone else's name, and any manager can demote or disable another.
 
 ## Reading the code
 - share/ has rolls, lots and a bag's lines, which the server and the page both use.
