@@ -8,6 +8,7 @@ import ./machines
 import ./orders
 import ./packing
 import ./people { invited }
+import ./stamp { Note }
 import ./stock
 import ./substitution { lot }
 
@@ -42,8 +43,8 @@ pub fn pack_call(clerk: TestClient, number: Int) -> ExportCall<()> {
   Server.packing.pack(Seen.of(clerk.send(Server.packing.proposal(number, []))))
 }
 
-pub fn cancel_call(person: TestClient, number: Int) -> ExportCall<()> {
-  Server.orders.cancel(Seen.of(person.send(Server.orders.one(number)).summary), "")
+pub fn cancel_call(person: TestClient, number: Int, why: Note = "") -> ExportCall<()> {
+  Server.orders.cancel(Seen.of(person.send(Server.orders.one(number)).summary), why)
 }
 
 // The call that saves a recount which the clerk begins now.

@@ -4,6 +4,7 @@ import server/scenarios { TestClient, wait }
 import ../share/cash { dimes, pennies, quarters, tens }
 import ./cast { Cast, cancel_call, in_stock, open_store, pack_call, place_order, store_with_a_bag }
 import ./main { play }
+import ./people { invited }
 import ./substitution { lot }
 import ./receiving
 
@@ -63,6 +64,73 @@ test "an attendant can cancel only their own order, and only until it's packed" 
 
     ann.send(cancel_call(ann, own))
     expect cal.send(pack_call(cal, own)) fails e and e.message == "This order has been canceled."
+  })
+}
+
+const packed_it = "You packed this bag, so someone else has to cancel it."
+
+test "the packer can't cancel a bag, so a count that goes against them is saved" with test_tabs {
+  play(() => {
+    Cast { ann, cal, .. } = open_store([lot(9, quarters)])
+    cal.send(pack_call(cal, place_order(ann, 1, [lot(5, quarters)])))
+    expect cal.send(cancel_call(cal, 1, why: "Not needed")) fails e and e.message == packed_it
+    expect in_stock(cal) == [lot(4, quarters)]
+    tab = cal.open_tab("/orders/1")
+    expect tab.is_visible("Packed by cal") and not tab.is_visible("Cancel the order")
+
+    ann.send(Server.receiving.confirm(1, [lot(4, quarters)], ""))
+    tab.reload()
+    expect tab.texts(css(".stats dd")) == ["$50.00", "$40.00", "−$10.00"]
+  })
+}
+
+test "another clerk may cancel a packed bag, and has to say why" with test_tabs {
+  play(() => {
+    Cast { ann, cal, .. } = open_store([lot(9, quarters)])
+    cal.send(pack_call(cal, place_order(ann, 1, [lot(5, quarters)])))
+    tab = invited("di", :clerk).0.open_tab("/orders/1")
+    tab.click("Cancel the order")
+    for blank in ["", "   "] {
+      tab.type(css("dialog [name=note]"), blank)
+      tab.click("Cancel it")
+      expect ann.send(Server.orders.one(1)).summary.status is :packed
+      expect in_stock(cal) == [lot(4, quarters)]
+      expect tab.texts(css(".field-error")) == ["Say why this bag is going back into the stock."]
+      expect tab.value("Why") == blank
+    }
+
+    tab.type("Why", "Machine was refilled")
+    tab.click("Cancel it")
+    expect tab.is_visible("Canceled by di") and tab.texts(css("q")) == ["Machine was refilled"]
+    expect ann.send(Server.orders.one(1)).summary.status is :canceled
+    expect in_stock(cal) == [lot(9, quarters)]
+  })
+}
+
+test "a manager can't cancel a bag that they ordered and packed, but a waiting order needs no reason"
+    with test_tabs {
+  play(() => {
+    Cast { ann, cal, manager } = open_store([lot(9, quarters)])
+    manager.send(pack_call(manager, place_order(manager, 1, [lot(2, quarters)])))
+    expect manager.send(cancel_call(manager, 1, why: "Not needed")) fails e
+      and e.message == packed_it
+    cal.send(cancel_call(cal, 1, why: "Not needed"))
+
+    tab = ann.open_tab("/orders/{place_order(ann, 1, [lot(1, quarters)])}")
+    tab.click("Cancel the order")
+    expect tab.value("Why (optional)") == ""
+    tab.click("Cancel it")
+    expect tab.is_visible("Canceled by ann") and in_stock(cal) == [lot(9, quarters)]
+  })
+}
+
+test "a packer who has since been made an attendant is told why they can't cancel" {
+  play(() => {
+    Cast { manager, .. } = open_store([lot(9, quarters)])
+    (di, di_id) = invited("di", :clerk)
+    di.send(pack_call(di, place_order(di, 1, [lot(2, quarters)])))
+    manager.send(Server.people.set_role(di_id, :attendant))
+    expect di.send(cancel_call(di, 1, why: "Not needed")) fails e and e.message == packed_it
   })
 }
 
