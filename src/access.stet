@@ -73,7 +73,7 @@ pub spec fn may_take(user: User, saved: Order, status: Status, step: Step) -> Bo
     :pack => status is :waiting and is_office
     :count => status is :packed and packer != user.id
     :sign_off => status is :differs and is_office and packer != user.id and counter != user.id
-    :cancel => saved.is_open() and (is_office or is_own_and_waiting)
+    :cancel => saved.is_open() and packer != user.id and (is_office or is_own_and_waiting)
   }
 }
 

@@ -37,13 +37,19 @@ type Few = Int where 0 <= it <= 3
 type Third = Int where 1 <= it <= 3
 data Rolls { dimes: Int = 0, quarters: Int = 0 }
 
+table Why | note: Str {
+  empty   | ""
+  spaces  | "  "
+  given   | "Not needed"
+}
+
 // The first number of a step picks an order, a machine or an amount.
 type Action =
   | place(Third, Few, Few)
   | pack(Third, declines: Bool)
   | count(Third, extra_dimes: Bool)
   | sign_off(Third)
-  | cancel(Third)
+  | cancel(Third, why: Why)
   | deliver(Few, Few)
   | recount_dimes(Few)
   | flag(Third)
@@ -93,11 +99,11 @@ fn Model.apply(edit self, person: Person, action: Action) -> Bool {
 
       order.status = :signed_off
     }
-    :cancel(number) => {
+    :cancel(number, why) => {
       edit order = @orders[number - 1]
       may_cancel = match order.status {
         :waiting => is_office or order.placer == person
-        :packed => is_office
+        :packed => is_office and not order.handlers.has(person) and why is :given
         else => false
       }
 
@@ -175,7 +181,7 @@ fn is_accepted(client: TestClient, clerk: TestClient, model: Model, action: Acti
       client.post_call(Server.receiving.confirm(number, counted.lots().reversed(), ""))
     }
     :sign_off(number) => client.post_call(Server.receiving.sign_off(number, "Found it"))
-    :cancel(number) => client.post_call(cancel_call(client, number))
+    :cancel(number, why) => client.post_call(cancel_call(client, number, why: why.note))
     :deliver(dimes, quarters) =>
       client.post_call(Server.stock.take_delivery(Rolls { dimes, quarters }.lots(), ""))
     :recount_dimes(dimes) => client.post_call(recount_call(clerk, cash.dimes, dimes))

@@ -32,6 +32,16 @@ pub fn has_second_counter(order: Order) -> Bool {
   order.bag is some(packed) and packed.stamp.by != receipt.stamp.by
 }
 
+pub fn has_second_canceler(order: Order) -> Bool {
+  canceler = order.cancellation?.stamp.by else return true
+  order.bag?.stamp.by != canceler
+}
+
+pub fn has_reason_if_put_back(order: Order) -> Bool {
+  cancellation = order.cancellation else return true
+  order.bag is none or not cancellation.note.is_blank()
+}
+
 pub fn has_third_signer(order: Order) -> Bool {
   signer = order.sign_off?.stamp.by else return true
   order.receipt is some(receipt) and receipt.stamp.by != signer and order.bag?.stamp.by != signer

@@ -163,6 +163,20 @@ pub State is saved_state.Stored {
     kept_sequence = tx.keeps_rule("an order's steps are taken in sequence", is_in_sequence)
     proved require kept_sequence
 
+    has_other_canceler = orders.all_changes(before.orders, (_, _, now) => {
+      now is some(later) and order_rules.has_second_canceler(later)
+    })
+
+    kept_other_canceler = tx.keeps_rule("whoever packed a bag can't cancel it", has_other_canceler)
+    proved require kept_other_canceler
+
+    says_why_canceled = orders.all_changes(before.orders, (_, _, now) => {
+      now is some(later) and order_rules.has_reason_if_put_back(later)
+    })
+
+    kept_cancel_reasons = tx.keeps_rule("a bag only goes back with a reason", says_why_canceled)
+    proved require kept_cancel_reasons
+
     comes_from_stock = orders.all_changes(before.orders, (_, was, now) => {
       order_rules.keeps_cash(was, now, kind => {
         safe.on_hand(after, reader, kind) - safe.on_hand(before, reader, kind)

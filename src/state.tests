@@ -36,7 +36,7 @@ fn count_by(user_id: Str, count: Count) -> Receipt {
   Receipt { counted: [lot(count, dimes)], note: "", stamp: stamp_of(user_id) }
 }
 
-fn remark_by(user_id: Str) -> Remark { Remark { note: "", stamp: stamp_of(user_id) } }
+fn remark_by(user_id: Str) -> Remark { Remark { note: "Checked", stamp: stamp_of(user_id) } }
 
 // Returns the name of the rule that refuses this edit of the sample, or "" if none does.
 fn broken_by(user_id: Str, role: Role, make_edit: fn(edit State)) -> Text {
@@ -187,7 +187,7 @@ test "a third person signs off a difference" {
 }
 
 test "a canceled bag has to go back in the stock" {
-  expect broken_in_order(2, "cal", :clerk, order => { order.cancellation = remark_by("cal") })
+  expect broken_in_order(2, "di", :clerk, order => { order.cancellation = remark_by("di") })
     == "what's in a bag has come out of the stock"
 }
 
@@ -242,6 +242,20 @@ test "an attendant cancels only their own order, before it's packed" {
   expect canceling(order_by("ann"), "bo", :attendant) == rule
   expect broken_in_order(2, "ann", :attendant, order => { order.cancellation = remark_by("ann") })
     == rule
+}
+
+test "whoever packed a bag can't cancel it" {
+  own_order = Order { ..order_by("cal"), bag: bag_by("cal", 2) }
+  expect canceling(each(packed_order(), own_order), "cal", each<Role>(:clerk, :manager))
+    == "whoever packed a bag can't cancel it"
+}
+
+test "a bag only goes back with a reason" {
+  cancellation = Remark { note: each("", "   ", "\u{a0}\t"), stamp: stamp_of("di") }
+  expect broken_by_step(packed_order(), Order { ..packed_order(), cancellation }, "di", :clerk)
+    == "a bag only goes back with a reason"
+  expect broken_by_step(order_by("ann"), Order { ..order_by("ann"), cancellation }, "di", :clerk)
+    == ""
 }
 
 test "only the cash office signs off" {
