@@ -4,8 +4,6 @@
 - **Should a new account need a second manager's approval?** It doesn't, and names needn't be
   unique. So a manager can invite an address of their own under an attendant's name, and use it to
   count a bag that they packed. The order then reads as if the attendant had counted it.
-- **May the packer cancel their own bag, with nobody else?** They may, until its count is saved. The
-  books take the whole bag back, and a differing count that was being entered is never recorded.
 - **May one clerk write off any amount?** A recount needs no reason and no second person. It's logged.
 - **Who signs off in an office of two?** If one packs and the other counts, nobody can, and the
   difference stays open until a third clerk or manager is added.
@@ -29,14 +27,15 @@
 |-|-|-|
 | A visitor | Nothing | Sign in, once a manager has invited them |
 | An attendant | The machines, the kinds of rolls and bundles, and every order | Order change, flag a machine as stopped or running, count a bag, and cancel their own order until it's packed |
-| A cash clerk | Also the stock, its log and the packing queue | Also keep the stock, pack bags, cancel any order until it's counted, and sign off a difference |
+| A cash clerk | Also the stock, its log and the packing queue | Also keep the stock, pack bags, cancel any order that they didn't pack until it's counted, and sign off a difference |
 | A manager | Also everyone's email address | Also add and remove machines, invite people and give roles |
 
 1. A substitution is worth exactly what's missing from its line. Otherwise the line is marked short.
 2. A substitution has only coins, each worth less than the coin or bill that's missing.
 3. A bag holds only what was in stock, and packing it takes just that out of the stock.
 4. Stopped machines come first.
-5. Whoever packed a bag can't confirm it, whatever their role.
+5. Whoever packed a bag neither counts it nor cancels it, whatever their role, and even if they
+   placed the order.
 6. The receiver's count is saved beside the packed amount. Neither is ever changed afterward.
 7. Nobody orders, packs, counts, cancels, signs off or flags in someone else's name.
 8. An order is never deleted, and what it asked for is never changed.
@@ -46,6 +45,7 @@
 12. A bag has just the lines that its order asked for.
 13. An order is packed, then counted, and then signed off if it differs. A counted bag is never
     canceled, and nothing more is done with a canceled order.
+14. No packed bag goes back into the stock without a saved reason.
 
 ## Other rules
 - "Smaller" goes by a coin's value, and not by its size or by the value of its roll.
@@ -66,5 +66,6 @@
 - A count can include a kind that wasn't packed, if that kind is listed. A row at zero is ignored.
 - Counting a bag doesn't clear its machine's flag. Someone has to say that it's running again.
 - Canceling a packed order puts the whole bag back in the stock, and lists its kinds again. It's
-  refused if that would take a kind over 9,999.
+  refused if that would take a kind over 9,999. Canceling a waiting order needs no reason.
+- A reason that's only spaces is no reason.
 - A machine with an open order can't be removed, and nor can a kind that's in stock.

@@ -13,8 +13,9 @@ That account is the first manager. Sign in, add the machines under Checkouts, li
 The proofs are about the server. They cover calls that return, and take Stet's store and sign-in on trust. A call that panics saves nothing.
 
 **Proved of every mutation,** including any that's added later
-- The account that packed a bag can't confirm it. Only the cash office packs or signs off, and nobody signs off a bag that they packed or counted.
+- The account that packed a bag can't confirm it or cancel it. Only the cash office packs or signs off, and nobody signs off a bag that they packed or counted.
 - An attendant cancels only their own order, and only before it's packed.
+- A packed order is only canceled with a saved reason that isn't blank.
 - An order takes its steps one at a time and in sequence. A counted bag is never canceled, and nothing more is done with a canceled order.
 - A new order gets the next number. No order is deleted, and what was ordered, packed or counted never changes.
 - A bag has just the lines that its order asked for.

@@ -120,6 +120,10 @@ fn refusal_to_sign_off(user: User, saved: Order) -> Literal? {
 
 fn refusal_to_cancel(user: User, saved: Order) -> Literal? {
   if saved.receipt is not none { return "This bag has already been counted." }
+  if saved.bag?.stamp.by == user.id {
+    return "You packed this bag, so someone else has to cancel it."
+  }
+
   if is_in_office(user) { return none }
   if saved.bag is not none {
     return "This order has been packed, so ask the cash office to cancel it."

@@ -46,7 +46,7 @@ fn set_up_open_orders(name: Str) -> Customer {
   }
 
   manager.send(Server.receiving.sign_off(numbers[0], "Found it"))
-  clerk.send(cancel_call(clerk, numbers[2]))
+  manager.send(cancel_call(manager, numbers[2], why: "Not needed"))
   clerk.send(recount_call(clerk, ones, 1))
   _ = manager.send(Server.machines.move(machine, Edit.of<Place>("", "By the deli")))
   Customer { people: [manager, clerk, attendant] }

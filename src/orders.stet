@@ -73,6 +73,10 @@ export mutation cancel(user: User, edit db: State, edit tx: Tx, seen: Seen<Summa
   var order = access.order_for(db, user, number, :cancel)
   seen.check_unchanged(summary(db, number, order))
   if order.bag is some(packed) {
+    if note.is_blank() {
+      fail calls.invalid("Say why this bag is going back into the stock.", field: "note")
+    }
+
     (reader, contents) = (access.office(user), bag.contents(packed.lines))
 
     // A kind may have run out and been taken off the list meanwhile.

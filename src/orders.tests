@@ -136,13 +136,15 @@ test "a packer who has since been made an attendant is told why they can't cance
 
 test "canceling a packed order puts its bag back in the stock, once" with test_tabs {
   play(() => {
-    Cast { ann, cal, .. } = store_with_a_bag()
+    Cast { ann, cal, manager } = store_with_a_bag()
     cal.send(Server.stock.remove_kind(quarters))
-    tab = cal.open_tab("/orders/1")
+    tab = manager.open_tab("/orders/1")
     tab.click("Cancel the order")
+    tab.type("Why", "Not needed")
     tab.click("Cancel it")
-    expect tab.is_visible("Canceled by cal")
-    expect cal.send(cancel_call(cal, 1)) fails e and e.message == "This order has been canceled."
+    expect tab.is_visible("Canceled by Manager")
+    expect manager.send(cancel_call(manager, 1, why: "Not needed")) fails e
+      and e.message == "This order has been canceled."
     expect ann.send(Server.receiving.confirm(1, [], "")) fails e and e.kind is :forbidden
     expect in_stock(cal) == [lot(10, dimes), lot(1, quarters)]
   })
@@ -150,9 +152,9 @@ test "canceling a packed order puts its bag back in the stock, once" with test_t
 
 test "a bag that the stock has no room for stays packed, and none of it is put back" {
   play(() => {
-    Cast { ann, cal, .. } = store_with_a_bag()
+    Cast { ann, cal, manager } = store_with_a_bag()
     cal.send(Server.stock.take_delivery([lot(9_999, quarters)], ""))
-    expect cal.send(cancel_call(cal, 1)) fails e
+    expect manager.send(cancel_call(manager, 1, why: "Not needed")) fails e
       and e.message == "The stock of quarters has to stay between 0 and 9,999."
     expect in_stock(cal) == [lot(6, dimes), lot(9_999, quarters)]
     expect ann.send(Server.orders.one(1)).summary.status is :packed
@@ -173,10 +175,13 @@ test "an order can't be canceled from a screen that's behind, or once it's count
 
 test "a bag that's counted and canceled at once is either delivered or put back" {
   play(() => {
-    Cast { ann, cal, .. } = store_with_a_bag()
+    Cast { ann, cal, manager } = store_with_a_bag()
     (people, steps) = (
-      [copy ann, copy cal],
-      [Server.receiving.confirm(1, [lot(4, dimes), lot(1, quarters)], ""), cancel_call(cal, 1)],
+      [copy ann, copy manager],
+      [
+        Server.receiving.confirm(1, [lot(4, dimes), lot(1, quarters)], ""),
+        cancel_call(manager, 1, why: "Not needed"),
+      ],
     )
     first = each(0, 1)
     replies = tasks.map_index(2, i => people[(first + i) % 2].post_call(steps[(first + i) % 2]))

@@ -71,7 +71,9 @@ fn make_move(cast: Cast, kind: Kind, move: Move) {
     :pack | :pack_and_put_back => {
       number = place_order(cast.ann, 1, [lot(1, kind)])
       cast.manager.send(pack_call(cast.manager, number))
-      if move is :pack_and_put_back { cast.manager.send(cancel_call(cast.manager, number)) }
+      if move is :pack_and_put_back {
+        cast.cal.send(cancel_call(cast.cal, number, why: "Not needed"))
+      }
     }
     :recount_to_nine => cast.manager.send(recount_call(cast.manager, kind, 9))
   }
@@ -167,7 +169,7 @@ test "a clerk is stopped if a bag went out and came back during their count" wit
     wait(1m)
     manager.send(pack_call(manager, place_order(ann, 1, [lot(2, dimes)])))
     tab.type("How many there are", "7")
-    manager.send(cancel_call(manager, 1))
+    cal.send(cancel_call(cal, 1, why: "Not needed"))
     tab.set_network(:ok)
     wait(1m)
     tab.click("Save the count")

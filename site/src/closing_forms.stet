@@ -17,7 +17,11 @@ pub view CancelButton(order: Summary) {
             "Only do this if you have the bag. All that was packed goes back into the stock."
           </p>
         }
-        <Field label="Why (optional)" name="note" autofocus/>
+        <Field
+          label={if order.status is :packed { "Why" } else { "Why (optional)" }}
+          name="note"
+          autofocus
+        />
         <DialogButtons submit="Cancel it" on.close={@is_asking = false}/>
       </form>
     </FormDialog>
