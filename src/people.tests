@@ -1,5 +1,6 @@
-import test_tabs { open_tab }
-import server/scenarios { TestClient, anonymous, checkpoint }
+import tasks
+import test_tabs { css, open_tab }
+import server/scenarios { TestClient, anonymous, checkpoint, start, wait }
 import ./account { mailed_code, signed_in }
 import ./main { play }
 import ./people
@@ -8,10 +9,10 @@ import ./roles { Role }
 
 // Returns someone whom the first manager has invited, and their account's id.
 pub fn invited(name: Str, role: Role = :attendant) -> (TestClient, Text) {
-  (admin, since) = (signed_in("admin"), checkpoint())
-  admin.send(Server.people.invite(name, "{name}@example.com", role))
-  anonymous().send(Server.reset.set_password(mailed_code(name, since), "a-password"))
-  (signed_in(name), id_of(admin, name))
+  (admin, since, mailbox) = (signed_in("admin"), checkpoint(), name.lower_ascii())
+  admin.send(Server.people.invite(name, "{mailbox}@example.com", role))
+  anonymous().send(Server.reset.set_password(mailed_code(mailbox, since), "a-password"))
+  (signed_in(mailbox), id_of(admin, mailbox))
 }
 
 fn id_of(staff: TestClient, name: Str) -> Text {
@@ -58,5 +59,109 @@ test "a manager can disable another, even the first, but not themselves" with sc
     ann.send(Server.people.set_disabled(id_of(ann, "admin"), true))
     expect first.send(Server.people.list()) fails e and e.kind is :signed_out
     expect ann.send(Server.people.set_disabled(ann_id, true)) fails e and e.kind is :forbidden
+  })
+}
+
+// ## Names
+
+const name_is_taken = "Someone else has that name. Add an initial or a last name."
+
+fn invite_as(manager: TestClient, name: UserName, mailbox: Str) {
+  manager.send(Server.people.invite(name, "{mailbox}@example.com", :attendant))
+}
+
+fn names_listed(manager: TestClient) -> List<Text> {
+  manager.send(Server.people.list()).map(person => person.name).sorted()
+}
+
+fn expect_refused(manager: TestClient, name: UserName, mailbox: Str) {
+  wait(1m)  // Earlier invitations have been mailed by then.
+  (everyone, since) = (manager.send(Server.people.list()), checkpoint())
+  expect invite_as(manager, name, mailbox) fails e and e.message == name_is_taken
+  wait(1m)
+  expect manager.send(Server.people.list()) == everyone and since.outgoing_calls("MAIL").is_empty()
+}
+
+test "nobody is invited under the name of someone who is active, invited or disabled"
+    with scenarios {
+  play(() => {
+    ((_, ann_id), manager) = (invited("Ann"), signed_in("admin"))
+    for name in ["Ann", "ann", " Ann "] { expect_refused(manager, name, "new") }
+    invite_as(manager, "Ann B", "annb")
+    expect_refused(manager, "ANN  B", "new")
+    invite_as(manager, "José", "jose")
+    expect_refused(manager, "JOSÉ", "new")
+    manager.send(Server.people.set_disabled(ann_id, true))
+    expect_refused(manager, "Ann", "new")
+    expect names_listed(manager) == ["Ann", "Ann B", "José", "Manager"]
+  })
+}
+
+test "an invitation keeps its name when it's sent again, and frees it when it's withdrawn"
+    with scenarios {
+  play(() => {
+    (_, manager) = (invited("Cal", :clerk), signed_in("admin"))
+    for _ in 0..2 { invite_as(manager, "Eve", "eve") }
+    expect_refused(manager, "Cal", "eve")
+    expect names_listed(manager) == ["Cal", "Eve", "Manager"]
+    expect_refused(manager, "Eve", "second")
+    manager.send(Server.people.withdraw(id_of(manager, "eve")))
+    invite_as(manager, "Eve", "second")
+    expect names_listed(manager) == ["Cal", "Eve", "Manager"]
+  })
+}
+
+test "an invitation's link still works after sending it again is refused" with scenarios {
+  play(() => {
+    (manager, since) = (signed_in("admin"), checkpoint())
+    invite_as(manager, "Eve", "eve")
+    code = mailed_code("eve", since)
+    expect_refused(manager, "Manager", "eve")
+    anonymous().send(Server.reset.set_password(code, "a-password"))
+    expect signed_in("eve").send(Server.account.me()).name == "Eve"
+  })
+}
+
+test "a manager who's added at start-up gets the first free name" with scenarios {
+  play(() => {
+    manager = signed_in("admin")
+    for _ in 0..2 {
+      start(["ADMIN_EMAIL=second@example.com"])
+      expect names_listed(manager) == ["Manager", "Manager 2"]
+    }
+
+    invite_as(manager, "MANAGER  3", "third")
+    invite_as(manager, "Manager 5", "fifth")
+    start(["ADMIN_EMAIL=fourth@example.com"])
+    expect signed_in("fourth").send(Server.account.me()).name == "Manager 4"
+  })
+}
+
+test "of two managers who invite someone under one name at once, one is refused" with scenarios {
+  play(() => {
+    managers = [signed_in("admin"), invited("max", :manager).0]
+    replies = tasks.map_index(2, i => {
+      managers[i].post_call(Server.people.invite("Eve", "eve{i}@example.com", :attendant))
+    })
+
+    expect replies.count(reply => reply.status() == 200) == 1
+    expect replies.any(reply => reply.contains(name_is_taken))
+    expect names_listed(managers[0]) == ["Eve", "Manager", "max"]
+  })
+}
+
+test "the form says beside the name that it's taken, and keeps what was typed"
+    with scenarios, test_tabs {
+  play(() => {
+    manager = signed_in("admin")
+    tab = manager.open_tab("/people")
+    tab.type("Their name", "manager")
+    tab.type("Their email", "max@example.com")
+    tab.click("Invite")
+    expect tab.texts(css("div:has(> label [name=name]) > .field-error")) == [name_is_taken]
+    expect tab.value("Their name") == "manager" and tab.value("Their email") == "max@example.com"
+    tab.type("Their name", "Max")
+    tab.click("Invite")
+    expect names_listed(manager) == ["Manager", "Max"]
   })
 }
