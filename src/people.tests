@@ -165,3 +165,52 @@ test "the form says beside the name that it's taken, and keeps what was typed"
     expect names_listed(manager) == ["Manager", "Max"]
   })
 }
+
+// ## Names against a plain model
+// Each row is a different name. The model goes by the row, however it's then spelled.
+table Name | lower: Str | upper: Str {
+  ann_b     | "ann b"     | "ANN B"
+  annb      | "annb"      | "ANNB"
+  jose      | "jose"      | "JOSE"
+  accented  | "josé"      | "JOSE\u{301}"
+  strauss   | "strauß"    | "STRAUSS"
+}
+
+table Gap | text: Str { one | " "; three | "   "; no_break | "\u{a0}" }
+
+data Spelling { is_upper: Bool, gap: Gap, is_padded: Bool }
+
+fn Spelling.of(self, name: Name) -> Text {
+  words = (if @is_upper { name.upper } else { name.lower }).replace(" ", @gap.text)
+  if @is_padded { "{@gap.text}{words} " } else { words }
+}
+
+type Mailbox = first | second | third
+type Step = invite(Mailbox, Name, Spelling) | withdraw(Mailbox)
+type Steps = List<Step> where it.size <= 20
+
+test "an invitation is refused just when another account has its name, however it's spelled" (steps: Steps) with scenarios {
+  set_time_limit(2m)
+  play(() => {
+    manager = signed_in("admin")
+    var held = Map<Mailbox, (Name, Text)>()
+    for step in steps {
+      match step {
+        :invite(mailbox, name, spelling) => {
+          typed = spelling.of(name)
+          if held.any((other, its) => other != mailbox and its.0 == name) {
+            expect invite_as(manager, typed, mailbox.name) fails e and e.message == name_is_taken
+          } else {
+            invite_as(manager, typed, mailbox.name)
+            held[mailbox] = (name, typed)
+          }
+        }
+        :withdraw(mailbox) => if held.swap_remove(mailbox) is not none {
+          manager.send(Server.people.withdraw(id_of(manager, mailbox.name)))
+        }
+      }
+
+      expect names_listed(manager) == (held.values().map(it => it.1) + ["Manager"]).sorted()
+    }
+  })
+}

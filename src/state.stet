@@ -6,6 +6,8 @@ import server/saved_state
 import server/store
 import ../share/cash { Count, KindKey }
 import ./machine { Machine }
+import ./naming
+import ./naming { NameIndexes }
 import ./order { Order, OrderIndexes }
 import ./order_rules
 import ./roles { Role }
@@ -18,7 +20,7 @@ pub type UserName = Text
 
 pub type State {
   // By user id. Show these to others, and not email addresses.
-  pub names: store.Table<Text, UserName> = store.Table(),
+  pub names: store.Table<Text, UserName, store.InMemory, NameIndexes> = store.Table(),
   pub machines: store.Table<Int, Machine> = store.Table(),  // by number
   pub kinds: store.Table<KindKey, Listing> = store.Table(),
   pub stock: store.Table<KindKey, Private<Count>> = store.Table(),
@@ -53,6 +55,15 @@ pub State is saved_state.Stored {
 
     only_own_name = names.all_changes(before.names, (member_id, _, _) => member_id == tx.user_id)
     tx.guard_rule("only a manager can set someone else's name", only_own_name or is_manager)
+
+    // This isn't an invariant, since accounts that already share a name may keep it.
+    has_own_name = names.all_new_values(
+      before.names,
+      name => naming.key(name),
+      key => names.count_by(it => it.name, key) == 1,
+    )
+    kept_names = tx.keeps_rule("nobody is given a name that another account has", has_own_name)
+    proved require kept_names
 
     same_machines = machines.all_changes(before.machines, (_, was, now) => was?.place == now?.place)
     kept_machines = tx.keeps_rule("only a manager sets up machines", same_machines or is_manager)

@@ -59,6 +59,30 @@ test "only a manager can set someone else's name" {
   expect broken_by("cal", :clerk, db => db.names.put("ann", "Ann")) == rule
 }
 
+test "nobody is given a name that another account has" {
+  rule = "nobody is given a name that another account has"
+  var before = State {}
+  for (id, name) in [("ann", "Ann B"), ("twin", "Ann B"), ("cal", "Cal")] {
+    before.names.put(id, name)
+  }
+
+  for (id, name, expected) in [
+    ("new", "Ann", ""),
+    ("new", " CAL", rule),
+    ("cal", "ann  b", rule),
+    ("twin", "Cal", rule),
+    ("twin", "ANN B", ""),  // An older release let these two share a name.
+  ] {
+    var after = copy before
+    after.names.put(id, name)
+    expect broken_between(before, after, "max", :manager) == expected
+  }
+
+  expect rule == broken_by("max", :manager, db => {
+    for id in ["one", "two"] { db.names.put(id, "Eve") }
+  })
+}
+
 test "only a manager sets up machines" {
   rule = "only a manager sets up machines"
   moved = Machine { place: "Deli" }
