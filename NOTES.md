@@ -1,9 +1,6 @@
 # Notes
 
 ## Open questions
-- **Should a new account need a second manager's approval?** It doesn't, and names needn't be
-  unique. So a manager can invite an address of their own under an attendant's name, and use it to
-  count a bag that they packed. The order then reads as if the attendant had counted it.
 - **May one clerk write off any amount?** A recount needs no reason and no second person. It's logged.
 - **Who signs off in an office of two?** If one packs and the other counts, nobody can, and the
   difference stays open until a third clerk or manager is added.
@@ -46,6 +43,8 @@
 13. An order is packed, then counted, and then signed off if it differs. A counted bag is never
     canceled, and nothing more is done with a canceled order.
 14. No packed bag goes back into the stock without a saved reason.
+15. No account is ever given a name that another account has, whether that one is active, disabled
+    or only invited.
 
 ## Other rules
 - "Smaller" goes by a coin's value, and not by its size or by the value of its roll.
@@ -69,3 +68,10 @@
   refused if that would take a kind over 9,999. Canceling a waiting order needs no reason.
 - A reason that's only spaces is no reason.
 - A machine with an open order can't be removed, and nor can a kind that's in stock.
+- Names are the same if they differ only in capitals, in spaces at either end, or in the number of
+  spaces between words. Any kind of space counts, and so does either way of typing an accented letter.
+- An invitation whose name is taken is refused beside the name field, and nothing is saved or mailed.
+  Inviting an address again may keep its name or give it a free one. Withdrawing frees the name.
+- Accounts that already share a name keep it, even if one of them is invited again.
+- A manager who's added at start-up gets the first free name of "Manager", "Manager 2" and so on.
+- An invitation needs no second manager.

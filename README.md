@@ -22,6 +22,7 @@ The proofs are about the server. They cover calls that return, and take Stet's s
 - Packing takes just the bag's contents out of the stock, and canceling puts them back. No other step of an order changes the stock.
 - The stock's log is only added to, and the stock changes by just what the log says. A kind that's in stock stays listed.
 - No step, flag or entry in the log is saved in someone else's name.
+- No account is given a name that another has. Which spellings count as one name is only tested.
 - Only a manager adds, moves or removes a machine. Only the cash office changes the list of kinds or the stock.
 
 These are about changes, so they say nothing of rows that an older release saved. When the invariants change, the next start tests all the rows for two of them: a bag's lines, and the stock's sum.
@@ -50,11 +51,15 @@ The compiler also checks that only the rules, and the test for the cash office, 
 - That no request panics. The search for one never manages to cancel an order or to save a recount, so only the model and the scenes try those.
 - The limit on an order's value, the reasons and balances in the log, the history, accounts, people acting at once, lost replies, crashes, and all that the page shows.
 
-Every rule about who took a step goes by account. A manager could invite a second address of their own, even under someone else's name, and any manager can demote or disable another.
+**Limits of the two-person check.** Every rule about who took a step goes by account.
+- A manager can still invite a second address of their own under a new name, and any manager can demote or disable another.
+- Names that merely look alike aren't caught, such as "Ann" and "Ann.", or one with a Cyrillic "А" or an invisible character. Capitals follow Unicode's default rules, so the Turkish "Aydın" and "AYDIN" are two names.
+- Accounts that shared a name before names had to differ still share it.
 
 ## Reading the code
 - share/ has rolls, lots and a bag's lines, which the server and the page both use.
 - src/substitution.stet finds exact change, and src/bag_plan.stet plans a whole bag.
+- src/naming.stet says when two names are the same, and gives them out.
 - src/state.stet has the tables and their rules, and src/access.stet says who may do what. An order goes through src/orders.stet, src/packing.stet and src/receiving.stet.
 - site/src/ is the page. It uses Stet's look, data tables, dialogs, menus and toasts. The lists of rolls in its forms are the look's plain lists, since they have no columns to name, sort or filter.
 

@@ -9,6 +9,7 @@ import server/password_reset
 import ./account
 import ./account { UserName }
 import ./account_mail
+import ./naming
 import ./roles
 import ./roles { Role }
 import ./state { database, State }
@@ -21,7 +22,9 @@ pub fn add_first_admin() {
     "ADMIN_PASSWORD",
     database,
     Role.manager.rank(),
-    (draft, admin) => { draft.state.names.insert(admin.id, "Manager") },
+    (draft, admin) => {
+      draft.state.names.insert(admin.id, naming.for_new_manager(draft.state))
+    },
   )
 }
 
@@ -61,11 +64,11 @@ Invitation is backend.Change {
   fn save(self, staff: Staff, edit db: State, edit tx: Tx) {
     member = password_reset.invite(edit tx, @email, members.as_staff(staff), database)
     members.set_role(edit tx, member.id, @role.rank(), members.as_staff(staff), database)
-    db.names.put(member.id, @name)
+    naming.give(edit db, member.id, @name)
   }
 }
 
-// Removes someone who hasn't accepted, which ends their link and frees their address.
+// Removes someone who hasn't accepted, which ends their link and frees their address and name.
 export mutation withdraw(staff: Staff, edit db: State, edit tx: Tx, id: Text) {
   members.withdraw_invitation(edit tx, id, members.as_staff(staff), database)
   db.names.remove(id)

@@ -169,14 +169,18 @@ test "the form says beside the name that it's taken, and keeps what was typed"
 // ## Names against a plain model
 // Each row is a different name. The model goes by the row, however it's then spelled.
 table Name | lower: Str | upper: Str {
-  ann_b     | "ann b"     | "ANN B"
-  annb      | "annb"      | "ANNB"
-  jose      | "jose"      | "JOSE"
-  accented  | "josé"      | "JOSE\u{301}"
-  strauss   | "strauß"    | "STRAUSS"
+  ann_b    | "ann b"    | "ANN B"
+  annb     | "annb"     | "ANNB"
+  jose     | "jose"     | "JOSE"
+  accented | "josé"     | "JOSE\u{301}"
+  strauss  | "strauß"   | "STRAUSS"
 }
 
-table Gap | text: Str { one | " "; three | "   "; no_break | "\u{a0}" }
+table Gap  | text: Str {
+  one      | " "
+  three    | "   "
+  no_break | "\u{a0}"
+}
 
 data Spelling { is_upper: Bool, gap: Gap, is_padded: Bool }
 
@@ -189,7 +193,9 @@ type Mailbox = first | second | third
 type Step = invite(Mailbox, Name, Spelling) | withdraw(Mailbox)
 type Steps = List<Step> where it.size <= 20
 
-test "an invitation is refused just when another account has its name, however it's spelled" (steps: Steps) with scenarios {
+test "an invitation is refused just when another account has its name, however it's spelled" (
+  steps: Steps,
+) with scenarios {
   set_time_limit(2m)
   play(() => {
     manager = signed_in("admin")
