@@ -48,8 +48,8 @@ pub fn cancel_call(person: TestClient, number: Int, why: Note = "") -> ExportCal
 }
 
 // The call that saves a recount which the clerk begins now.
-pub fn recount_call(clerk: TestClient, kind: Kind, count: Count) -> ExportCall<()> {
-  Server.stock.recount(Seen.of(clerk.send(Server.stock.books_for(kind))), count, "")
+pub fn recount_call(clerk: TestClient, kind: Kind, count: Count, why: Note = "") -> ExportCall<()> {
+  Server.stock.recount(Seen.of(clerk.send(Server.stock.books_for(kind))), count, why)
 }
 
 // Ann has ordered three rolls of quarters. Cal has packed one, with four of his ten rolls of dimes.

@@ -158,6 +158,34 @@ test "a clerk lists the usual kinds, enters a delivery and recounts" with test_t
   })
 }
 
+test "a recount that changes the figure has to say why, and the log shows that" with test_tabs {
+  play(() => {
+    cal = open_store([lot(9, quarters)]).cal
+    tab = cal.open_tab("/stock")
+    tab.click("Recount Quarters, $10 roll")
+    for (count, blank) in [("7", ""), ("10", ""), ("0", "   ")] {
+      tab.type("How many there are", count)
+      tab.type(css("dialog [name=note]"), blank)
+      tab.click("Save the count")
+      expect in_stock(cal) == [lot(9, quarters)] and column(tab, "Log", 2) == ["+9"]
+      expect tab.texts(css(".field-error")) == ["Say why the count differs from the books."]
+      expect tab.value("How many there are") == count and tab.value("Why (if it differs)") == blank
+    }
+
+    tab.type("How many there are", "9")
+    tab.type("Why (if it differs)", "")
+    tab.click("Save the count")
+
+    tab.click("Recount Quarters, $10 roll")
+    tab.type("How many there are", "7")
+    tab.type("Why (if it differs)", "Two rolls not found")
+    tab.click("Save the count")
+    expect in_stock(cal) == [lot(7, quarters)] and column(tab, "Log", 2) == ["−2", "0", "+9"]
+    expect column(tab, "Log", 4) == ["Recount: Two rolls not found", "Recount", "Delivery"]
+    expect column(tab, "Log", 5)[0].ends_with("by cal")
+  })
+}
+
 test "a clerk is stopped if a bag went out and came back during their count" with test_tabs {
   play(() => {
     Cast { ann, cal, manager } = open_store([lot(9, dimes)])
