@@ -51,7 +51,7 @@ type Action =
   | sign_off(Third)
   | cancel(Third, why: Why)
   | deliver(Few, Few)
-  | recount_dimes(Few)
+  | recount_dimes(Few, why: Why)
   | flag(Third)
   | restart
 
@@ -115,8 +115,8 @@ fn Model.apply(edit self, person: Person, action: Action) -> Bool {
       if not is_office or dimes + quarters == 0 { return false }
       @add(Rolls { dimes, quarters })
     }
-    :recount_dimes(dimes) => {
-      if not is_office { return false }
+    :recount_dimes(dimes, why) => {
+      if not is_office or (dimes != @stock.dimes and why is not :given) { return false }
       @stock.dimes = dimes
     }
     :flag(machine) => {
@@ -184,7 +184,7 @@ fn is_accepted(client: TestClient, clerk: TestClient, model: Model, action: Acti
     :cancel(number, why) => client.post_call(cancel_call(client, number, why: why.note))
     :deliver(dimes, quarters) =>
       client.post_call(Server.stock.take_delivery(Rolls { dimes, quarters }.lots(), ""))
-    :recount_dimes(dimes) => client.post_call(recount_call(clerk, cash.dimes, dimes))
+    :recount_dimes(dimes, why) => client.post_call(recount_call(clerk, cash.dimes, dimes, why: why.note))
     :flag(machine) => client.post_call(Server.machines.flag_stopped(machine, ""))
     :restart => {
       kill()

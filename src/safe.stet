@@ -25,6 +25,16 @@ pub data Movement {
   note: Note,
 }
 
+// A recount that changes the figure says why. So that no other cause can stand in for one, a delivery
+// only adds, and a bag only moves as its order takes a step.
+pub fn Movement.is_explained(self, took_step: fn(Int) -> Bool) -> Bool {
+  match @cause {
+    :recount => @change == 0 or not @note.is_blank()
+    :delivery => @change >= 0
+    :packed(order) | :put_back(order) => took_step(order)
+  }
+}
+
 // What the claims mean by how many the office holds of the kind with this key.
 pub spec fn held(db: State, reader: Reader, key: KindKey) -> Int {
   row = db.stock.row(key) else return 0
@@ -105,13 +115,13 @@ pub fn move_lots(
   spec direction = if cause is :packed(_) { -1 } else { 1 }
   claim if succeeds { has_moved(db, old db, reader, lots, direction) }
   claim if succeeds { gains_are_listed(db, old db, reader) }
-  claim if succeeds { log_only_grew(db, old db, reader, stamp) }
+  claim if succeeds { log_only_grew(db, old db, reader, stamp, cause, direction) }
   claim if succeeds { log_explains_stock(db, old db, reader) }
 
   for done, lot in lots {
     invariant has_moved(db, old db, reader, lots[..done], direction)
     invariant gains_are_listed(db, old db, reader)
-    invariant log_only_grew(db, old db, reader, stamp)
+    invariant log_only_grew(db, old db, reader, stamp, cause, direction)
     invariant log_explains_stock(db, old db, reader)
 
     change: Change = if cause is :packed(_) { -lot.count } else { lot.count }
@@ -134,13 +144,16 @@ pub spec fn gains_are_listed(db: State, was: State, reader: Reader) -> Bool {
   }
 }
 
-// Every row of the log is as it was, apart from new ones that have this stamp.
-pub spec fn log_only_grew(db: State, was: State, reader: Reader, stamp: Stamp) -> Bool {
+// Every row of the log is as it was, apart from new ones that have this stamp, cause and direction.
+pub spec fn log_only_grew(db: State, was: State, reader: Reader, stamp: Stamp, cause: Cause, direction: Int) -> Bool {
   db.stock_log.has_same_origin(was.stock_log) and every id: Int {
     identical(db.stock_log.row(id), was.stock_log.row(id))
       or (was.stock_log.row(id) is none
         and db.stock_log.row(id) is some(row)
-        and row.read(reader)?.stamp == stamp)
+        and row.read(reader) is some(movement)
+        and movement.stamp == stamp
+        and movement.cause == cause
+        and movement.change * direction >= 0)
   }
 }
 

@@ -92,6 +92,14 @@ pub State is saved_state.Stored {
     kept_log = tx.keeps_rule("the log is only added to, and in one's own name", only_grows)
     proved require kept_log
 
+    has_reasons = stock_log.all_changes(before.stock_log, (_, _, now) => {
+      now?.read(reader) is some(movement)
+        and movement.is_explained(number => orders.get(number) != before.orders.get(number))
+    })
+
+    kept_reasons = tx.keeps_rule("the stock only changes for a saved reason", has_reasons)
+    proved require kept_reasons
+
     // This proves of every change what `invariants` tests: that the stock is the sum of its log.
     if not tx.skips_proof {
       proved require safe.log_explains_stock(after, before, reader)

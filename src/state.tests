@@ -122,6 +122,32 @@ test "the log is only added to, and in one's own name" {
   })
 }
 
+fn moving_dimes(change: safe.Change, cause: safe.Cause, note: Str) -> Text {
+  broken_by("cal", :clerk, db => {
+    safe.move(
+      edit db,
+      private_rows.read_as(safe.office),
+      dimes,
+      change,
+      cause,
+      stamp_of("cal"),
+      note: note,
+    )
+  })
+}
+
+test "the stock only changes for a saved reason" {
+  rule = "the stock only changes for a saved reason"
+  for change in [-1, 1] {
+    expect moving_dimes(change, :recount, "Miscounted") == ""
+    for blank in ["", "   ", "\u{a0}\t"] { expect moving_dimes(change, :recount, blank) == rule }
+  }
+
+  expect moving_dimes(0, :recount, "") == ""
+  expect moving_dimes(-1, :delivery, "") == rule
+  expect moving_dimes(-2, :packed(1), "") == rule and moving_dimes(2, :put_back(2), "") == rule
+}
+
 test "the stock is the sum of its log" {
   expect broken_by("cal", :clerk, db => db.stock.remove(dimes.key()))
     == "the stock is the sum of its log"
@@ -137,7 +163,7 @@ test "a kind that's in stock is listed" {
   })
 
   expect "" == broken_by("cal", :clerk, db => {
-    safe.move(edit db, reader, dimes, -9, :recount, stamp_of("cal"))
+    safe.move(edit db, reader, dimes, -9, :recount, stamp_of("cal"), note: "Lost")
     db.kinds.remove(dimes.key())
   })
 }
