@@ -1,7 +1,6 @@
 # Notes
 
 ## Open questions
-- **May one clerk write off any amount?** A recount needs no reason and no second person. It's logged.
 - **Who signs off in an office of two?** If one packs and the other counts, nobody can, and the
   difference stays open until a third clerk or manager is added.
 - **May a count include a kind that isn't listed?** It may not, unless that kind was packed. The
@@ -42,7 +41,7 @@
 12. A bag has just the lines that its order asked for.
 13. An order is packed, then counted, and then signed off if it differs. A counted bag is never
     canceled, and nothing more is done with a canceled order.
-14. No packed bag goes back into the stock without a saved reason.
+14. No recount changes the stock, and no packed bag goes back into it, without a saved reason.
 15. No account is ever given a name that another account has, whether that one is active, disabled
     or only invited.
 
@@ -58,6 +57,8 @@
 - An empty bag can't be packed. Nor can one whose proposal has changed since the clerk saw it.
 - A recount is refused if any of its kind has come in, gone out or been recounted since it began,
   even if the figure is the same again.
+- A recount that changes the figure, up or down, has to say why, and the log shows that reason. One
+  that agrees with the books needs none. One clerk may recount alone.
 - An order is refused unless its machine's open orders are the ones that the person saw. One that was
   placed and then counted or canceled in the meantime doesn't stop it.
 - An order is worth at most $10,000, and the office holds at most 9,999 of a kind.
@@ -66,7 +67,7 @@
 - Counting a bag doesn't clear its machine's flag. Someone has to say that it's running again.
 - Canceling a packed order puts the whole bag back in the stock, and lists its kinds again. It's
   refused if that would take a kind over 9,999. Canceling a waiting order needs no reason.
-- A reason that's only spaces is no reason.
+- A reason that's only spaces is no reason. The form says what's missing, and keeps what was typed.
 - A machine with an open order can't be removed, and nor can a kind that's in stock.
 - Names are the same if they differ only in capitals, in spaces at either end, or in the number of
   spaces between words. Any kind of space counts, and so does either way of typing an accented letter.

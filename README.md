@@ -21,6 +21,7 @@ The proofs are about the server. They cover calls that return, and take Stet's s
 - A bag has just the lines that its order asked for.
 - Packing takes just the bag's contents out of the stock, and canceling puts them back. No other step of an order changes the stock.
 - The stock's log is only added to, and the stock changes by just what the log says. A kind that's in stock stays listed.
+- A recount that changes the stock has a saved reason that isn't blank. Every other change to the stock is a delivery, which only adds, or comes with a step of an order.
 - No step, flag or entry in the log is saved in someone else's name.
 - No account is given a name that another has. Which spellings count as one name is only tested.
 - Only a manager adds, moves or removes a machine. Only the cash office changes the list of kinds or the stock.
@@ -49,7 +50,7 @@ The compiler also checks that only the rules, and the test for the cash office, 
 - That the whole server accepts, refuses and shows what a plain model does, on drawn steps by four people.
 - That an attendant's writes give nothing away about the stock, and that only a manager can tell someone's email address. Timing isn't tested.
 - That no request panics. The search for one never manages to cancel an order or to save a recount, so only the model and the scenes try those.
-- The limit on an order's value, the reasons and balances in the log, the history, accounts, people acting at once, lost replies, crashes, and all that the page shows.
+- The limit on an order's value, the rest of the log's entries, such as their balances, the history, accounts, people acting at once, lost replies, crashes, and all that the page shows.
 
 **Limits of the two-person check.** Every rule about who took a step goes by account.
 - A manager can still invite a second address of their own under a new name, and any manager can demote or disable another.

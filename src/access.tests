@@ -47,7 +47,7 @@ fn set_up_open_orders(name: Str) -> Customer {
 
   manager.send(Server.receiving.sign_off(numbers[0], "Found it"))
   manager.send(cancel_call(manager, numbers[2], why: "Not needed"))
-  clerk.send(recount_call(clerk, ones, 1))
+  clerk.send(recount_call(clerk, ones, 1, why: "Found one"))
   _ = manager.send(Server.machines.move(machine, Edit.of<Place>("", "By the deli")))
   Customer { people: [manager, clerk, attendant] }
 }

@@ -55,7 +55,7 @@ test "the stock's log has each change, for the cash office alone" with test_tabs
 test "a clerk can't hide the log by writing off the stock and removing every kind" with test_tabs {
   play(() => {
     Cast { cal, manager, .. } = open_store([lot(90, dimes)])
-    cal.send(recount_call(cal, dimes, 0))
+    cal.send(recount_call(cal, dimes, 0, why: "Not found"))
     for kind in cash.usual_kinds { cal.send(Server.stock.remove_kind(kind)) }
     tab = manager.open_tab("/stock")
     expect tab.is_visible("Nothing is listed yet") and column(tab, "Log", 2) == ["−90", "+90"]
@@ -68,7 +68,7 @@ test "whatever is removed from the lists, the log and the orders are shown as be
   play(() => {
     Cast { ann, cal, manager } = store_with_a_bag()
     ann.send(Server.receiving.confirm(1, [lot(4, dimes), lot(1, quarters)], ""))
-    cal.send(recount_call(cal, dimes, 0))
+    cal.send(recount_call(cal, dimes, 0, why: "Not found"))
     tab = manager.open_tab("/")
     records = records_shown(tab)
     expect records.map(rows => rows.size) == [5, 1, 2]

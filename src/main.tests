@@ -184,7 +184,8 @@ fn is_accepted(client: TestClient, clerk: TestClient, model: Model, action: Acti
     :cancel(number, why) => client.post_call(cancel_call(client, number, why: why.note))
     :deliver(dimes, quarters) =>
       client.post_call(Server.stock.take_delivery(Rolls { dimes, quarters }.lots(), ""))
-    :recount_dimes(dimes, why) => client.post_call(recount_call(clerk, cash.dimes, dimes, why: why.note))
+    :recount_dimes(dimes, why) =>
+      client.post_call(recount_call(clerk, cash.dimes, dimes, why: why.note))
     :flag(machine) => client.post_call(Server.machines.flag_stopped(machine, ""))
     :restart => {
       kill()

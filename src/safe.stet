@@ -25,8 +25,8 @@ pub data Movement {
   note: Note,
 }
 
-// A recount that changes the figure says why. So that no other cause can stand in for one, a delivery
-// only adds, and a bag only moves as its order takes a step.
+// A recount that changes the figure says why. So that no other cause can stand in for one, a
+// delivery only adds, and a bag only moves as its order takes a step.
 pub fn Movement.is_explained(self, took_step: fn(Int) -> Bool) -> Bool {
   match @cause {
     :recount => @change == 0 or not @note.is_blank()
@@ -145,7 +145,14 @@ pub spec fn gains_are_listed(db: State, was: State, reader: Reader) -> Bool {
 }
 
 // Every row of the log is as it was, apart from new ones that have this stamp, cause and direction.
-pub spec fn log_only_grew(db: State, was: State, reader: Reader, stamp: Stamp, cause: Cause, direction: Int) -> Bool {
+pub spec fn log_only_grew(
+  db: State,
+  was: State,
+  reader: Reader,
+  stamp: Stamp,
+  cause: Cause,
+  direction: Int,
+) -> Bool {
   db.stock_log.has_same_origin(was.stock_log) and every id: Int {
     identical(db.stock_log.row(id), was.stock_log.row(id))
       or (was.stock_log.row(id) is none

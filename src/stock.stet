@@ -123,5 +123,9 @@ export mutation recount(
     books,
     message: "The stock changed while you were counting. Check your count, and save it again.",
   )
+  if count != books.lot.count and note.is_blank() {
+    fail calls.invalid("Say why the count differs from the books.", field: "note")
+  }
+
   safe.move(edit db, reader, kind, count - books.lot.count, :recount, Stamp(tx), note: note)
 }

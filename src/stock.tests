@@ -22,7 +22,7 @@ test "an attendant can't see the stock or change it" {
       Server.stock.add_usual_kinds(),
       Server.stock.remove_kind(quarters),
       Server.stock.take_delivery([lot(1, dimes)], ""),
-      recount_call(cal, dimes, 4),
+      recount_call(cal, dimes, 4, why: "Miscounted"),
     ] {
       expect ann.send(call) fails e and e.kind is :forbidden
     }
@@ -32,7 +32,7 @@ test "an attendant can't see the stock or change it" {
 test "a recount is refused if the stock has changed meanwhile" {
   play(() => {
     Cast { manager, cal, .. } = open_store([lot(5, dimes)])
-    recounting = recount_call(cal, dimes, 4)
+    recounting = recount_call(cal, dimes, 4, why: "Miscounted")
     manager.send(Server.stock.take_delivery([lot(10, dimes)], ""))
     expect cal.send(recounting) fails e and e.message.contains("changed while you were counting")
     expect in_stock(cal) == [lot(15, dimes)]
@@ -54,7 +54,7 @@ test "a recount is saved just when none of its kind has moved since it began" {
     cast = open_store()
     for meanwhile in sequences {
       for kind in [dimes, quarters] { make_move(cast, kind, :recount_to_nine) }
-      recounting = recount_call(cast.cal, dimes, 20)
+      recounting = recount_call(cast.cal, dimes, 20, why: "Miscounted")
       for (kind, move) in meanwhile { make_move(cast, kind, move) }
 
       is_undisturbed = meanwhile.all(((kind, _)) => kind != dimes)
@@ -75,7 +75,7 @@ fn make_move(cast: Cast, kind: Kind, move: Move) {
         cast.cal.send(cancel_call(cast.cal, number, why: "Not needed"))
       }
     }
-    :recount_to_nine => cast.manager.send(recount_call(cast.manager, kind, 9))
+    :recount_to_nine => cast.manager.send(recount_call(cast.manager, kind, 9, why: "Miscounted"))
   }
 }
 
@@ -152,6 +152,7 @@ test "a clerk lists the usual kinds, enters a delivery and recounts" with test_t
     expect tab.has_text(css("dialog"), "There should be 11 rolls of dimes.")
     expect tab.is_focused("How many there are")
     tab.type("How many there are", "9")
+    tab.type("Why (if it differs)", "Miscounted")
     tab.click("Save the count")
     expect column(tab, "Stock", 2) == ["3", "Out", "9", "Out", "Out", "Out", "1"]
     expect column(tab, "Stock", 3)[..3] == ["$1.50", "$0.00", "$45.00"]
@@ -197,6 +198,7 @@ test "a clerk is stopped if a bag went out and came back during their count" wit
     wait(1m)
     manager.send(pack_call(manager, place_order(ann, 1, [lot(2, dimes)])))
     tab.type("How many there are", "7")
+    tab.type("Why (if it differs)", "Not found")
     cal.send(cancel_call(cal, 1, why: "Not needed"))
     tab.set_network(:ok)
     wait(1m)

@@ -87,7 +87,7 @@ view RecountForm(books: stock.Books, on.close) {
       "There should be {words.lot(books.lot)}. Leave out any that are in packed bags."
     </p>
     <Field label="How many there are" name="count" inputmode="numeric" required autofocus/>
-    <Field label="Note (optional)" name="note"/>
+    <Field label="Why (if it differs)" name="note"/>
     <DialogButtons submit="Save the count" on.close={on.close()}/>
   </form>
 }
