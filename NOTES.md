@@ -1,22 +1,7 @@
 # Notes
 
 ## Open questions
-- **Who signs off in an office of two?** If one packs and the other counts, nobody can, and the
-  difference stays open until a third clerk or manager is added.
-- **May a count include a kind that isn't listed?** It may not, unless that kind was packed. The
-  receiver has to have it listed first, or else mention it in their note.
-- **May smaller bills stand in for a bundle?** The brief says "only smaller coins", so they may not.
-  A missing bundle is made up with coin rolls, or else is marked short, however many smaller bills
-  are in stock.
-- **May the clerk turn a substitution down?** The brief says that the app "proposes" it, so they
-  may. The line is then marked short.
-- **Must every way of sharing coins between short lines be tried?** It isn't. The smallest coin's
-  line chooses first, and a line that's left short then gets to try first. A line is only short if
-  what remains in stock can't make it up, but another split sometimes covers more. With only 30
-  rolls of pennies, an order for a roll each of nickels, dimes and quarters is short by $5. It would
-  be short by $2 if the clerk declined the nickels' substitution.
-- **Is the money in US dollars?** The app assumes so.
-- **Should the receiver count blind?** They see what was packed, but every count starts blank.
+There are none.
 
 ## Rules that always hold
 | Who | May see | May do |
@@ -46,10 +31,17 @@
     or only invited.
 
 ## Other rules
+- The money is US dollars.
 - "Smaller" goes by a coin's value, and not by its size or by the value of its roll.
 - Rolls and bundles are never split.
+- Smaller bills never stand in for a bundle. A missing bundle is made up with coin rolls, or else is
+  marked short, however many smaller bills are in stock.
 - Each line gets all that there is of its own kind before any substitution is made. A substitution
   uses the largest coins that it can, and a short line gets no part of one.
+- The clerk may decline a substitution. The line is then marked short.
+- Not every way of sharing coins between short lines has to be tried. The smallest coin's line
+  chooses first, and a line that's left short then gets to try first. A line is only short if what
+  remains in stock can't make it up, though another split sometimes covers more.
 - What a bag is short of isn't owed. The attendant orders it again.
 - Among stopped machines, and among running ones, the oldest order comes first. A clerk may pack out
   of turn, and is warned if that passes another machine that has stopped. Stock isn't held for a
@@ -62,8 +54,12 @@
 - An order is refused unless its machine's open orders are the ones that the person saw. One that was
   placed and then counted or canceled in the meantime doesn't stop it.
 - An order is worth at most $10,000, and the office holds at most 9,999 of a kind.
+- The receiver sees what was packed, but every count starts blank.
 - A count differs if any kind differs, even when the values agree. It doesn't change the stock.
-- A count can include a kind that wasn't packed, if that kind is listed. A row at zero is ignored.
+- A count can include a kind that wasn't packed, if that kind is listed. It can't include one that's
+  neither packed nor listed. A row at zero is ignored.
+- In an office of two, where one packs a bag and the other counts it, a difference waits for a third
+  person.
 - Counting a bag doesn't clear its machine's flag. Someone has to say that it's running again.
 - Canceling a packed order puts the whole bag back in the stock, and lists its kinds again. It's
   refused if that would take a kind over 9,999. Canceling a waiting order needs no reason.
