@@ -31,7 +31,7 @@ These are about changes, so they say nothing of rows that an older release saved
 **Proved of today's queries and mutations.** A new one would need claims of its own.
 - A substitution has exactly the missing value, and only smaller coins. The search gives up if its total isn't exact, so that it finds one is only tested.
 - A bag's plan fits the stock, with all its lines and substitutes together. Each line gets all that there is of its own kind first, and a declined kind gets no substitutes. The bag that's saved is the plan that the clerk was shown.
-- The receiver's count is saved as it was entered, and so are an order's lots, a delivery and a recount. The page is sent what was ordered, packed and counted as they were saved.
+- The receiver's count is saved as it was entered, and so are an order's lots, a delivery, a recount, and the reason for a recount or a cancellation. The page is sent what was ordered, packed and counted as they were saved.
 - A recount is only saved if the log has no later entry for its kind than the clerk was sent. That it's saved otherwise is only tested.
 - An order is only "received" if its count matches the bag in every kind. That a matching count is never called a difference is only tested.
 - The queue that the clerk is sent has each waiting order once, and no others. Those for stopped machines come first, and within each group the oldest does. The list of machines has them all, with the stopped ones first.

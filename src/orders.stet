@@ -69,6 +69,9 @@ export mutation place(
 // ## Canceling one
 
 export mutation cancel(user: User, edit db: State, edit tx: Tx, seen: Seen<Summary>, note: Note) {
+  // The reason that's saved is the one that was given.
+  claim if succeeds { db.orders.row(seen.value.number)?.cancellation?.note == note }
+
   number = seen.value.number
   var order = access.order_for(db, user, number, :cancel)
   seen.check_unchanged(summary(db, number, order))

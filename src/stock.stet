@@ -115,6 +115,13 @@ export mutation recount(
     safe.is_unmoved_since(old db, access.office(user), seen.value.lot.kind, seen.value.last_entry)
   }
 
+  // The log's newest entry is a recount, with the reason that was given.
+  claim if succeeds {
+    db.stock_log.row(db.stock_log.size())?.read(access.office(user)) is some(entry)
+      and entry.cause is :recount
+      and entry.note == note
+  }
+
   reader = access.office(user)
   kind = seen.value.lot.kind
   check_listed(db, kind)
