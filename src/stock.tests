@@ -164,7 +164,7 @@ test "a recount that changes the figure has to say why, and the log shows that" 
     cal = open_store([lot(9, quarters)]).cal
     tab = cal.open_tab("/stock")
     tab.click("Recount Quarters, $10 roll")
-    for (count, blank) in [("7", ""), ("10", ""), ("0", "   ")] {
+    for (count, blank) in [("0", "   "), ("7", ""), ("10", "")] {
       tab.type("How many there are", count)
       tab.type(css("dialog [name=note]"), blank)
       tab.click("Save the count")
@@ -173,8 +173,8 @@ test "a recount that changes the figure has to say why, and the log shows that" 
       expect tab.value("How many there are") == count and tab.value("Why (if it differs)") == blank
     }
 
+    // The message beside the reason doesn't hold up a count that's corrected to agree.
     tab.type("How many there are", "9")
-    tab.type("Why (if it differs)", "")
     tab.click("Save the count")
 
     tab.click("Recount Quarters, $10 roll")
