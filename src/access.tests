@@ -28,7 +28,7 @@ test "each route is closed to those who may not use it" with scenarios {
 // a longer search, make the seed a parameter of the test and pass --thorough.
 test "no request breaks a rule, or gets a 500" with scenarios {
   set_time_limit(10m)
-  request_search.run(play, u8(each(0..8)), set_up_open_orders)
+  request_search.run(play, u8(each(0..24)), set_up_open_orders)
 }
 
 // Leaves orders at each step, and so little stock that the next bag runs short.
