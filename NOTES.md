@@ -66,9 +66,11 @@ There are none.
 - A reason that's only spaces is no reason. The form says what's missing, and keeps what was typed.
 - A machine with an open order can't be removed, and nor can a kind that's in stock.
 - Names are the same if they differ only in capitals, in spaces at either end, or in the number of
-  spaces between words. Any kind of space counts, and so does either way of typing an accented letter.
-- An invitation whose name is taken is refused beside the name field, and nothing is saved or mailed.
-  Inviting an address again may keep its name or give it a free one. Withdrawing frees the name.
+  spaces between words. A tab or a no-break space is a space, and an accented letter is the same
+  whether it's typed as one character or two.
+- An invitation whose name is taken is refused beside the name field, and nothing is saved or
+  mailed. Inviting an address again may keep its name or give it a free one. Withdrawing an
+  invitation frees its name.
 - Accounts that already share a name keep it, even if one of them is invited again.
 - A manager who's added at start-up gets the first free name of "Manager", "Manager 2" and so on.
 - An invitation needs no second manager.

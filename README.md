@@ -48,6 +48,7 @@ The compiler also checks that only the rules, and the test for the cash office, 
 **Only tested**
 - That a substitution is found whenever a line has one, which is compared with trying every choice, and how an order's lines share the spare coins.
 - That the whole server accepts, refuses and shows what a plain model does, on drawn steps by four people.
+- That a free name is accepted, that a refused invitation sends no mail, and how start-up managers are numbered.
 - That an attendant's writes give nothing away about the stock, and that only a manager can tell someone's email address. Timing isn't tested.
 - That no request panics. The search for one never manages to cancel an order or to save a recount, so only the model and the scenes try those.
 - The limit on an order's value, the rest of the log's entries, such as their balances, the history, accounts, people acting at once, lost replies, crashes, and all that the page shows.
