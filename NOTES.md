@@ -8,7 +8,7 @@ There are none.
 |-|-|-|
 | A visitor | Nothing | Sign in, once a manager has invited them |
 | An attendant | The machines, the kinds of rolls and bundles, and every order | Order change, flag a machine as stopped or running, count a bag, and cancel their own order until it's packed |
-| A cash clerk | Also the stock, its log and the packing queue | Also keep the stock, pack bags, cancel any order that they didn't pack until it's counted, and sign off a difference |
+| A cash clerk | Also the stock, its log, the packing queue and the balance sheets | Also keep the stock, pack bags, cancel any order that they didn't pack until it's counted, sign off a difference, close the open sheet, and check one that someone else closed |
 | A manager | Also everyone's email address | Also add and remove machines, invite people and give roles |
 
 1. A substitution is worth exactly what's missing from its line. Otherwise the line is marked short.
@@ -18,10 +18,10 @@ There are none.
 5. Whoever packed a bag neither counts it nor cancels it, whatever their role, and even if they
    placed the order.
 6. The receiver's count is saved beside the packed amount. Neither is ever changed afterward.
-7. Nobody orders, packs, counts, cancels, signs off or flags in someone else's name.
+7. Nobody orders, packs, counts, cancels, signs off, flags, closes or checks in someone else's name.
 8. An order is never deleted, and what it asked for is never changed.
 9. Every change to the stock is in the log, and the log is never rewritten.
-10. Attendants aren't shown how much cash the office holds.
+10. Attendants aren't shown how much cash the office holds, or which sheets there are.
 11. A difference is signed off by someone who neither packed nor counted the bag.
 12. A bag has just the lines that its order asked for.
 13. An order is packed, then counted, and then signed off if it differs. A counted bag is never
@@ -29,6 +29,11 @@ There are none.
 14. No recount changes the stock, and no packed bag goes back into it, without a saved reason.
 15. No account is ever given a name that another account has, whether that one is active, disabled
     or only invited.
+16. Every sheet balances, and opens with just what the one before closed with. For each kind,
+    opening + delivered − packed + put back + recounted = closing, which is the stock at that
+    moment. For each machine, out at opening + packed − put back + difference = counted + still out.
+17. A closed sheet's figures and lists never change.
+18. Nobody checks a sheet that they closed.
 
 ## Other rules
 - The money is US dollars.
@@ -74,3 +79,25 @@ There are none.
 - Accounts that already share a name keep it, even if one of them is invited again.
 - A manager who's added at start-up gets the first free name of "Manager", "Manager 2" and so on.
 - An invitation needs no second manager.
+
+### Balance sheets
+- Sheets are numbered from 1, and one is always open. It has all that was saved since the last
+  close, whatever the clock says. Sheet 1 opens at zero, and takes in every earlier record.
+- A kind has a row if it's listed, or if any of its figures isn't zero. A machine has one if any of
+  its figures isn't zero, even if it has been removed.
+- A bag is out from packing until it's counted or canceled, and is worth what was packed. Its count
+  and its difference go on the sheet that's open when the count is saved.
+- A sheet lists each of its recounts that changed a figure, the orders that are still out, and every
+  difference that isn't signed off, however old, even one worth $0.
+- To close, one person counts every listed kind, and each starts blank. The form shows what the
+  books say. A kind that differs needs its own reason, and becomes a recount in the closer's name on
+  that sheet. One that agrees adds nothing to the log, even if a reason was typed.
+- A close is refused if any kind has come in, gone out or been recounted since the count began, even
+  if its figure is the same again or it's no longer listed. The refusal names those kinds. It's also
+  refused if the list of kinds is different, or the sheet has been closed. Nothing else stops it.
+- A refused close saves nothing and keeps what was typed. The next try goes by the books as they
+  were at that refusal. A count is only ever for the sheet that it began on.
+- A count that's left by a link or a reload only comes back into the form if the books haven't
+  changed since it began.
+- A closed sheet is checked at most once, with an optional note. An unchecked one holds nothing up.
+- The list of sheets begins with the open one, and its figures so far.
