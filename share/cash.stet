@@ -97,6 +97,11 @@ pub fn kinds_in(lots: [Lot]) -> List<Kind> {
   Map.of(lots, lot => (lot.kind, true)).keys().sorted_by(kind => kind.key())
 }
 
+// Returns each of the kinds once.
+pub fn in_till_order(kinds: [Kind]) -> List<Kind> {
+  kinds_in(kinds.map(kind => Lot { kind, count: 0 }))
+}
+
 pub fn has_repeats(lots: [Lot]) -> Bool {
   claim result != has_each_kind_once(lots)
 

@@ -107,7 +107,9 @@ fn try_to_tell(outsider: TestClient, attendant: TestClient) {
   _ = outsider.post_call(Server.machines.mark_running(Seen.of(flag)))
 }
 
-const only_for_the_office = "/_calls/stock/* /_calls/packing/* /_calls/history/of_stock"
+const only_for_the_office = """
+  /_calls/stock/* /_calls/packing/* /_calls/history/of_stock /_calls/sheets/*
+  """
 
 const only_for_members = """
   /_calls/* except /_calls/account/join /_calls/account/sign_in /_calls/reset/* /_calls/session

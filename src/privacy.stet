@@ -10,6 +10,7 @@ import ./orders
 import ./packing
 import ./receiving
 import ./roles { Role }
+import ./sheets
 import ./state { State }
 import ./stock
 
@@ -27,6 +28,7 @@ pub type Read =
   | stock_history(query: Query)
   | queue
   | proposal(number: Int, declined: List<Kind>)
+  | one_sheet(number: Int)
 
 // An attendant gets the same reply, or the same refusal, with any other stock and log in their
 // place.
@@ -50,6 +52,7 @@ pub fn stock_is_hidden(db: State, user: User, read: Read, elsewhere: State) -> P
     :queue => agree(db, other, it => packing.queue(user, it))
     :proposal(number, declined) =>
       agree(db, other, it => packing.proposal(user, it, number, declined))
+    :one_sheet(number) => agree(db, other, it => sheets.one(user, it, number))
   }
 }
 

@@ -10,6 +10,7 @@ import ./packing
 import ./people
 import ./receiving
 import ./reset
+import ./sheets
 import ./state { database }
 import ./stock
 
@@ -30,6 +31,7 @@ pub fn add(edit router: backend.Router) {
   people.add_routes(edit router)
   receiving.add_routes(edit router)
   reset.add_routes(edit router)
+  sheets.add_routes(edit router)
   stock.add_routes(edit router)
   backend.add_sign_out(edit router, database)
   router.background(() => account_mail.send_codes(database))

@@ -80,6 +80,14 @@ pub spec fn is_unmoved_since(db: State, reader: Reader, kind: Kind, entry: Int) 
   }
 }
 
+// Returns the log's entries that are newer than this one, with the oldest first.
+pub fn entries_after(db: State, reader: Reader, entry: Int) -> List<Movement> {
+  db.stock_log.all()
+    .after(entry)
+    .values()
+    .map(row => row.read(reader) else panic("the office owns the whole log"))
+}
+
 // Changes how many of a kind there are, and logs it.
 pub fn move(
   edit db: State,

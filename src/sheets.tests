@@ -1,0 +1,47 @@
+import server/scenarios { TestClient }
+import ../share/cash { dimes, ones, quarters }
+import ./cast { Day, recount_call, trial_day }
+import ./main { play }
+import ./stock
+
+with scenarios
+
+// Each kind's row, and then the total in cents.
+pub fn safe_rows(clerk: TestClient, number: Int) -> List<List<Int>> {
+  shown = clerk.send(Server.sheets.one(number))
+  (shown.kinds.map(row => row.figures) + [shown.safe_total]).map(it => [
+    it.opening,
+    it.delivered,
+    it.packed,
+    it.put_back,
+    it.recounted,
+    it.closing,
+  ])
+}
+
+test "sheet 1 opens at zero, and shows the figures so far" {
+  play(() => {
+    cal = trial_day().cal
+    expect safe_rows(cal, 1)
+      == [[0, 20, 6, 2, 0, 16], [0, 9, 9, 0, 0, 0], [0, 190_00, 120_00, 10_00, 0, 80_00]]
+    expect cal.send(Server.sheets.one(each(-1, 0, 2))) fails e and e.kind is :not_found
+  })
+}
+
+test "a kind has a row if it's listed or has a figure, and a recount if it changed one" {
+  play(() => {
+    Day { cal, di, .. } = trial_day()
+    cal.send(Server.stock.add_usual_kinds())
+    cal.send(recount_call(cal, dimes, 16, why: "Agrees"))
+    cal.send(recount_call(cal, ones, 2, why: "Found"))
+    di.send(recount_call(di, ones, 0, why: "Not ours"))
+    for kind in cash.usual_kinds.filter(kind => kind != dimes and kind != cash.pennies) {
+      cal.send(Server.stock.remove_kind(kind))
+    }
+
+    shown = cal.send(Server.sheets.one(1))
+    expect shown.kinds.map(row => row.kind) == [cash.pennies, dimes, quarters]
+    expect shown.recounts.map(it => "{it.change} {it.by.name} {it.reason}")
+      == ["2 cal Found", "-2 di Not ours"]
+  })
+}
