@@ -14,11 +14,29 @@ pub data SafeFigures {
 
 pub data KindRow { kind: Kind, figures: SafeFigures }
 
+// These are in cents. `opening` is what was out as the sheet opened.
+pub data BagFigures {
+  opening: Int = 0,
+  packed: Int = 0,
+  put_back: Int = 0,
+  counted: Int = 0,
+  difference: Int = 0,
+  still_out: Int = 0,
+} where opening + packed - put_back + difference == counted + still_out
+
+pub data MachineRow { machine: Int, figures: BagFigures }
+
+// An order in one of a sheet's lists, with what its bag is worth or what its count differs by.
+pub data Outstanding { key order: Int, machine: Int, cents: Int }
+
 // The defaults are what there was before sheet 1.
 pub data Sheet {
   kinds: List<KindRow> = [],
   recounts: List<Movement> = [],  // those that changed a figure
-  last_entry: Int = 0,            // The next sheet takes in the log from after this entry.
+  machines: List<MachineRow> = [],
+  out: List<Outstanding> = [],
+  unsigned: List<Outstanding> = [],
+  last_entry: Int = 0,  // The next sheet takes in the log from after this entry.
 }
 
 pub fn Sheet.closing_of(self, kind: Kind) -> Int {
@@ -33,5 +51,16 @@ pub fn Sheet.safe_total(self) -> SafeFigures {
     put_back: @kinds.sum(row => row.kind.value * row.figures.put_back),
     recounted: @kinds.sum(row => row.kind.value * row.figures.recounted),
     closing: @kinds.sum(row => row.kind.value * row.figures.closing),
+  }
+}
+
+pub fn added_up(rows: [MachineRow]) -> BagFigures {
+  BagFigures {
+    opening: rows.sum(row => row.figures.opening),
+    packed: rows.sum(row => row.figures.packed),
+    put_back: rows.sum(row => row.figures.put_back),
+    counted: rows.sum(row => row.figures.counted),
+    difference: rows.sum(row => row.figures.difference),
+    still_out: rows.sum(row => row.figures.still_out),
   }
 }

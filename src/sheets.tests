@@ -2,6 +2,9 @@ import server/scenarios { TestClient }
 import ../share/cash { dimes, ones, quarters }
 import ./cast { Day, recount_call, trial_day }
 import ./main { play }
+import ./substitution { lot }
+import ./machines
+import ./receiving
 import ./stock
 
 with scenarios
@@ -19,11 +22,28 @@ pub fn safe_rows(clerk: TestClient, number: Int) -> List<List<Int>> {
   ])
 }
 
+// Each machine's number, and then its figures in whole dollars.
+pub fn machine_rows(clerk: TestClient, number: Int) -> List<List<Int>> {
+  clerk.send(Server.sheets.one(number)).machines.map((MachineRow { machine, figures: it }) => {
+    cents = [it.opening, it.packed, it.put_back, it.counted, it.difference, it.still_out]
+    expect cents.all(amount => amount % 100 == 0)
+    [machine] + cents.map(amount => amount / 100)
+  })
+}
+
+// The orders that are out, and those that aren't signed off.
+pub fn order_lists(clerk: TestClient, number: Int) -> List<List<Int>> {
+  shown = clerk.send(Server.sheets.one(number))
+  [shown.out.map(it => it.order), shown.unsigned.map(it => it.order)]
+}
+
 test "sheet 1 opens at zero, and shows the figures so far" {
   play(() => {
     cal = trial_day().cal
     expect safe_rows(cal, 1)
       == [[0, 20, 6, 2, 0, 16], [0, 9, 9, 0, 0, 0], [0, 190_00, 120_00, 10_00, 0, 80_00]]
+    expect machine_rows(cal, 1) == [[1, 0, 60, 10, 40, -10, 0], [2, 0, 60, 0, 0, 0, 60]]
+    expect order_lists(cal, 1) == [[2], [1]]
     expect cal.send(Server.sheets.one(each(-1, 0, 2))) fails e and e.kind is :not_found
   })
 }
@@ -43,5 +63,18 @@ test "a kind has a row if it's listed or has a figure, and a recount if it chang
     expect shown.kinds.map(row => row.kind) == [cash.pennies, dimes, quarters]
     expect shown.recounts.map(it => "{it.change} {it.by.name} {it.reason}")
       == ["2 cal Found", "-2 di Not ours"]
+  })
+}
+
+test "a difference that's worth nothing is listed, and a removed machine keeps its row" {
+  play(() => {
+    Day { ann, cal, manager, .. } = trial_day()
+    ann.send(Server.receiving.confirm(2, [lot(2, dimes), lot(5, quarters)], ""))
+    manager.send(Server.machines.remove(1))
+    expect machine_rows(cal, 1) == [[1, 0, 60, 10, 40, -10, 0], [2, 0, 60, 0, 60, 0, 0]]
+    expect cal.send(Server.sheets.one(1)).unsigned == [
+      Outstanding { order: 1, machine: 1, cents: -10_00 },
+      Outstanding { order: 2, machine: 2, cents: 0 },
+    ]
   })
 }
