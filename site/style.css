@@ -44,3 +44,8 @@ dialog form > footer { position: sticky; bottom: 0; background: var(--popover); 
   .stats { grid-template-columns: repeat(3, 1fr); gap: .75rem }
   .stats dd { font-size: 1.25rem }
 }
+
+/* A screen that's filed on paper prints without its menus, buttons and forms. */
+@media print {
+  .shell:has(.for-paper) > header, body:has(.for-paper) :is(button, .button, form, .toasts) { display: none }
+}

@@ -1,5 +1,7 @@
+import test_tabs { BrowserTab, css }
 import server/scenarios { TestClient }
 import ../share/cash { dimes, ones, quarters }
+import ./account { signed_in }
 import ./cast { Day, recount_call, trial_day }
 import ./main { play }
 import ./substitution { lot }
@@ -76,5 +78,55 @@ test "a difference that's worth nothing is listed, and a removed machine keeps i
       Outstanding { order: 1, machine: 1, cents: -10_00 },
       Outstanding { order: 2, machine: 2, cents: 0 },
     ]
+  })
+}
+
+// ## Through the page
+
+// Reads across each row of the table that has this label.
+pub fn table_rows(tab: BrowserTab, label: Str) -> List<Text> {
+  width = tab.count(css("[aria-label='{label}'] thead th"))
+  tab.texts(css("[aria-label='{label}'] tbody tr > *"))
+    .chunks(width)
+    .map(cells => cells.join(" | "))
+}
+
+pub fn list_items(tab: BrowserTab, label: Str) -> List<Text> {
+  tab.texts(css("ul[aria-label='{label}'] li"))
+}
+
+test "the page shows the sheet's rows, totals and lists" with test_tabs {
+  play(() => {
+    tab = trial_day().cal.open_tab("/sheets/1")
+    expect table_rows(tab, "The safe") == [
+      "Dimes, $5 roll | 0 | 20 | 6 | 2 | 0 | 16",
+      "Quarters, $10 roll | 0 | 9 | 9 | 0 | 0 | 0",
+      "Total | $0.00 | $190.00 | $120.00 | $10.00 | $0.00 | $80.00",
+    ]
+    expect table_rows(tab, "The machines") == [
+      "Machine 1 | $0.00 | $60.00 | $10.00 | $40.00 | −$10.00 | $0.00",
+      "Machine 2 | $0.00 | $60.00 | $0.00 | $0.00 | $0.00 | $60.00",
+      "Total | $0.00 | $120.00 | $10.00 | $40.00 | −$10.00 | $60.00",
+    ]
+    expect tab.texts(css("[aria-label='The safe'] thead th")).join(", ")
+      == "Kind, Opening, Delivered, Packed, Put back, Recounted, Closing"
+    expect tab.texts(css("[aria-label='The machines'] thead th")).join(", ")
+      == "Machine, Out at opening, Packed, Put back, Counted, Difference, Still out"
+    expect list_items(tab, "Orders still out") == ["Order 2 for machine 2 $60.00"]
+    expect list_items(tab, "Differences not signed off") == ["Order 1 for machine 1 −$10.00"]
+    tab.click("Order 2")
+    expect tab.address() == "/orders/2"
+  })
+}
+
+test "a sheet can be read before anything has happened" with test_tabs {
+  play(() => {
+    tab = signed_in("admin").open_tab("/sheets/1")
+    for label in ["The safe", "The machines"] {
+      expect table_rows(tab, label) == ["Total{" | $0.00".repeat(6)}"]
+    }
+
+    expect tab.is_visible("None changed a figure.")
+      and tab.count(css("p", text: "There are none.")) == 2
   })
 }

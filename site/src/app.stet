@@ -11,6 +11,7 @@ import ./order_screen
 import ./people_screen
 import ./queue_screen
 import ./reset_screens
+import ./sheet_screen
 import ./sign_in { SignInForm }
 import ./stock_screen
 

@@ -1,0 +1,3 @@
+.about { overflow-wrap: anywhere }
+h3 { margin-bottom: -.75rem; break-after: avoid }
+li { break-inside: avoid }

@@ -1,0 +1,68 @@
+// One balance sheet. For an attendant the query is refused, and they get the error page.
+import locale
+import ../../share/words
+import ../../src/sheet { Outstanding }
+import ../../src/sheets { Recount }
+import ./layout { Shell }
+import ./sheet_tables { MachinesTable, SafeTable }
+
+view SheetScreen(number: Int) at "/sheets/{number}" in Shell {
+  live shown = await Server.sheets.one(number)
+
+  <title>"Sheet {number}"</title>
+  <header class="for-paper">
+    <hgroup><h1>"Sheet {number}"</h1><p>"Open, with the figures so far"</p></hgroup>
+  </header>
+  <section class="stack">
+    <hgroup><h2>"The safe"</h2><p>"In rolls or bundles, with the totals in dollars"</p></hgroup>
+    <SafeTable kinds={@shown.kinds} total={@shown.safe_total}/>
+    <RecountList recounts={@shown.recounts}/>
+  </section>
+  <section class="stack">
+    <hgroup>
+      <h2>"The machines"</h2><p>"A bag is out from packing until it's counted or canceled"</p>
+    </hgroup>
+    <MachinesTable machines={@shown.machines} total={@shown.machines_total}/>
+    <OrderList label="Orders still out" orders={@shown.out} is_signed={false}/>
+    <OrderList label="Differences not signed off" orders={@shown.unsigned} is_signed={true}/>
+  </section>
+}
+
+view RecountList(recounts: [Recount]) {
+  <h3>"Recounts"</h3>
+  if recounts.is_empty() {
+    <p class="muted">"None changed a figure."</p>
+  } else {
+    <ul class="list" aria-label="Recounts">
+      for i, recount in recounts key i {
+        <li>
+          <div class="about">
+            "{words.full_name(recount.kind)}: "
+            // A recount didn't always need a reason.
+            if recount.reason.is_blank() { "no reason was saved" } else { <q>{recount.reason}</q> }
+            <small>"{locale.date_time(recount.by.at)} by {recount.by.name}"</small>
+          </div>
+          <span class="number">{words.signed(recount.change)}</span>
+        </li>
+      }
+    </ul>
+  }
+}
+
+view OrderList(label: Str, orders: [Outstanding], is_signed: Bool) {
+  <h3>{label}</h3>
+  if orders.is_empty() {
+    <p class="muted">"There are none."</p>
+  } else {
+    <ul class="list" aria-label={label}>
+      for Outstanding { order, machine, cents } in orders key order {
+        <li>
+          <div><a href="/orders/{order}">"Order {order}"</a>" for machine {machine}"</div>
+          <span class="number">
+            {if is_signed { words.signed_dollars(cents) } else { words.dollars(cents) }}
+          </span>
+        </li>
+      }
+    </ul>
+  }
+}
