@@ -7,13 +7,14 @@ import ./machine { Machine }
 import ./order { Order, Status }
 import ./roles { Role }
 import ./safe
+import ./sheet { Closed }
 import ./state { State }
 
 pub fn is_manager(user: User) -> Bool { user.role >= Role.manager.rank() }
 
 pub fn is_in_office(user: User) -> Bool { user.role >= Role.clerk.rank() }
 
-// Returns the key to the stock and its log, or refuses someone who isn't in the cash office.
+// Returns the key to the stock, its log and the sheets, or refuses someone who isn't in the office.
 pub fn office(user: User) -> Reader {
   claim succeeds == (user.role >= Role.clerk.rank())
 
@@ -131,4 +132,14 @@ fn refusal_to_cancel(user: User, saved: Order) -> Literal? {
 
   if saved.request.stamp.by != user.id { return "That isn't your order." }
   none
+}
+
+// ## Balance sheets
+// These refuse an attendant before they look for a row, so the refusal says nothing about it.
+
+// Returns none for the open sheet, and for one that doesn't exist.
+pub fn closed_sheet(db: State, user: User, number: Int) -> Closed? {
+  reader = office(user)
+  row = try db.sheets.get(number)
+  row.read(reader) else panic("the office owns every sheet")
 }

@@ -108,7 +108,7 @@ fn try_to_tell(outsider: TestClient, attendant: TestClient) {
 }
 
 const only_for_the_office = """
-  /_calls/stock/* /_calls/packing/* /_calls/history/of_stock /_calls/sheets/*
+  /_calls/stock/* /_calls/packing/* /_calls/history/of_stock /_calls/sheets/* /_calls/closing/*
   """
 
 const only_for_members = """

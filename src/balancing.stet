@@ -9,7 +9,11 @@ import ./safe { Movement }
 import ./sheet { BagFigures, KindRow, MachineRow, Outstanding, SafeFigures, Sheet }
 import ./state { State }
 
-pub fn sheet_after(db: State, user: User, previous: Sheet) -> Sheet {
+pub fn open_sheet(db: State, user: User) -> Sheet {
+  sheet_after(db, user, access.closed_sheet(db, user, db.sheets.size())?.sheet else Sheet {})
+}
+
+fn sheet_after(db: State, user: User, previous: Sheet) -> Sheet {
   reader = access.office(user)
   entries = safe.entries_after(db, reader, previous.last_entry)
   bags = previous.out.map(carried => follow(db, user, carried, was_out: true))

@@ -18,7 +18,8 @@ import ./privacy
 import ./routes
 import ./state { database }
 
-// Apart from the rules, which send nothing, only the cash office can read the stock or its log.
+// Apart from the rules, which send nothing, only the cash office can read the stock, its log or a
+// sheet.
 claim never uses private_rows.read_as except [
   access.office,
   state.State.rules,

@@ -1,9 +1,11 @@
-// Proves that nothing which an attendant reads depends on the stock or its log. `Private` hides
-// what's in those rows, but not which rows there are, or how many. Nothing calls this code.
+// Proves that nothing which an attendant reads depends on the stock, its log or the sheets.
+// `Private` hides what's in those rows, but not which rows there are, or how many. Nothing calls
+// this code.
 import extra/data_table { Query }
 import server/backend { User }
 import ../share/cash { Kind }
 import ./account
+import ./closing
 import ./history
 import ./machines
 import ./orders
@@ -29,15 +31,22 @@ pub type Read =
   | queue
   | proposal(number: Int, declined: List<Kind>)
   | one_sheet(number: Int)
+  | safe_books
 
-// An attendant gets the same reply, or the same refusal, with any other stock and log in their
-// place.
+// An attendant gets the same reply, or the same refusal, with any other stock, log and sheets in
+// their place.
 pub fn stock_is_hidden(db: State, user: User, read: Read, elsewhere: State) -> ProofOnly<Bool>
     fails nothing {
   claim result
 
   if user.role >= Role.clerk.rank() { return proof_only(true) }
-  other = State { ..copy db, stock: copy elsewhere.stock, stock_log: copy elsewhere.stock_log }
+  other = State {
+    ..copy db,
+    stock: copy elsewhere.stock,
+    stock_log: copy elsewhere.stock_log,
+    sheets: copy elsewhere.sheets,
+  }
+
   match read {
     :me => agree(db, other, it => account.me(user, it))
     :machine_list => agree(db, other, it => machines.list(user, it))
@@ -53,6 +62,7 @@ pub fn stock_is_hidden(db: State, user: User, read: Read, elsewhere: State) -> P
     :proposal(number, declined) =>
       agree(db, other, it => packing.proposal(user, it, number, declined))
     :one_sheet(number) => agree(db, other, it => sheets.one(user, it, number))
+    :safe_books => agree(db, other, it => closing.books(user, it))
   }
 }
 

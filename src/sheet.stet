@@ -1,6 +1,7 @@
-// A balance sheet's figures. A row that doesn't balance can't be made.
+// A balance sheet, as it's saved. A row that doesn't balance can't be made, saved or read.
 import ../share/cash { Kind }
 import ./safe { Movement }
+import ./stamp { Stamp }
 
 // In a kind's row these are rolls or bundles, and in the total they're cents.
 pub data SafeFigures {
@@ -38,6 +39,8 @@ pub data Sheet {
   unsigned: List<Outstanding> = [],
   last_entry: Int = 0,  // The next sheet takes in the log from after this entry.
 }
+
+pub data Closed { sheet: Sheet, stamp: Stamp }
 
 pub fn Sheet.closing_of(self, kind: Kind) -> Int {
   @kinds.first_where(row => row.kind == kind)?.figures.closing else 0

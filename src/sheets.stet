@@ -11,7 +11,9 @@ import ./state { State }
 
 pub data Recount { kind: Kind, change: Int, by: Signature, reason: Text }
 
+// `closed` is none for the open sheet.
 pub data Details {
+  closed: Signature?,
   kinds: List<KindRow>,
   safe_total: SafeFigures,
   recounts: List<Recount>,
@@ -22,10 +24,17 @@ pub data Details {
 }
 
 export query one(user: User, db: State, number: Int) -> Details {
-  _ = access.office(user)
-  if number != 1 { fail calls.not_found("There's no sheet {number}.") }
-  found = balancing.sheet_after(db, user, Sheet {})
+  if access.closed_sheet(db, user, number) is some(saved) {
+    return Details { ..details_of(db, saved.sheet), closed: account.signature(db, saved.stamp) }
+  }
+
+  if number != db.sheets.size() + 1 { fail calls.not_found("There's no sheet {number}.") }
+  details_of(db, balancing.open_sheet(db, user))
+}
+
+fn details_of(db: State, found: Sheet) -> Details {
   Details {
+    closed: none,
     kinds: found.kinds,
     safe_total: found.safe_total(),
     recounts: found.recounts.map(entry => Recount {

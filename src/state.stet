@@ -12,6 +12,7 @@ import ./order { Order, OrderIndexes }
 import ./order_rules
 import ./roles { Role }
 import ./safe { Listing, Movement }
+import ./sheet { Closed }
 import ./stamp { Stamp }
 
 // A form shows the message that follows each `where`.
@@ -26,6 +27,9 @@ pub type State {
   pub stock: store.Table<KindKey, Private<Count>> = store.Table(),
   pub stock_log: store.Table<Int, Private<Movement>> = store.Table(),  // numbered from 1
   pub orders: store.Table<Int, Order, store.InMemory, OrderIndexes> = store.Table(),  // by number
+
+  // Numbered from 1. The open sheet isn't saved, but is worked out from the last of these.
+  pub sheets: store.Table<Int, Private<Closed>> = store.Table(),
 }
 
 pub State is store.Tables
@@ -50,7 +54,7 @@ pub State is saved_state.Stored {
   // This runs after every change, whichever mutation, job or sign-up made it. If a rule is broken,
   // nothing is saved. Each `proved require` shows that no mutation can break the rule above it.
   fn rules(before: State, after: State, edit tx: saved_state.Tx) {
-    State { names, machines, kinds, stock, stock_log, orders } = after
+    State { names, machines, kinds, stock, stock_log, orders, sheets } = after
     is_manager = tx.role >= Role.manager.rank()
 
     only_own_name = names.all_changes(before.names, (member_id, _, _) => member_id == tx.user_id)
@@ -226,6 +230,10 @@ pub State is saved_state.Stored {
     kept_listed =
       tx.keeps_rule("a kind that's in stock is listed", stays_listed and comes_in_listed)
     proved require kept_listed
+
+    stays_closed = sheets.all_old_rows(before.sheets, _ => false)
+    kept_closed = tx.keeps_rule("a closed sheet never changes", stays_closed)
+    proved require kept_closed
   }
 
   fn invariants(before: State, after: State, edit checks: saved_state.Checks) {

@@ -3,6 +3,7 @@
 import ../share/bag { Line }
 import ../share/cash { dimes, ones }
 import ./order { Bag, Receipt, Remark, Request }
+import ./sheet { KindRow, Outstanding, SafeFigures, Sheet }
 import ./substitution { lot }
 
 // Ann has placed three orders. Cal has packed the second and the third, and Ann has counted the
@@ -344,4 +345,34 @@ test "a bag has just the lines that were ordered" {
   packed = Order { ..order_by("ann"), bag: Bag { lines, stamp: stamp_of("cal") } }
   expect broken_by_step(order_by("ann"), packed, "cal", :clerk)
     == "a bag has just the lines that were ordered"
+}
+
+// ## Balance sheets
+
+// The sample's nine rolls of dimes were all delivered on sheet 1.
+fn first_sheet() -> Sheet {
+  figures = SafeFigures { delivered: 9, closing: 9 }
+  Sheet { kinds: [KindRow { kind: dimes, figures }], last_entry: 1 }
+}
+
+fn closed_by(user_id: Str, figures: Sheet) -> Private<Closed> {
+  Private(safe.office, Closed { sheet: figures, stamp: stamp_of(user_id) })
+}
+
+// Like `broken_by`, once Cal has closed sheet 1.
+fn broken_after_close(user_id: Str, role: Role, make_edit: fn(edit State)) -> Text {
+  var before = sample_state()
+  before.sheets.insert(1, closed_by("cal", first_sheet()))
+  var after = copy before
+  make_edit(edit after)
+  broken_between(before, after, user_id, role)
+}
+
+test "a closed sheet never changes" {
+  rule = "a closed sheet never changes"
+  edited = Sheet { ..first_sheet(), unsigned: [Outstanding { order: 3, machine: 1, cents: 0 }] }
+  expect broken_by("cal", :clerk, db => db.sheets.put(1, closed_by("cal", first_sheet()))) == ""
+  expect broken_after_close("cal", :manager, db => db.sheets.put(1, closed_by("cal", edited)))
+    == rule
+  expect broken_after_close("cal", :manager, db => db.sheets.remove(1)) == rule
 }
