@@ -1,11 +1,15 @@
 import calls { ExportCall }
 import tasks
+import test_tabs { BrowserTab, css }
 import extra/data_table { Query }
-import server/scenarios { TestClient, kill, move_clock, start }
+import server/scenarios { TestClient, kill, move_clock, start, wait }
 import ../share/cash { dimes, quarters }
-import ./cast { Day, cancel_call, in_stock, pack_call, place_order, recount_call, trial_day }
+import ./account { signed_in }
+import ./cast {
+  Day, cancel_call, column, in_stock, pack_call, place_order, recount_call, trial_day,
+}
 import ./main { play }
-import ./sheets { machine_rows, order_lists, safe_rows }
+import ./sheets { list_items, machine_rows, order_lists, safe_rows, table_rows }
 import ./substitution { lot }
 import ./history
 import ./machines
@@ -145,5 +149,152 @@ test "of two who close at once one is refused, and a bag that's packed then is o
       expect safe_rows(cal, 2)[0] == [16, 0, 1, 0, 0, 15]
       expect cal.send(Server.sheets.one(2)).closed is none
     }
+  })
+}
+
+// ## Through the page
+
+const dimes_field = "Dimes, $5 roll"
+const quarters_field = "Quarters, $10 roll"
+const save = "Save the count and close"
+
+fn begin_to_close(clerk: TestClient) -> BrowserTab {
+  tab = clerk.open_tab("/sheets/1")
+  count_as_on_the_books(tab)
+  tab
+}
+
+fn count_as_on_the_books(tab: BrowserTab) {
+  tab.click("Count the safe and close")
+  expect typed(tab) == ["", ""]
+  tab.type(dimes_field, "16")
+  tab.type(quarters_field, "0")
+}
+
+fn typed(tab: BrowserTab) -> List<Text> { [tab.value(dimes_field), tab.value(quarters_field)] }
+fn refusal(tab: BrowserTab) -> Text { tab.texts(css(".form-error")).join(" ") }
+fn open_number(clerk: TestClient) -> Int { clerk.send(Server.closing.books()).sheet }
+
+test "each kind that differs becomes a recount, once it has a reason" with test_tabs {
+  play(() => {
+    cal = trial_day().cal
+    (tab, entries) = (begin_to_close(cal), log_size(cal))
+    tab.type(quarters_field, "")
+    tab.click(save)
+    expect tab.count(css("li:nth-child(2) .field-error")) == 1 and open_number(cal) == 1
+
+    tab.type(dimes_field, "15")
+    tab.type("Why (if it differs): {dimes_field}", "Roll not found")
+    tab.type(quarters_field, "1")
+    tab.type("Why (if it differs): {quarters_field}", "   ")
+    tab.click(save)
+    expect tab.count(css(".field-error")) == 1
+    expect tab.texts(css("li:nth-child(2) .reason .field-error"))
+      == ["Say why the count differs from the books."]
+    expect typed(tab) == ["15", "1"]
+    expect in_stock(cal) == [lot(16, dimes)] and log_size(cal) == entries
+
+    tab.type("Why (if it differs): {quarters_field}", "Behind the tray")
+    tab.click(save)
+    expect tab.address() == "/sheets/1"
+      and tab.has_text(css("main > header"), "Closed by cal, Mar 1")
+    expect table_rows(tab, "The safe") == [
+      "Dimes, $5 roll | 0 | 20 | 6 | 2 | −1 | 15",
+      "Quarters, $10 roll | 0 | 9 | 9 | 0 | +1 | 1",
+      "Total | $0.00 | $190.00 | $120.00 | $10.00 | +$5.00 | $85.00",
+    ]
+    recounts = list_items(tab, "Recounts")
+    expect recounts.size == 2
+    expect recounts[0].contains("Roll not found") and recounts[0].ends_with("by cal −1")
+    expect recounts[1].contains("Behind the tray") and recounts[1].ends_with("by cal +1")
+
+    tab.visit("/stock")
+    expect column(tab, "Log", 4)[..2] == ["Recount: Behind the tray", "Recount: Roll not found"]
+    expect column(tab, "Log", 5)[..2].all(when => when.ends_with("by cal"))
+    expect safe_rows(cal, 2).last() == some([85_00, 0, 0, 0, 0, 85_00])
+    expect machine_rows(cal, 2) == [[2, 60, 0, 0, 0, 0, 60]]
+  })
+}
+
+test "a clerk is told which kinds went out and came back, and can save again" with test_tabs {
+  play(() => {
+    Day { ann, cal, di, manager } = trial_day()
+    tab = begin_to_close(cal)
+    tab.set_network(each(:ok, :offline), optional: true)
+    di.send(pack_call(di, 4))
+    manager.send(cancel_call(manager, 4, why: "Not needed"))
+    tab.set_network(:ok)
+    wait(1m)
+    tab.click(save)
+    expect refusal(tab).contains("Dimes") and not refusal(tab).contains("Quarters")
+    expect typed(tab) == ["16", "0"] and open_number(cal) == 1
+
+    ann.send(Server.receiving.confirm(2, [lot(4, quarters), lot(4, dimes)], ""))
+    tab.click(save)
+    expect open_number(cal) == 2 and safe_rows(cal, 1)[0] == [0, 20, 7, 3, 0, 16]
+    expect machine_rows(cal, 1)[1] == [2, 0, 65, 5, 60, 0, 0]
+  })
+}
+
+test "after a refusal the form has the new list, and a later change is refused too" with test_tabs {
+  play(() => {
+    Day { cal, di, .. } = trial_day()
+    tab = begin_to_close(cal)
+    di.send(Server.stock.add_kind(:roll, 0.05, 2))
+    tab.click(save)
+    expect refusal(tab).contains("Added to the list of kinds: Nickels")
+    expect typed(tab) == ["16", "0"] and tab.value("Nickels, $2 roll") == ""
+
+    di.send(Server.stock.take_delivery([lot(3, quarters)], ""))
+    tab.type("Nickels, $2 roll", "0")
+    tab.click(save)
+    expect refusal(tab).contains("Quarters") and not refusal(tab).contains("Nickels")
+    tab.click(save)
+    expect tab.count(css("li:nth-child(3) .field-error")) == 1
+
+    tab.type(quarters_field, "3")
+    tab.click(save)
+    expect safe_rows(cal, 1).map(row => row[5]) == [0, 16, 3, 110_00] and open_number(cal) == 2
+  })
+}
+
+test "a count that began on a sheet which has been closed never closes the next" with test_tabs {
+  play(() => {
+    Day { cal, di, .. } = trial_day()
+    (first, second) = (begin_to_close(cal), begin_to_close(di))
+    first.click(save)
+    for _ in 0..2 {
+      second.click(save)
+      expect refusal(second) == "Sheet 1 has already been closed, so this count wasn't saved."
+      expect typed(second) == ["16", "0"] and open_number(di) == 2
+    }
+
+    second.click("Sheet 2 is the open one.")
+    count_as_on_the_books(second)
+    second.click(save)
+    expect safe_rows(di, 2).last() == some([80_00, 0, 0, 0, 0, 80_00])
+    expect machine_rows(di, 2) == [[2, 60, 0, 0, 0, 0, 60]] and open_number(di) == 3
+  })
+}
+
+test "a count that was left only comes back if nothing has moved since" with test_tabs {
+  play(() => {
+    Day { cal, di, .. } = trial_day()
+    (tab, is_reloaded, has_moved) = (begin_to_close(cal), each(true, false), each(true, false))
+    if not is_reloaded { tab.click("Orders") }
+    if has_moved { di.send(recount_call(di, dimes, 16)) }
+    if is_reloaded { tab.reload() } else { tab.back() }
+    expect typed(tab) == if has_moved { ["", ""] } else { ["16", "0"] }
+  })
+}
+
+test "a close whose reply is lost closes one sheet, even with no kinds listed" with test_tabs {
+  play(() => {
+    manager = signed_in("admin")
+    tab = manager.open_tab("/sheets/1/close")
+    tab.set_network(:lost_reply(1), only: "/_calls/closing/close")
+    tab.click(save)
+    wait(1m)
+    expect tab.address() == "/sheets/1" and open_number(manager) == 2
   })
 }

@@ -5,6 +5,7 @@ import site
 import ./layout { Entrance, Layout }
 import ./account_screen
 import ./checkouts_screen
+import ./close_screen
 import ./history_screen
 import ./new_order_screen
 import ./order_screen

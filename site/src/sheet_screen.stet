@@ -11,7 +11,17 @@ view SheetScreen(number: Int) at "/sheets/{number}" in Shell {
 
   <title>"Sheet {number}"</title>
   <header class="for-paper">
-    <hgroup><h1>"Sheet {number}"</h1><p>"Open, with the figures so far"</p></hgroup>
+    <hgroup>
+      <h1>"Sheet {number}"</h1>
+      if @shown.closed is some(closed) {
+        <p>"Closed by {closed.name}, {locale.date_time(closed.at)}"</p>
+      } else {
+        <p>"Open, with the figures so far"</p>
+      }
+    </hgroup>
+    if @shown.closed is none {
+      <a class="button primary" href="/sheets/{number}/close">"Count the safe and close"</a>
+    }
   </header>
   <section class="stack">
     <hgroup><h2>"The safe"</h2><p>"In rolls or bundles, with the totals in dollars"</p></hgroup>
