@@ -4,7 +4,7 @@ import calls
 import server/backend { Staff, User }
 import server/private_rows { Reader }
 import ./machine { Machine }
-import ./order { Order, Status }
+import ./order { Order, Remark, Status }
 import ./roles { Role }
 import ./safe
 import ./sheet { Closed }
@@ -142,4 +142,21 @@ pub fn closed_sheet(db: State, user: User, number: Int) -> Closed? {
   reader = office(user)
   row = try db.sheets.get(number)
   row.read(reader) else panic("the office owns every sheet")
+}
+
+pub fn check_of(db: State, user: User, number: Int) -> Remark? {
+  reader = office(user)
+  row = try db.sheet_checks.get(number)
+  row.read(reader) else panic("the office owns every check")
+}
+
+// Returns none if `user` may check this sheet now. The page offers a check just then.
+pub fn refusal_to_check(db: State, user: User, number: Int) -> Literal? {
+  closed = closed_sheet(db, user, number) else return "Only a closed sheet can be checked."
+  if db.sheet_checks.has(number) { return "This sheet has already been checked." }
+  if closed.stamp.by == user.id {
+    return "You closed this sheet, so someone else has to check it."
+  }
+
+  none
 }

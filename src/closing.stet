@@ -1,4 +1,4 @@
-// Counting the whole safe, which closes the open sheet.
+// Counting the whole safe, which closes the open sheet, and checking a sheet that's closed.
 import calls
 import server/backend { Tx, User }
 import server/private_rows { Private, Reader }
@@ -6,6 +6,7 @@ import ../share/cash { Count, Lot }
 import ../share/words
 import ./access
 import ./balancing
+import ./order { Remark }
 import ./safe
 import ./sheet { Closed }
 import ./stamp { Note, Stamp }
@@ -85,4 +86,10 @@ fn check_tallies(lots: [Lot], tallies: [Tally]) {
   }
 
   if not problems.is_empty() { fail calls.invalid_fields(problems) }
+}
+
+// A closed sheet never changes, so its number is enough to say what the person saw.
+export mutation mark_checked(user: User, edit db: State, edit tx: Tx, number: Int, note: Note) {
+  if access.refusal_to_check(db, user, number) is some(reason) { fail calls.forbidden(reason) }
+  db.sheet_checks.insert(number, Private(safe.office, Remark { note, stamp: Stamp(tx) }))
 }

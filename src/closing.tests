@@ -39,8 +39,7 @@ test "what's saved after a close goes on the next sheet, whatever the clock says
     ann.send(Server.receiving.confirm(2, [lot(4, quarters), lot(3, dimes)], ""))
     di.send(Server.receiving.sign_off(1, "Found it"))
     after = cal.send(Server.sheets.one(1))
-    expect after.closed?.name == "cal"
-      and after == sheets.Details { ..before, closed: after.closed }
+    expect after.closed?.name == "cal" and after.figures == before.figures
     expect safe_rows(cal, 2).last() == some([80_00, 0, 0, 0, 0, 80_00])
     expect machine_rows(cal, 2) == [[2, 60, 0, 0, 55, -5, 0]]
     expect order_lists(cal, 2) == [[], [2]]
@@ -54,8 +53,9 @@ test "a closed sheet keeps the rows of what's removed, and both read the same af
     first = cal.send(Server.sheets.one(1))
     manager.send(Server.machines.remove(1))
     manager.send(Server.stock.remove_kind(quarters))
-    expect cal.send(Server.sheets.one(1)) == first and first.kinds.size == first.machines.size == 2
-    expect cal.send(Server.sheets.one(2)).kinds.map(row => row.kind) == [dimes]
+    expect cal.send(Server.sheets.one(1)) == first
+      and first.figures.kinds.size == first.figures.machines.size == 2
+    expect cal.send(Server.sheets.one(2)).figures.kinds.map(row => row.kind) == [dimes]
 
     di.send(cancel_call(di, 2, why: "Not needed"))
     expect safe_rows(cal, 2)
@@ -296,5 +296,42 @@ test "a close whose reply is lost closes one sheet, even with no kinds listed" w
     tab.click(save)
     wait(1m)
     expect tab.address() == "/sheets/1" and open_number(manager) == 2
+  })
+}
+
+// ## Checking
+
+test "someone other than the closer checks a closed sheet, once" with test_tabs {
+  play(() => {
+    Day { cal, di, manager, .. } = trial_day()
+    (checking, tab) = (Server.closing.mark_checked(1, ""), di.open_tab("/sheets/1"))
+    expect not tab.is_visible("Mark as checked")
+    expect di.send(checking) fails e and e.message == "Only a closed sheet can be checked."
+
+    cal.send(close_call(cal, [16, 0]))
+    (figures, own_tab) = (cal.send(Server.sheets.one(1)).figures, cal.open_tab("/sheets/1"))
+    expect own_tab.is_visible("Not checked") and not own_tab.is_visible("Mark as checked")
+    expect cal.send(checking) fails e and e.message.contains("someone else has to check it")
+
+    wait(1h)
+    tab.type("Note (optional)", "Agreed")
+    tab.click("Mark as checked")
+    expect tab.texts(css("main > header p")).map(line => line.replace("\u{202f}", " "))
+      == ["Closed by cal, Mar 1, 2027, 9:00 AM", "Checked by di, Mar 1, 2027, 10:00 AM: Agreed"]
+    expect not tab.is_visible("Mark as checked")
+    expect cal.send(Server.sheets.one(1)).figures == figures
+    expect manager.send(checking) fails e and e.message == "This sheet has already been checked."
+  })
+}
+
+test "of two who check a sheet at once, only one is saved" {
+  play(() => {
+    Day { cal, di, manager, .. } = trial_day()
+    cal.send(close_call(cal, [16, 0]))
+    checkers = [di, manager]
+    replies = tasks.map_index(2, i => checkers[i].post_call(Server.closing.mark_checked(1, "")))
+    first = replies.find_where(reply => reply.status() == 200) else never
+    expect replies[1 - first].contains("already been checked")
+    expect cal.send(Server.sheets.one(1)).check?.by.name == ["di", "Manager"][first]
   })
 }

@@ -45,6 +45,7 @@ pub fn stock_is_hidden(db: State, user: User, read: Read, elsewhere: State) -> P
     stock: copy elsewhere.stock,
     stock_log: copy elsewhere.stock_log,
     sheets: copy elsewhere.sheets,
+    sheet_checks: copy elsewhere.sheet_checks,
   }
 
   match read {

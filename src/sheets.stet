@@ -10,10 +10,9 @@ import ./stamp { Signature }
 import ./state { State }
 
 pub data Recount { kind: Kind, change: Int, by: Signature, reason: Text }
+pub data Check { by: Signature, note: Text }
 
-// `closed` is none for the open sheet.
-pub data Details {
-  closed: Signature?,
+pub data Figures {
   kinds: List<KindRow>,
   safe_total: SafeFigures,
   recounts: List<Recount>,
@@ -23,18 +22,26 @@ pub data Details {
   unsigned: List<Outstanding>,
 }
 
+// `closed` is none for the open sheet.
+pub data Details { figures: Figures, closed: Signature?, check: Check?, may_check: Bool }
+
 export query one(user: User, db: State, number: Int) -> Details {
-  if access.closed_sheet(db, user, number) is some(saved) {
-    return Details { ..details_of(db, saved.sheet), closed: account.signature(db, saved.stamp) }
+  saved = access.closed_sheet(db, user, number)
+  if saved is none and number != db.sheets.size() + 1 {
+    fail calls.not_found("There's no sheet {number}.")
   }
 
-  if number != db.sheets.size() + 1 { fail calls.not_found("There's no sheet {number}.") }
-  details_of(db, balancing.open_sheet(db, user))
+  Details {
+    figures: figures_of(db, saved?.sheet else balancing.open_sheet(db, user)),
+    closed: saved.map(it => account.signature(db, it.stamp)),
+    check: access.check_of(db, user, number)
+      .map(it => Check { by: account.signature(db, it.stamp), note: it.note }),
+    may_check: access.refusal_to_check(db, user, number) is none,
+  }
 }
 
-fn details_of(db: State, found: Sheet) -> Details {
-  Details {
-    closed: none,
+fn figures_of(db: State, found: Sheet) -> Figures {
+  Figures {
     kinds: found.kinds,
     safe_total: found.safe_total(),
     recounts: found.recounts.map(entry => Recount {

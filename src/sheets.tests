@@ -13,7 +13,7 @@ with scenarios
 
 // Each kind's row, and then the total in cents.
 pub fn safe_rows(clerk: TestClient, number: Int) -> List<List<Int>> {
-  shown = clerk.send(Server.sheets.one(number))
+  shown = clerk.send(Server.sheets.one(number)).figures
   (shown.kinds.map(row => row.figures) + [shown.safe_total]).map(it => [
     it.opening,
     it.delivered,
@@ -26,16 +26,17 @@ pub fn safe_rows(clerk: TestClient, number: Int) -> List<List<Int>> {
 
 // Each machine's number, and then its figures in whole dollars.
 pub fn machine_rows(clerk: TestClient, number: Int) -> List<List<Int>> {
-  clerk.send(Server.sheets.one(number)).machines.map((MachineRow { machine, figures: it }) => {
-    cents = [it.opening, it.packed, it.put_back, it.counted, it.difference, it.still_out]
-    expect cents.all(amount => amount % 100 == 0)
-    [machine] + cents.map(amount => amount / 100)
-  })
+  clerk.send(Server.sheets.one(number)).figures.machines
+    .map((MachineRow { machine, figures: it }) => {
+      cents = [it.opening, it.packed, it.put_back, it.counted, it.difference, it.still_out]
+      expect cents.all(amount => amount % 100 == 0)
+      [machine] + cents.map(amount => amount / 100)
+    })
 }
 
 // The orders that are out, and those that aren't signed off.
 pub fn order_lists(clerk: TestClient, number: Int) -> List<List<Int>> {
-  shown = clerk.send(Server.sheets.one(number))
+  shown = clerk.send(Server.sheets.one(number)).figures
   [shown.out.map(it => it.order), shown.unsigned.map(it => it.order)]
 }
 
@@ -61,7 +62,7 @@ test "a kind has a row if it's listed or has a figure, and a recount if it chang
       cal.send(Server.stock.remove_kind(kind))
     }
 
-    shown = cal.send(Server.sheets.one(1))
+    shown = cal.send(Server.sheets.one(1)).figures
     expect shown.kinds.map(row => row.kind) == [cash.pennies, dimes, quarters]
     expect shown.recounts.map(it => "{it.change} {it.by.name} {it.reason}")
       == ["2 cal Found", "-2 di Not ours"]
@@ -74,7 +75,7 @@ test "a difference that's worth nothing is listed, and a removed machine keeps i
     ann.send(Server.receiving.confirm(2, [lot(2, dimes), lot(5, quarters)], ""))
     manager.send(Server.machines.remove(1))
     expect machine_rows(cal, 1) == [[1, 0, 60, 10, 40, -10, 0], [2, 0, 60, 0, 60, 0, 0]]
-    expect cal.send(Server.sheets.one(1)).unsigned == [
+    expect cal.send(Server.sheets.one(1)).figures.unsigned == [
       Outstanding { order: 1, machine: 1, cents: -10_00 },
       Outstanding { order: 2, machine: 2, cents: 0 },
     ]

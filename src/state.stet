@@ -8,7 +8,7 @@ import ../share/cash { Count, KindKey }
 import ./machine { Machine }
 import ./naming
 import ./naming { NameIndexes }
-import ./order { Order, OrderIndexes }
+import ./order { Order, OrderIndexes, Remark }
 import ./order_rules
 import ./roles { Role }
 import ./safe { Listing, Movement }
@@ -30,6 +30,7 @@ pub type State {
 
   // Numbered from 1. The open sheet isn't saved, but is worked out from the last of these.
   pub sheets: store.Table<Int, Private<Closed>> = store.Table(),
+  pub sheet_checks: store.Table<Int, Private<Remark>> = store.Table(),  // by the sheet's number
 }
 
 pub State is store.Tables
@@ -54,7 +55,7 @@ pub State is saved_state.Stored {
   // This runs after every change, whichever mutation, job or sign-up made it. If a rule is broken,
   // nothing is saved. Each `proved require` shows that no mutation can break the rule above it.
   fn rules(before: State, after: State, edit tx: saved_state.Tx) {
-    State { names, machines, kinds, stock, stock_log, orders, sheets } = after
+    State { names, machines, kinds, stock, stock_log, orders, sheets, sheet_checks } = after
     is_manager = tx.role >= Role.manager.rank()
 
     only_own_name = names.all_changes(before.names, (member_id, _, _) => member_id == tx.user_id)
@@ -234,6 +235,29 @@ pub State is saved_state.Stored {
     stays_closed = sheets.all_old_rows(before.sheets, _ => false)
     kept_closed = tx.keeps_rule("a closed sheet never changes", stays_closed)
     proved require kept_closed
+
+    is_checked_once = sheet_checks.all_changes(before.sheet_checks, (_, was, now) => {
+      was is none and now is some(row) and row.read(reader)?.stamp == own_stamp
+    })
+
+    kept_checks = tx.keeps_rule("a sheet is checked once, and in one's own name", is_checked_once)
+    proved require kept_checks
+
+    has_other_checker = sheet_checks.all_changes(before.sheet_checks, (number, _, now) => {
+      before.sheets.get(number) is some(row)
+        and row.read(reader) is some(closed)
+        and closed.stamp.by != now?.read(reader)?.stamp.by
+    })
+
+    kept_checkers =
+      tx.keeps_rule("a sheet is checked after someone else closed it", has_other_checker)
+    proved require kept_checkers
+
+    same_sheets = sheets.all_changes(before.sheets, (_, _, _) => false)
+      and sheet_checks.all_changes(before.sheet_checks, (_, _, _) => false)
+    kept_sheets =
+      tx.keeps_rule("only the cash office closes or checks", same_sheets or is_in_office)
+    proved require kept_sheets
   }
 
   fn invariants(before: State, after: State, edit checks: saved_state.Checks) {

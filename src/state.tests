@@ -376,3 +376,37 @@ test "a closed sheet never changes" {
     == rule
   expect broken_after_close("cal", :manager, db => db.sheets.remove(1)) == rule
 }
+
+fn check_by(user_id: Str) -> Private<Remark> { Private(safe.office, remark_by(user_id)) }
+
+test "a sheet is checked once, and in one's own name" {
+  rule = "a sheet is checked once, and in one's own name"
+  expect broken_after_close("di", :clerk, db => db.sheet_checks.put(1, check_by("di"))) == ""
+  expect broken_after_close("cal", :manager, db => db.sheet_checks.put(1, check_by("di"))) == rule
+
+  var before = sample_state()
+  before.sheets.insert(1, closed_by("cal", first_sheet()))
+  before.sheet_checks.insert(1, check_by("di"))
+  var after = copy before
+  if each(true, false) {
+    after.sheet_checks.put(1, check_by("max"))
+  } else {
+    after.sheet_checks.remove(1)
+  }
+
+  expect broken_between(before, after, "max", :manager) == rule
+}
+
+test "a sheet is checked after someone else closed it" {
+  rule = "a sheet is checked after someone else closed it"
+  expect broken_after_close("cal", :manager, db => db.sheet_checks.put(1, check_by("cal"))) == rule
+  expect broken_after_close("di", :manager, db => db.sheet_checks.put(2, check_by("di"))) == rule
+}
+
+test "only the cash office closes or checks" {
+  rule = "only the cash office closes or checks"
+  expect broken_by("ann", :attendant, db => db.sheets.put(1, closed_by("ann", first_sheet())))
+    == rule
+  expect broken_after_close("ann", :attendant, db => db.sheet_checks.put(1, check_by("ann")))
+    == rule
+}

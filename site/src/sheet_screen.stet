@@ -1,13 +1,16 @@
 // One balance sheet. For an attendant the query is refused, and they get the error page.
 import locale
 import ../../share/words
+import ../../src/closing
 import ../../src/sheet { Outstanding }
-import ../../src/sheets { Recount }
+import ../../src/sheets { Check, Recount }
+import ./form_parts { Field }
 import ./layout { Shell }
 import ./sheet_tables { MachinesTable, SafeTable }
 
 view SheetScreen(number: Int) at "/sheets/{number}" in Shell {
   live shown = await Server.sheets.one(number)
+  live figures = @shown.figures
 
   <title>"Sheet {number}"</title>
   <header class="for-paper">
@@ -15,6 +18,7 @@ view SheetScreen(number: Int) at "/sheets/{number}" in Shell {
       <h1>"Sheet {number}"</h1>
       if @shown.closed is some(closed) {
         <p>"Closed by {closed.name}, {locale.date_time(closed.at)}"</p>
+        <CheckLine check={@shown.check}/>
       } else {
         <p>"Open, with the figures so far"</p>
       }
@@ -25,17 +29,39 @@ view SheetScreen(number: Int) at "/sheets/{number}" in Shell {
   </header>
   <section class="stack">
     <hgroup><h2>"The safe"</h2><p>"In rolls or bundles, with the totals in dollars"</p></hgroup>
-    <SafeTable kinds={@shown.kinds} total={@shown.safe_total}/>
-    <RecountList recounts={@shown.recounts}/>
+    <SafeTable kinds={@figures.kinds} total={@figures.safe_total}/>
+    <RecountList recounts={@figures.recounts}/>
   </section>
   <section class="stack">
     <hgroup>
       <h2>"The machines"</h2><p>"A bag is out from packing until it's counted or canceled"</p>
     </hgroup>
-    <MachinesTable machines={@shown.machines} total={@shown.machines_total}/>
-    <OrderList label="Orders still out" orders={@shown.out} is_signed={false}/>
-    <OrderList label="Differences not signed off" orders={@shown.unsigned} is_signed={true}/>
+    <MachinesTable machines={@figures.machines} total={@figures.machines_total}/>
+    <OrderList label="Orders still out" orders={@figures.out} is_signed={false}/>
+    <OrderList label="Differences not signed off" orders={@figures.unsigned} is_signed={true}/>
   </section>
+  if @shown.may_check { <CheckForm number={number}/> }
+}
+
+view CheckLine(check: Check?) {
+  <p class="about">
+    if check is some(Check { by, note }) {
+      "Checked by {by.name}, {locale.date_time(by.at)}"
+      if not note.is_blank() { ": " <q>{note}</q> }
+    } else {
+      "Not checked"
+    }
+  </p>
+}
+
+view CheckForm(number: Int) {
+  <form class="card" on.submit={await Server.closing.mark_checked(number, form)}>
+    <hgroup>
+      <h2>"Check this sheet"</h2><p>"Your name is saved beside the close. No figure changes."</p>
+    </hgroup>
+    <Field label="Note (optional)" name="note"/>
+    <footer><button class="primary">"Mark as checked"</button></footer>
+  </form>
 }
 
 view RecountList(recounts: [Recount]) {
