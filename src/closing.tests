@@ -225,7 +225,7 @@ test "a clerk is told which kinds went out and came back, and can save again" wi
     manager.send(cancel_call(manager, 4, why: "Not needed"))
     tab.set_network(:ok)
     wait(1m)
-    tab.click(save)
+    tab.double_click(save)  // The second click mustn't count as having read the refusal.
     expect refusal(tab).contains("Dimes") and not refusal(tab).contains("Quarters")
     expect typed(tab) == ["16", "0"] and open_number(cal) == 1
 
@@ -313,11 +313,11 @@ test "someone other than the closer checks a closed sheet, once" with test_tabs 
     expect own_tab.is_visible("Not checked") and not own_tab.is_visible("Mark as checked")
     expect cal.send(checking) fails e and e.message.contains("someone else has to check it")
 
-    wait(1h)
+    wait(2m)
     tab.type("Note (optional)", "Agreed")
     tab.click("Mark as checked")
     expect tab.texts(css("main > header p")).map(line => line.replace("\u{202f}", " "))
-      == ["Closed by cal, Mar 1, 2027, 9:00 AM", "Checked by di, Mar 1, 2027, 10:00 AM: Agreed"]
+      == ["Closed by cal, Mar 1, 2027, 9:00 AM", "Checked by di, Mar 1, 2027, 9:02 AM: Agreed"]
     expect not tab.is_visible("Mark as checked")
     expect cal.send(Server.sheets.one(1)).figures == figures
     expect manager.send(checking) fails e and e.message == "This sheet has already been checked."

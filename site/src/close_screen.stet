@@ -58,7 +58,7 @@ view CloseForm(at_start: SafeBooks) {
         (name, row) = (words.full_name(lot.kind), row_number(lot.kind))
         <li>
           <KindLabel kind={lot.kind}/>
-          <span class="muted">"{lot.count} on the books"</span>
+          <span class="books muted">"{lot.count} on the books"</span>
           <input
             class="count"
             inputmode="numeric"
