@@ -30,6 +30,7 @@ pub type Read =
   | stock_history(query: Query)
   | queue
   | proposal(number: Int, declined: List<Kind>)
+  | sheet_list(query: Query)
   | one_sheet(number: Int)
   | safe_books
 
@@ -62,6 +63,7 @@ pub fn stock_is_hidden(db: State, user: User, read: Read, elsewhere: State) -> P
     :queue => agree(db, other, it => packing.queue(user, it))
     :proposal(number, declined) =>
       agree(db, other, it => packing.proposal(user, it, number, declined))
+    :sheet_list(query) => agree(db, other, it => sheets.list(user, it, query))
     :one_sheet(number) => agree(db, other, it => sheets.one(user, it, number))
     :safe_books => agree(db, other, it => closing.books(user, it))
   }

@@ -1,5 +1,7 @@
 // The cash office's balance sheets, as the page shows them.
 import calls
+import fields
+import extra/data_table { Query, ServerPage }
 import server/backend { User }
 import ../share/cash { Kind }
 import ./access
@@ -54,5 +56,44 @@ fn figures_of(db: State, found: Sheet) -> Figures {
     machines_total: sheet.added_up(found.machines),
     out: found.out,
     unsigned: found.unsigned,
+  }
+}
+
+// A sheet in the list, in cents.
+pub data Summary {
+  number: Int,
+  closed: Signature?,
+  closing: Int,
+  recounted: Int,
+  difference: Int,
+  is_checked: Bool,
+}
+
+pub Summary is fields.Fields
+
+// Has the newest first, which is the open one.
+export query list(user: User, db: State, query: Query) -> ServerPage<Summary> {
+  _ = access.office(user)
+  total = db.sheets.size() + 1
+  newest = total - query.offset()
+  var rows = List<Summary>()
+  for number in reverse max(1, newest - query.limit() + 1)..=newest {
+    rows.push(summary(db, user, number))
+  }
+
+  ServerPage { rows, total, query }
+}
+
+fn summary(db: State, user: User, number: Int) -> Summary {
+  saved = access.closed_sheet(db, user, number)
+  found = saved?.sheet else balancing.open_sheet(db, user)
+  in_safe = found.safe_total()
+  Summary {
+    number,
+    closed: saved.map(it => account.signature(db, it.stamp)),
+    closing: in_safe.closing,
+    recounted: in_safe.recounted,
+    difference: sheet.added_up(found.machines).difference,
+    is_checked: db.sheet_checks.has(number),
   }
 }

@@ -2,7 +2,8 @@ import test_tabs { BrowserTab, css }
 import server/scenarios { TestClient }
 import ../share/cash { dimes, ones, quarters }
 import ./account { signed_in }
-import ./cast { Day, recount_call, trial_day }
+import ./cast { Day, column, recount_call, trial_day }
+import ./closing { close_call }
 import ./main { play }
 import ./substitution { lot }
 import ./machines
@@ -129,5 +130,76 @@ test "a sheet can be read before anything has happened" with test_tabs {
 
     expect tab.is_visible("None changed a figure.")
       and tab.count(css("p", text: "There are none.")) == 2
+  })
+}
+
+test "the list has each sheet's close and totals, with the newest first" with test_tabs {
+  play(() => {
+    Day { cal, di, .. } = trial_day()
+    cal.send(close_call(cal, [16, 0]))
+    di.send(Server.closing.mark_checked(1, "Agreed"))
+    di.send(close_call(di, [15, 2], why: "Miscounted"))
+    tab = cal.open_tab("/")
+    tab.click("Sheets")
+    expect table_rows(tab, "All sheets").map(row => row.replace("\u{202f}", " ")) == [
+      "Sheet 3 | Open | $95.00 | $0.00 | $0.00 | –",
+      "Sheet 2 | Mar 1, 2027, 9:00 AM by di | $95.00 | +$15.00 | $0.00 | Not checked",
+      "Sheet 1 | Mar 1, 2027, 9:00 AM by cal | $80.00 | $0.00 | −$10.00 | Checked",
+    ]
+
+    tab.visit("/sheets?page=2&page_size=2")
+    expect column(tab, "All sheets", 1) == ["Sheet 1"]
+    tab.click("Sheet 1")
+    expect tab.address() == "/sheets/1"
+    expect cal.send(Server.sheets.list(Query { page: each(3, 0xff_ffff), page_size: 2 })).rows
+      .is_empty()
+  })
+}
+
+test "an attendant isn't offered the sheets, and can't tell which there are" with test_tabs {
+  play(() => {
+    Day { ann, cal, .. } = trial_day()
+    cal.send(close_call(cal, [16, 0]))
+    (words, books) = ("That's only for the cash office.", cal.send(Server.closing.books()))
+    tallies = books.lots.map(it => closing.Tally { count: it.count, reason: "" })
+    expect ann.send(Server.sheets.list(Query {})) fails e and e.message == words
+    expect ann.send(Server.closing.books()) fails e and e.message == words
+    for number in 0..=3 {
+      expect ann.send(Server.sheets.one(number)) fails e and e.message == words
+      for call in [
+        Server.closing.close(closing.SafeBooks { ..books, sheet: number }, tallies),
+        Server.closing.mark_checked(number, ""),
+      ] {
+        expect ann.send(call) fails e and e.kind is :forbidden and e.message == words
+      }
+    }
+
+    tab = ann.open_tab("/")
+    expect tab.is_visible("Orders") and not tab.is_visible("Sheets")
+    for address in ["/sheets", "/sheets/1", "/sheets/9", "/sheets/2/close"] {
+      tab.visit(address)
+      expect tab.texts(css("h1")) == [words]
+    }
+  })
+}
+
+test "a sheet fits a phone, and prints without menus or buttons" with test_tabs {
+  play(() => {
+    Day { cal, manager, .. } = trial_day()
+    cal.send(close_call(cal, [15, 0], why: "W".repeat(200)))
+    (address, button) =
+      each(("/sheets/1", "Mark as checked"), ("/sheets/2", "Count the safe and close"))
+    tab = manager.open_tab(address)
+    tab.resize(360, 800)
+    for part in ["html", "[aria-label='The safe']", "[aria-label='The machines']"] {
+      expect not tab.overflows_horizontally(css(part))
+    }
+
+    controls = ["Your account", "Sheets", button]
+    expect controls.all(control => tab.is_visible(control))
+    tab.resize(720, 1_000)
+    tab.set_printing(true)
+    expect not controls.any(control => tab.is_visible(control))
+    expect table_rows(tab, "The safe").size == 3 and tab.is_visible("Order 2")
   })
 }

@@ -12,6 +12,7 @@ import ./order_screen
 import ./people_screen
 import ./queue_screen
 import ./reset_screens
+import ./sheet_list_screen
 import ./sheet_screen
 import ./sign_in { SignInForm }
 import ./stock_screen

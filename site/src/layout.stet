@@ -49,6 +49,7 @@ pub view Shell(children: view()) in Layout {
             </span>
           </NavLink>
           <NavLink section="stock" href="/stock"><Icon name={icons.vault}/>"Stock"</NavLink>
+          <NavLink section="sheets" href="/sheets"><Icon name={icons.scale}/>"Sheets"</NavLink>
         }
         <NavLink section="orders" href="/orders"><Icon name={icons.receipt_text}/>"Orders"</NavLink>
         if @me.is_manager {
