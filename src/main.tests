@@ -2,15 +2,17 @@
 import calls { Seen }
 import server/scenarios { TestClient, kill, start }
 import ../share/bag
-import ../share/cash { Kind, Lot }
+import ../share/cash { Count, Kind, Lot }
 import ./account { joined }  // so that stet eval has it
 import ./cast { Cast, cancel_call, in_stock, open_store, recount_call }
+import ./closing { close_call }
 import ./machines
 import ./order { Status }
 import ./orders
 import ./packing
 import ./people { invited }
 import ./receiving
+import ./sheets { machine_rows, order_lists, safe_rows }
 import ./stock
 import ./substitution { lot }
 
@@ -43,7 +45,7 @@ table Why | note: Str {
   given   | "Not needed"
 }
 
-// The first number of a step picks an order, a machine or an amount.
+// The first number of a step picks an order, a machine, a sheet or an amount.
 type Action =
   | place(Third, Few, Few)
   | pack(Third, declines: Bool)
@@ -53,6 +55,8 @@ type Action =
   | deliver(Few, Few)
   | recount_dimes(Few, why: Why)
   | flag(Third)
+  | close(extra_dimes: Few, why: Why)
+  | check(Third)
   | restart
 
 type Turns = List<(Person, Action)> where it.size <= 30
@@ -67,7 +71,27 @@ data ModelOrder {
   handlers: List<Person> = [],  // who packed it, and who counted it
 }
 
-type Model { stock: Rolls = Rolls {}, orders: List<ModelOrder> = [], stopped: List<Int> = [] }
+// The model writes on the open sheet as each thing happens, where the server works it out later.
+// The rows are the dimes and the quarters in rolls, and machines 1 to 3 in dollars.
+type SafeColumn = opening | delivered | packed | put_back | recounted | closing
+type BagColumn = opening | packed | put_back | counted | difference | still_out
+
+data ModelSheet {
+  safe: List<List<Int>> = List.filled(2, List.filled(6, 0)),
+  machines: List<List<Int>> = List.filled(3, List.filled(6, 0)),
+  recounts: List<Int> = [],
+  lists: List<List<Int>> = [],
+  closer: Person? = none,
+  is_checked: Bool = false,
+}
+
+type Model {
+  stock: Rolls = Rolls {},
+  orders: List<ModelOrder> = [],
+  stopped: List<Int> = [],
+  sheet: ModelSheet = ModelSheet {},
+  closed: List<ModelSheet> = [],
+}
 
 // Returns whether the action is allowed.
 fn Model.apply(edit self, person: Person, action: Action) -> Bool {
@@ -83,6 +107,8 @@ fn Model.apply(edit self, person: Person, action: Action) -> Bool {
       if not is_office or order.status is not :waiting or bag == Rolls {} { return false }
       @stock = Rolls { dimes: @stock.dimes - bag.dimes, quarters: @stock.quarters - bag.quarters }
       order = ModelOrder { ..order, status: :packed, packed: bag, handlers: [person] }
+      @sheet.write_rolls(:packed, bag)
+      @sheet.write_dollars(order.machine, :packed, bag.dollars())
     }
     :count(number, extra_dimes) => {
       edit order = @orders[number - 1]
@@ -90,6 +116,8 @@ fn Model.apply(edit self, person: Person, action: Action) -> Bool {
       order.counted = order.count_with(extra_dimes)
       order.status = if extra_dimes { :differs } else { :received }
       order.handlers.push(person)
+      @sheet.write_dollars(order.machine, :counted, order.count_with(extra_dimes).dollars())
+      if extra_dimes { @sheet.write_dollars(order.machine, :difference, 5) }
     }
     :sign_off(number) => {
       edit order = @orders[number - 1]
@@ -109,19 +137,41 @@ fn Model.apply(edit self, person: Person, action: Action) -> Bool {
 
       if not may_cancel { return false }
       order.status = :canceled
-      if order.packed is some(bag) { @add(bag) }
+      if order.packed is some(bag) {
+        @sheet.write_rolls(:put_back, bag)
+        @sheet.write_dollars(order.machine, :put_back, bag.dollars())
+        @add(bag)
+      }
     }
     :deliver(dimes, quarters) => {
       if not is_office or dimes + quarters == 0 { return false }
       @add(Rolls { dimes, quarters })
+      @sheet.write_rolls(:delivered, Rolls { dimes, quarters })
     }
     :recount_dimes(dimes, why) => {
       if not is_office or (dimes != @stock.dimes and why is not :given) { return false }
-      @stock.dimes = dimes
+      @recount_dimes(dimes - @stock.dimes)
     }
     :flag(machine) => {
       if @stopped.has(machine) { return false }
       @stopped.push(machine)
+    }
+    :close(extra_dimes, why) => {
+      if not is_office or (extra_dimes > 0 and why is not :given) { return false }
+      @recount_dimes(extra_dimes)
+      finished = ModelSheet { ..@sheet_so_far(), closer: person }
+      @sheet = ModelSheet {
+        safe: finished.safe.map(row => [row[5], 0, 0, 0, 0, 0]),
+        machines: finished.machines.map(row => [row[5], 0, 0, 0, 0, 0]),
+      }
+
+      @closed.push(finished)
+    }
+    :check(number) => {
+      if not is_office or number > @closed.size { return false }
+      edit sheet = @closed[number - 1]
+      if sheet.is_checked or sheet.closer == person { return false }
+      sheet.is_checked = true
     }
     :restart => {}
   }
@@ -131,6 +181,51 @@ fn Model.apply(edit self, person: Person, action: Action) -> Bool {
 
 fn Model.add(edit self, rolls: Rolls) {
   @stock = Rolls { dimes: @stock.dimes + rolls.dimes, quarters: @stock.quarters + rolls.quarters }
+}
+
+fn Model.recount_dimes(edit self, change: Int) {
+  @stock.dimes += change
+  @sheet.write_rolls(:recounted, Rolls { dimes: change })
+  if change != 0 { @sheet.recounts.push(change) }
+}
+
+fn ModelSheet.write_rolls(edit self, column: SafeColumn, rolls: Rolls) {
+  @safe[0][Int(column)] += rolls.dimes
+  @safe[1][Int(column)] += rolls.quarters
+}
+
+fn ModelSheet.write_dollars(edit self, machine: Int, column: BagColumn, dollars: Int) {
+  @machines[machine - 1][Int(column)] += dollars
+}
+
+fn Model.sheet_so_far(self) -> ModelSheet {
+  var sheet = ModelSheet { ..@sheet, lists: [[], []] }
+  sheet.write_rolls(:closing, @stock)
+  for i, order in @orders {
+    if order.status is :packed {
+      sheet.write_dollars(order.machine, :still_out, order.count_with(false).dollars())
+      sheet.lists[0].push(i + 1)
+    }
+
+    if order.status is :differs { sheet.lists[1].push(i + 1) }
+  }
+
+  sheet
+}
+
+fn expect_sheet(clerk: TestClient, number: Int, expected: ModelSheet) {
+  // The store lists the usual kinds, of which dimes and quarters are the third and the fourth.
+  (rows, shown) = (safe_rows(clerk, number), clerk.send(Server.sheets.one(number)))
+  expect rows[2..4] == expected.safe
+  expect rows[8] == List.filled_by(6, i => expected.safe[0][i] * 5_00 + expected.safe[1][i] * 10_00)
+  expect machine_rows(clerk, number)
+    == List
+      .filled_by(3, i => [i + 1] + expected.machines[i])
+      .filter(row => row[1..].any(figure => figure != 0))
+  expect order_lists(clerk, number) == expected.lists
+  expect shown.figures.recounts.map(it => it.change) == expected.recounts
+  expect (shown.closed is none) == (expected.closer is none)
+  expect (shown.check is not none) == expected.is_checked
 }
 
 fn model_bag(wanted: Rolls, held: Rolls, declines: Bool) -> Rolls {
@@ -158,6 +253,7 @@ fn Model.queue(self) -> List<Int> {
   urgent + others
 }
 
+fn Rolls.dollars(self) -> Int { 5 * @dimes + 10 * @quarters }
 fn Rolls.lots(self) -> List<Lot> { [lot(@dimes, cash.dimes), lot(@quarters, cash.quarters)] }
 fn Rolls.shown(self) -> List<Lot> { @lots().filter(it => it.count > 0) }
 
@@ -187,6 +283,12 @@ fn is_accepted(client: TestClient, clerk: TestClient, model: Model, action: Acti
     :recount_dimes(dimes, why) =>
       client.post_call(recount_call(clerk, cash.dimes, dimes, why: why.note))
     :flag(machine) => client.post_call(Server.machines.flag_stopped(machine, ""))
+    :close(extra_dimes, why) => {
+      found = Rolls { ..model.stock, dimes: model.stock.dimes + extra_dimes }.lots()
+      counts: List<Count> = cash.usual_kinds.map(kind => Count(cash.count_of(found, kind)))
+      client.post_call(close_call(clerk, counts, why: why.note))
+    }
+    :check(number) => client.post_call(Server.closing.mark_checked(number, ""))
     :restart => {
       kill()
       start([])
@@ -210,19 +312,30 @@ const opening: List<(Person, Action)> = [
   (:bo, :count(3, true)),
 ]
 
-test "the server accepts, refuses and shows just what a plain model does" (turns: Turns)
-    with scenarios {
+test "the server accepts, refuses and shows just what a plain model does" (
+  turns: Turns,
+  closes_first: Bool,
+) with scenarios {
   set_time_limit(5m)
   play(() => {
     Cast { ann, cal, manager } = open_store()
     clients = [ann, invited("bo").0, copy cal, manager]
     var model = Model {}
-    for (person, action) in opening + turns {
+    first_close: List<(Person, Action)> = if closes_first {
+      [(:cal, :close(0, :empty))]
+    } else {
+      []
+    }
+
+    for (person, action) in opening + first_close + turns {
       accepted = is_accepted(clients[Int(person)], cal, model, action)
       expect accepted == model.apply(person, action)
       expect in_stock(cal) == model.stock.shown()
       expect cal.send(Server.packing.queue()).map(it => it.summary.number) == model.queue()
+      expect_sheet(cal, model.closed.size + 1, model.sheet_so_far())
     }
+
+    for i, sheet in model.closed { expect_sheet(cal, i + 1, sheet) }
 
     for i, order in model.orders {
       shown = clients[0].send(Server.orders.one(i + 1))
