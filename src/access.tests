@@ -4,9 +4,10 @@ import server/request_search
 import server/scenarios { TestClient, anonymous }
 import server/two_worlds
 import ../share/bag { Line }
-import ../share/cash { Lot, dimes, ones, quarters }
+import ../share/cash { Count, Lot, dimes, ones, quarters }
 import ./account { joined, signed_in }
 import ./cast { Cast, cancel_call, open_store, pack_call, place_order, recount_call }
+import ./closing { close_call }
 import ./machine { Place }
 import ./main { play }
 import ./packing { Proposal }
@@ -48,8 +49,19 @@ fn set_up_open_orders(name: Str) -> Customer {
   manager.send(Server.receiving.sign_off(numbers[0], "Found it"))
   manager.send(cancel_call(manager, numbers[2], why: "Not needed"))
   clerk.send(recount_call(clerk, ones, 1, why: "Found one"))
+  close_and_check(clerk, manager)
   _ = manager.send(Server.machines.move(machine, Edit.of<Place>("", "By the deli")))
   Customer { people: [manager, clerk, attendant] }
+}
+
+// Closes two sheets, so that one is left to be checked.
+fn close_and_check(clerk: TestClient, manager: TestClient) {
+  books = clerk.send(Server.closing.books())
+  for _ in 0..2 {
+    clerk.send(close_call(clerk, books.lots.map(it => it.count)))
+  }
+
+  manager.send(Server.closing.mark_checked(books.sheet, "Agreed"))
 }
 
 // This plays a scene twice, changing only a secret, and fails if any route then sends an outsider
@@ -85,11 +97,33 @@ test "an attendant can't tell how much cash has been delivered" with scenarios {
   })
 }
 
+test "an attendant can't tell whether a sheet has been closed" with scenarios {
+  set_time_limit(5m)
+  two_worlds.run(play, worlds => {
+    Cast { ann, cal, .. } = open_store()
+    counts = List.filled(8, Count(0))
+    _ = worlds.secretly_either(
+      owner: cal,
+      outsiders: [copy ann, anonymous()],
+      () => cal.post_call(close_call(cal, counts)),
+      () => cal.post_call(recount_call(cal, dimes, 0)),
+    )
+    for outsider in [copy ann, anonymous()] { try_to_tell(outsider, ann) }
+  })
+}
+
 // These are the writes that the test can't make up. The ones about cash would each work with one
 // roll of dimes in stock, and be refused with 900.
 fn try_to_tell(outsider: TestClient, attendant: TestClient) {
   number = place_order(attendant, 2, [lot(5, dimes)])
   lines: List<Line> = [Line { wanted: lot(5, dimes), given: 1 }]
+  lots = cash.usual_kinds.map(kind => lot(if kind == dimes { 1 } else { 0 }, kind))
+  tallies = lots.map(it => closing.Tally { count: it.count, reason: "" })
+  _ = outsider.post_call(
+    Server.closing.close(closing.SafeBooks { sheet: 1, lots, last_entry: 1 }, tallies)
+  )
+  _ = outsider.post_call(Server.closing.mark_checked(1, ""))
+
   books = stock.Books { lot: lot(1, dimes), last_entry: 1 }
   _ = outsider.post_call(Server.stock.recount(Seen.of(books), 1, ""))
   _ = outsider.post_call(Server.packing.pack(Seen.of(Proposal {
@@ -158,4 +192,9 @@ fn fill_an_order(manager: TestClient, clerk: TestClient, attendant: TestClient) 
   manager.send(Server.receiving.sign_off(number, "Found it"))
   unwanted = attendant.send(Server.orders.one(place_order(attendant, machine, [lot(1, dimes)])))
   attendant.send(Server.orders.cancel(Seen.of(unwanted.summary), ""))
+  clerk.send(recount_call(clerk, ones, 1, why: "Found one"))
+
+  // Both users' counts of the safe have to have the same kinds.
+  clerk.send(Server.stock.remove_kind(cash.Kind { form: :roll, face: 1, value: machine }))
+  close_and_check(clerk, manager)
 }
