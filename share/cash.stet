@@ -99,6 +99,8 @@ pub fn kinds_in(lots: [Lot]) -> List<Kind> {
 
 // Returns each of the kinds once.
 pub fn in_till_order(kinds: [Kind]) -> List<Kind> {
+  claim every kind in kinds { result.has(kind) }
+
   kinds_in(kinds.map(kind => Lot { kind, count: 0 }))
 }
 

@@ -11,6 +11,7 @@ import ./safe
 import ./sheet { Closed }
 import ./stamp { Note, Stamp }
 import ./state { State }
+import ./stock
 
 // What the books say as a count begins. `lots` has every listed kind. A figure can change and
 // change back, so this also has the number of the log's last entry.
@@ -47,13 +48,7 @@ export mutation close(
   }
 
   check_tallies(current.lots, tallies)
-  for i, Lot { kind, count } in current.lots {
-    Tally { count: found, reason } = tallies[i]
-    if found != count {
-      safe.move(edit db, reader, kind, found - count, :recount, Stamp(tx), note: reason)
-    }
-  }
-
+  recount_differences(edit db, reader, current.lots, tallies, Stamp(tx))
   closed = Closed { sheet: balancing.open_sheet(db, user), stamp: Stamp(tx) }
   db.sheets.insert(current.sheet, Private(safe.office, closed))
 }
@@ -75,7 +70,15 @@ fn what_changed(db: State, reader: Reader, began: SafeBooks, current: SafeBooks)
   "{message} Check just those, and save again."
 }
 
+spec fn has_reasons(lots: [Lot], tallies: [Tally]) -> Bool {
+  tallies.size == lots.size and every i in 0..lots.size {
+    tallies[i].count == lots[i].count or not tallies[i].reason.is_blank()
+  }
+}
+
 fn check_tallies(lots: [Lot], tallies: [Tally]) {
+  claim succeeds == has_reasons(lots, tallies)
+
   if tallies.size != lots.size { fail calls.invalid("Enter a figure for every kind, even 0.") }
   var problems = List<calls.CallError>()
   for i, tally in tallies {
@@ -86,6 +89,46 @@ fn check_tallies(lots: [Lot], tallies: [Tally]) {
   }
 
   if not problems.is_empty() { fail calls.invalid_fields(problems) }
+}
+
+fn recount_differences(
+  edit db: State,
+  reader: Reader,
+  lots: [Lot],
+  tallies: [Tally],
+  stamp: Stamp,
+) {
+  proved require reader.owner == safe.office and has_reasons(lots, tallies)
+
+  claim if succeeds { safe.gains_are_listed(db, old db, reader) }
+  claim if succeeds { log_only_gained_recounts(db, old db, reader, stamp) }
+  claim if succeeds { safe.log_explains_stock(db, old db, reader) }
+
+  for i, Lot { kind, count } in lots {
+    invariant safe.gains_are_listed(db, old db, reader)
+    invariant log_only_gained_recounts(db, old db, reader, stamp)
+    invariant safe.log_explains_stock(db, old db, reader)
+
+    Tally { count: found, reason } = tallies[i]
+    if found != count {
+      stock.check_listed(db, kind)
+      safe.move(edit db, reader, kind, found - count, :recount, stamp, note: reason)
+    }
+  }
+}
+
+// Every row of the log is as it was, apart from new recounts that change a figure and say why.
+spec fn log_only_gained_recounts(db: State, was: State, reader: Reader, stamp: Stamp) -> Bool {
+  db.stock_log.has_same_origin(was.stock_log) and every id: Int {
+    identical(db.stock_log.row(id), was.stock_log.row(id))
+      or (was.stock_log.row(id) is none
+        and db.stock_log.row(id) is some(row)
+        and row.read(reader) is some(movement)
+        and movement.stamp == stamp
+        and movement.cause is :recount
+        and movement.change != 0
+        and not movement.note.is_blank())
+  }
 }
 
 // A closed sheet never changes, so its number is enough to say what the person saw.

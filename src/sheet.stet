@@ -27,23 +27,48 @@ pub data BagFigures {
 
 pub data MachineRow { machine: Int, figures: BagFigures }
 
-// An order in one of a sheet's lists, with what its bag is worth or what its count differs by.
-pub data Outstanding { key order: Int, machine: Int, cents: Int }
+// A sum of money that belongs to one order, such as its bag's worth or its count's difference.
+pub data OrderAmount { key order: Int, machine: Int, cents: Int }
 
 // The defaults are what there was before sheet 1.
 pub data Sheet {
   kinds: List<KindRow> = [],
   recounts: List<Movement> = [],  // those that changed a figure
   machines: List<MachineRow> = [],
-  out: List<Outstanding> = [],
-  unsigned: List<Outstanding> = [],
+  out: List<OrderAmount> = [],
+  unsigned: List<OrderAmount> = [],
   last_entry: Int = 0,  // The next sheet takes in the log from after this entry.
 }
 
 pub data Closed { sheet: Sheet, stamp: Stamp }
 
-pub fn Sheet.closing_of(self, kind: Kind) -> Int {
-  @kinds.first_where(row => row.kind == kind)?.figures.closing else 0
+// A kind or a machine that has no row has only zeros.
+pub fn of_kind(rows: [KindRow], kind: Kind) -> SafeFigures {
+  rows.first_where(row => row.kind == kind)?.figures else SafeFigures {}
+}
+
+pub fn of_machine(rows: [MachineRow], machine: Int) -> BagFigures {
+  rows.first_where(row => row.machine == machine)?.figures else BagFigures {}
+}
+
+// Whether this opens with just what the other closed with.
+pub fn Sheet.follows(self, previous: Sheet) -> Bool {
+  kinds_follow(@kinds, previous.kinds) and machines_follow(@machines, previous.machines)
+}
+
+pub fn kinds_follow(rows: [KindRow], previous: [KindRow]) -> Bool {
+  rows.all(row => row.figures.opening == of_kind(previous, row.kind).closing)
+    and previous.all(was => {
+      of_kind(previous, was.kind).closing == 0 or rows.any(row => row.kind == was.kind)
+    })
+}
+
+pub fn machines_follow(rows: [MachineRow], previous: [MachineRow]) -> Bool {
+  rows.all(row => row.figures.opening == of_machine(previous, row.machine).still_out)
+    and previous.all(was => {
+      of_machine(previous, was.machine).still_out == 0
+        or rows.any(row => row.machine == was.machine)
+    })
 }
 
 pub fn Sheet.safe_total(self) -> SafeFigures {
@@ -57,13 +82,13 @@ pub fn Sheet.safe_total(self) -> SafeFigures {
   }
 }
 
-pub fn added_up(rows: [MachineRow]) -> BagFigures {
+pub fn Sheet.machines_total(self) -> BagFigures {
   BagFigures {
-    opening: rows.sum(row => row.figures.opening),
-    packed: rows.sum(row => row.figures.packed),
-    put_back: rows.sum(row => row.figures.put_back),
-    counted: rows.sum(row => row.figures.counted),
-    difference: rows.sum(row => row.figures.difference),
-    still_out: rows.sum(row => row.figures.still_out),
+    opening: @machines.sum(row => row.figures.opening),
+    packed: @machines.sum(row => row.figures.packed),
+    put_back: @machines.sum(row => row.figures.put_back),
+    counted: @machines.sum(row => row.figures.counted),
+    difference: @machines.sum(row => row.figures.difference),
+    still_out: @machines.sum(row => row.figures.still_out),
   }
 }

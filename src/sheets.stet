@@ -7,7 +7,7 @@ import ../share/cash { Kind }
 import ./access
 import ./account
 import ./balancing
-import ./sheet { BagFigures, KindRow, MachineRow, Outstanding, SafeFigures, Sheet }
+import ./sheet { BagFigures, KindRow, MachineRow, OrderAmount, SafeFigures, Sheet }
 import ./stamp { Signature }
 import ./state { State }
 
@@ -20,8 +20,8 @@ pub data Figures {
   recounts: List<Recount>,
   machines: List<MachineRow>,
   machines_total: BagFigures,
-  out: List<Outstanding>,
-  unsigned: List<Outstanding>,
+  out: List<OrderAmount>,
+  unsigned: List<OrderAmount>,
 }
 
 // `closed` is none for the open sheet.
@@ -53,7 +53,7 @@ fn figures_of(db: State, found: Sheet) -> Figures {
       reason: entry.note,
     }),
     machines: found.machines,
-    machines_total: sheet.added_up(found.machines),
+    machines_total: found.machines_total(),
     out: found.out,
     unsigned: found.unsigned,
   }
@@ -93,7 +93,7 @@ fn summary(db: State, user: User, number: Int) -> Summary {
     closed: saved.map(it => account.signature(db, it.stamp)),
     closing: in_safe.closing,
     recounted: in_safe.recounted,
-    difference: sheet.added_up(found.machines).difference,
+    difference: found.machines_total().difference,
     is_checked: db.sheet_checks.has(number),
   }
 }

@@ -77,8 +77,8 @@ test "a difference that's worth nothing is listed, and a removed machine keeps i
     manager.send(Server.machines.remove(1))
     expect machine_rows(cal, 1) == [[1, 0, 60, 10, 40, -10, 0], [2, 0, 60, 0, 60, 0, 0]]
     expect cal.send(Server.sheets.one(1)).figures.unsigned == [
-      Outstanding { order: 1, machine: 1, cents: -10_00 },
-      Outstanding { order: 2, machine: 2, cents: 0 },
+      OrderAmount { order: 1, machine: 1, cents: -10_00 },
+      OrderAmount { order: 2, machine: 2, cents: 0 },
     ]
   })
 }

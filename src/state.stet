@@ -5,6 +5,7 @@ import server/private_rows { Private }
 import server/saved_state
 import server/store
 import ../share/cash { Count, KindKey }
+import ./balancing
 import ./machine { Machine }
 import ./naming
 import ./naming { NameIndexes }
@@ -12,7 +13,7 @@ import ./order { Order, OrderIndexes, Remark }
 import ./order_rules
 import ./roles { Role }
 import ./safe { Listing, Movement }
-import ./sheet { Closed }
+import ./sheet { Closed, Sheet }
 import ./stamp { Stamp }
 
 // A form shows the message that follows each `where`.
@@ -235,6 +236,32 @@ pub State is saved_state.Stored {
     stays_closed = sheets.all_old_rows(before.sheets, _ => false)
     kept_closed = tx.keeps_rule("a closed sheet never changes", stays_closed)
     proved require kept_closed
+
+    is_closed_in_turn = sheets.all_changes(before.sheets, (number, _, now) => {
+      number == before.sheets.size() + 1 and now?.read(reader)?.stamp == own_stamp
+    })
+
+    kept_turns =
+      tx.keeps_rule("only the open sheet is closed, and in one's own name", is_closed_in_turn)
+    proved require kept_turns
+
+    carries_over = sheets.all_changes(before.sheets, (number, _, now) => {
+      previous = before.sheets.get(number - 1)?.read(reader)?.sheet else Sheet {}
+      now?.read(reader) is some(closed) and closed.sheet.follows(previous)
+    })
+
+    kept_openings =
+      tx.keeps_rule("a sheet opens with what the one before closed with", carries_over)
+    proved require kept_openings
+
+    is_up_to_date = sheets.all_changes(before.sheets, (_, _, now) => {
+      now?.read(reader) is some(closed)
+        and closed.sheet.last_entry == stock_log.size()
+        and balancing.closes_with_stock(after, reader, closed.sheet.kinds)
+    })
+
+    kept_closings = tx.keeps_rule("a sheet closes with the stock at that moment", is_up_to_date)
+    proved require kept_closings
 
     is_checked_once = sheet_checks.all_changes(before.sheet_checks, (_, was, now) => {
       was is none and now is some(row) and row.read(reader)?.stamp == own_stamp

@@ -3,7 +3,7 @@
 import ../share/bag { Line }
 import ../share/cash { dimes, ones }
 import ./order { Bag, Receipt, Remark, Request }
-import ./sheet { KindRow, Outstanding, SafeFigures, Sheet }
+import ./sheet { BagFigures, KindRow, MachineRow, OrderAmount, SafeFigures, Sheet }
 import ./substitution { lot }
 
 // Ann has placed three orders. Cal has packed the second and the third, and Ann has counted the
@@ -350,10 +350,7 @@ test "a bag has just the lines that were ordered" {
 // ## Balance sheets
 
 // The sample's nine rolls of dimes were all delivered on sheet 1.
-fn first_sheet() -> Sheet {
-  figures = SafeFigures { delivered: 9, closing: 9 }
-  Sheet { kinds: [KindRow { kind: dimes, figures }], last_entry: 1 }
-}
+fn first_sheet() -> Sheet { with_dimes(SafeFigures { delivered: 9, closing: 9 }) }
 
 fn closed_by(user_id: Str, figures: Sheet) -> Private<Closed> {
   Private(safe.office, Closed { sheet: figures, stamp: stamp_of(user_id) })
@@ -370,11 +367,43 @@ fn broken_after_close(user_id: Str, role: Role, make_edit: fn(edit State)) -> Te
 
 test "a closed sheet never changes" {
   rule = "a closed sheet never changes"
-  edited = Sheet { ..first_sheet(), unsigned: [Outstanding { order: 3, machine: 1, cents: 0 }] }
+  edited = Sheet { ..first_sheet(), unsigned: [OrderAmount { order: 3, machine: 1, cents: 0 }] }
   expect broken_by("cal", :clerk, db => db.sheets.put(1, closed_by("cal", first_sheet()))) == ""
   expect broken_after_close("cal", :manager, db => db.sheets.put(1, closed_by("cal", edited)))
     == rule
   expect broken_after_close("cal", :manager, db => db.sheets.remove(1)) == rule
+}
+
+test "only the open sheet is closed, and in one's own name" {
+  rule = "only the open sheet is closed, and in one's own name"
+  expect broken_by("cal", :clerk, db => db.sheets.put(each(0, 2), closed_by("cal", first_sheet())))
+    == rule
+  expect broken_by("max", :manager, db => db.sheets.put(1, closed_by("cal", first_sheet()))) == rule
+}
+
+fn closing_second(figures: Sheet) -> Text {
+  broken_after_close("di", :clerk, db => db.sheets.put(2, closed_by("di", figures)))
+}
+
+fn with_dimes(figures: SafeFigures) -> Sheet {
+  Sheet { kinds: [KindRow { kind: dimes, figures }], last_entry: 1 }
+}
+
+test "a sheet opens with what the one before closed with" {
+  rule = "a sheet opens with what the one before closed with"
+  quiet = with_dimes(SafeFigures { opening: 9, closing: 9 })
+  expect closing_second(quiet) == ""
+  expect closing_second(each(first_sheet(), Sheet { last_entry: 1 })) == rule
+  never_out = MachineRow { machine: 1, figures: BagFigures { opening: 500, counted: 500 } }
+  expect closing_second(Sheet { ..quiet, machines: [never_out] }) == rule
+  expect broken_by("cal", :clerk, db => db.sheets.put(1, closed_by("cal", quiet))) == rule
+}
+
+test "a sheet closes with the stock at that moment" {
+  rule = "a sheet closes with the stock at that moment"
+  expect closing_second(with_dimes(SafeFigures { opening: 9, packed: 1, closing: 8 })) == rule
+  behind = each(Sheet { last_entry: 1 }, Sheet { ..first_sheet(), last_entry: 0 })
+  expect broken_by("cal", :clerk, db => db.sheets.put(1, closed_by("cal", behind))) == rule
 }
 
 fn check_by(user_id: Str) -> Private<Remark> { Private(safe.office, remark_by(user_id)) }

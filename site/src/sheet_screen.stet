@@ -2,7 +2,7 @@
 import locale
 import ../../share/words
 import ../../src/closing
-import ../../src/sheet { Outstanding }
+import ../../src/sheet { OrderAmount }
 import ../../src/sheets { Check, Recount }
 import ./form_parts { Field }
 import ./layout { Shell }
@@ -85,13 +85,13 @@ view RecountList(recounts: [Recount]) {
   }
 }
 
-view OrderList(label: Str, orders: [Outstanding], is_signed: Bool) {
+view OrderList(label: Str, orders: [OrderAmount], is_signed: Bool) {
   <h3>{label}</h3>
   if orders.is_empty() {
     <p class="muted">"There are none."</p>
   } else {
     <ul class="list" aria-label={label}>
-      for Outstanding { order, machine, cents } in orders key order {
+      for OrderAmount { order, machine, cents } in orders key order {
         <li>
           <div><a href="/orders/{order}">"Order {order}"</a>" for machine {machine}"</div>
           <span class="number">
