@@ -2,11 +2,12 @@
 import calls
 import server/backend { Tx, User }
 import server/private_rows { Private, Reader }
-import ../share/cash { Count, Lot }
+import ../share/cash { Count, Kind, Lot }
 import ../share/words
 import ./access
 import ./balancing
 import ./order { Remark }
+import ./roles { Role }
 import ./safe
 import ./sheet { Closed }
 import ./stamp { Note, Stamp }
@@ -32,6 +33,22 @@ export mutation close(
   began: SafeBooks,
   tallies: List<Tally>,
 ) {
+  // The count began on this sheet, and nothing has been logged since.
+  claim if succeeds {
+    began.sheet == (old db).sheets.size() + 1 and began.last_entry == (old db).stock_log.size()
+  }
+
+  // Every listed kind was counted, and the stock is now just what was entered.
+  claim if succeeds {
+    every kind: Kind {
+      if safe.is_listed(old db, kind) { began.lots.any(lot => lot.kind == kind) }
+    }
+  }
+
+  claim if succeeds {
+    is_as_counted(db, access.office(user), began.lots, tallies, began.lots.size)
+  }
+
   (reader, current) = (access.office(user), books(user, db))
   if began.sheet != current.sheet {
     problem = if 1 <= began.sheet < current.sheet {
@@ -99,12 +116,17 @@ fn recount_differences(
   stamp: Stamp,
 ) {
   proved require reader.owner == safe.office and has_reasons(lots, tallies)
+  proved require every lot in lots { lot.count == safe.held(db, reader, lot.kind.key()) }
+  require not cash.has_repeats(lots)
 
+  claim if succeeds { is_as_counted(db, reader, lots, tallies, lots.size) }
   claim if succeeds { safe.gains_are_listed(db, old db, reader) }
   claim if succeeds { log_only_gained_recounts(db, old db, reader, stamp) }
   claim if succeeds { safe.log_explains_stock(db, old db, reader) }
 
   for i, Lot { kind, count } in lots {
+    invariant every later in lots[i..] { later.count == safe.held(db, reader, later.kind.key()) }
+    invariant is_as_counted(db, reader, lots, tallies, i)
     invariant safe.gains_are_listed(db, old db, reader)
     invariant log_only_gained_recounts(db, old db, reader, stamp)
     invariant safe.log_explains_stock(db, old db, reader)
@@ -114,6 +136,13 @@ fn recount_differences(
       stock.check_listed(db, kind)
       safe.move(edit db, reader, kind, found - count, :recount, stamp, note: reason)
     }
+  }
+}
+
+// The office holds just what was counted of the first `done` lots.
+spec fn is_as_counted(db: State, reader: Reader, lots: [Lot], tallies: [Tally], done: Int) -> Bool {
+  done <= min(lots.size, tallies.size) and every i in 0..done {
+    safe.held(db, reader, lots[i].kind.key()) == tallies[i].count
   }
 }
 
@@ -133,6 +162,16 @@ spec fn log_only_gained_recounts(db: State, was: State, reader: Reader, stamp: S
 
 // A closed sheet never changes, so its number is enough to say what the person saw.
 export mutation mark_checked(user: User, edit db: State, edit tx: Tx, number: Int, note: Note) {
+  // A check is refused just when NOTES.md says so, and is saved with the note that was given.
+  claim succeeds
+    == (user.role >= Role.clerk.rank()
+      and (old db).sheets.row(number) is some(row)
+      and row.read(access.office(user))?.stamp.by != user.id
+      and (old db).sheet_checks.row(number) is none)
+  claim if succeeds {
+    db.sheet_checks.row(number)?.read(access.office(user))?.note == note
+  }
+
   if access.refusal_to_check(db, user, number) is some(reason) { fail calls.forbidden(reason) }
   db.sheet_checks.insert(number, Private(safe.office, Remark { note, stamp: Stamp(tx) }))
 }

@@ -60,6 +60,8 @@ pub fn contents(db: State, reader: Reader) -> List<Lot> {
     }
   }
 
+  claim every lot in result { lot.count == held(db, reader, lot.kind.key()) }
+
   db.kinds.all().values().map((Listing { kind }) => Lot { kind, count: on_hand(db, reader, kind) })
 }
 

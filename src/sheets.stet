@@ -28,6 +28,21 @@ pub data Figures {
 pub data Details { figures: Figures, closed: Signature?, check: Check?, may_check: Bool }
 
 export query one(user: User, db: State, number: Int) -> Details {
+  // A closed sheet's rows and lists are sent as they were saved, whatever has happened since.
+  claim if succeeds {
+    if db.sheets.row(number)?.read(access.office(user)) is some(closed) {
+      shows(result.figures, closed.sheet)
+    }
+  }
+
+  // The open sheet goes on from the last closed one, and ends with the stock as it is now.
+  claim if succeeds and number == db.sheets.size() + 1 and db.sheets.row(number) is none {
+    previous = db.sheets.row(number - 1)?.read(access.office(user))
+    sheet.kinds_follow(result.figures.kinds, previous?.sheet.kinds else [])
+      and sheet.machines_follow(result.figures.machines, previous?.sheet.machines else [])
+      and balancing.closes_with_stock(db, access.office(user), result.figures.kinds)
+  }
+
   saved = access.closed_sheet(db, user, number)
   if saved is none and number != db.sheets.size() + 1 {
     fail calls.not_found("There's no sheet {number}.")
@@ -42,7 +57,21 @@ export query one(user: User, db: State, number: Int) -> Details {
   }
 }
 
+spec fn shows(figures: Figures, found: Sheet) -> Bool {
+  figures.kinds == found.kinds
+    and figures.machines == found.machines
+    and figures.out == found.out
+    and figures.unsigned == found.unsigned
+    and figures.recounts.size == found.recounts.size
+    and every i in 0..found.recounts.size {
+      (shown, entry) = (figures.recounts[i], found.recounts[i])
+      shown.kind == entry.kind and shown.change == entry.change and shown.reason == entry.note
+    }
+}
+
 fn figures_of(db: State, found: Sheet) -> Figures {
+  claim shows(result, found)
+
   Figures {
     kinds: found.kinds,
     safe_total: found.safe_total(),
