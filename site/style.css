@@ -45,7 +45,7 @@ dialog form > footer { position: sticky; bottom: 0; background: var(--popover); 
   .stats dd { font-size: 1.25rem }
 }
 
-/* A screen that's filed on paper prints without its menus, buttons and forms. */
+/* A screen that's filed on paper prints without the bar and its menu. */
 @media print {
-  .shell:has(.for-paper) > header, body:has(.for-paper) :is(button, .button, form, .toasts) { display: none }
+  .shell > header:has(+ main > .for-paper), .toasts { display: none }
 }
