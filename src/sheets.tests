@@ -2,7 +2,7 @@ import test_tabs { BrowserTab, css }
 import server/scenarios { TestClient }
 import ../share/cash { dimes, ones, quarters }
 import ./account { signed_in }
-import ./cast { Day, column, recount_call, trial_day }
+import ./cast { Cast, Day, column, open_store, pack_call, place_order, recount_call, trial_day }
 import ./closing { close_call }
 import ./main { play }
 import ./substitution { lot }
@@ -201,5 +201,21 @@ test "a sheet fits a phone, and prints without menus or buttons" with test_tabs 
     tab.set_printing(true)
     expect not controls.any(control => tab.is_visible(control))
     expect table_rows(tab, "The safe").size == 3 and tab.is_visible("Order 2")
+  })
+}
+
+test "a list that's drawn in parts has every order, on paper too" with test_tabs {
+  set_time_limit(2m)
+  play(() => {
+    Cast { ann, cal, .. } = open_store([lot(201, dimes)])
+    for number in 1..=201 {
+      cal.send(pack_call(cal, place_order(ann, 1, [lot(1, dimes)])))
+      ann.send(Server.receiving.confirm(number, [lot(0, dimes)], ""))
+    }
+
+    tab = cal.open_tab("/sheets/1")
+    tab.set_printing(true)
+    expect list_items(tab, "Differences not signed off")
+      == List.filled_by(201, i => "Order {i + 1} for machine 1 −$5.00")
   })
 }

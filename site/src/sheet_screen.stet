@@ -37,8 +37,8 @@ view SheetScreen(number: Int) at "/sheets/{number}" in Shell {
       <h2>"The machines"</h2><p>"A bag is out from packing until it's counted or canceled"</p>
     </hgroup>
     <MachinesTable machines={@figures.machines} total={@figures.machines_total}/>
-    <OrderList label="Orders still out" orders={@figures.out} is_signed={false}/>
-    <OrderList label="Differences not signed off" orders={@figures.unsigned} is_signed={true}/>
+    <OrderList label="Orders still out" orders={@figures.out} shows_plus={false}/>
+    <OrderList label="Differences not signed off" orders={@figures.unsigned} shows_plus={true}/>
   </section>
   if @shown.may_check { <CheckForm number={number}/> }
 }
@@ -85,20 +85,30 @@ view RecountList(recounts: [Recount]) {
   }
 }
 
-view OrderList(label: Str, orders: [OrderAmount], is_signed: Bool) {
+view OrderList(label: Str, orders: [OrderAmount], shows_plus: Bool) {
   <h3>{label}</h3>
   if orders.is_empty() {
     <p class="muted">"There are none."</p>
   } else {
-    <ul class="list" aria-label={label}>
-      for OrderAmount { order, machine, cents } in orders key order {
-        <li>
-          <div><a href="/orders/{order}">"Order {order}"</a>" for machine {machine}"</div>
-          <span class="number">
-            {if is_signed { words.signed_dollars(cents) } else { words.dollars(cents) }}
-          </span>
-        </li>
+    // Differences that nobody signs off can run to thousands. A later part is only laid out when
+    // it's scrolled to, and unlike a loop's `row_height`, that leaves no row off a printout.
+    <div>
+      for i, part in orders.chunks(200) key i {
+        <ul class="list part" aria-label={label}>
+          for amount in part { <OrderItem amount={amount} shows_plus={shows_plus}/> }
+        </ul>
       }
-    </ul>
+    </div>
   }
+}
+
+view OrderItem(amount: OrderAmount, shows_plus: Bool) {
+  <li>
+    <div>
+      <a href="/orders/{amount.order}">"Order {amount.order}"</a>" for machine {amount.machine}"
+    </div>
+    <span class="number">
+      {if shows_plus { words.signed_dollars(amount.cents) } else { words.dollars(amount.cents) }}
+    </span>
+  </li>
 }
