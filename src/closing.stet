@@ -127,7 +127,6 @@ fn recount_differences(
   for i, Lot { kind, count } in lots {
     invariant every later in lots[i..] { later.count == safe.held(db, reader, later.kind.key()) }
     invariant is_as_counted(db, reader, lots, tallies, i)
-    invariant safe.gains_are_listed(db, old db, reader)
     invariant log_only_gained_recounts(db, old db, reader, stamp)
     invariant safe.log_explains_stock(db, old db, reader)
 

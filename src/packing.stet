@@ -76,10 +76,6 @@ export query proposal(user: User, db: State, number: Int, declined: List<Kind>) 
 
   stock = safe.contents(db, access.office(user))
   wanted = access.order(db, user, number).request.lots
-  proof {
-    if cash.has_each_kind_once(stock) { cash.number_is_own_count(stock) }
-  }
-
   Proposal { order: number, declined, lines: bag_plan.plan(wanted, stock, declined: declined) }
 }
 
