@@ -4,7 +4,6 @@ import server/private_rows { Reader }
 import ../share/bag
 import ../share/cash { Kind }
 import ./access
-import ./order { Order }
 import ./safe { Movement }
 import ./sheet { BagFigures, KindRow, MachineRow, OrderAmount, SafeFigures, Sheet }
 import ./state { State }
@@ -71,7 +70,13 @@ pub fn closes_with_stock(db: State, reader: Reader, rows: [KindRow]) -> Bool {
     and listed_kinds(db).all(kind => rows.any(row => row.kind == kind))
 }
 
-fn listed_kinds(db: State) -> List<Kind> { db.kinds.all().values().map(listing => listing.kind) }
+fn listed_kinds(db: State) -> List<Kind> {
+  claim every kind: Kind {
+    if safe.is_listed(db, kind) { result.has(kind) }
+  }
+
+  db.kinds.all().values().map(listing => listing.kind)
+}
 
 fn figures_for(kind: Kind, opening: Int, entries: [Movement], closing: Int) -> SafeFigures {
   claim result.opening == opening and result.closing == closing

@@ -42,12 +42,19 @@ pub data Sheet {
 
 pub data Closed { sheet: Sheet, stamp: Stamp }
 
-// A kind or a machine that has no row has only zeros.
+// A kind or a machine that has no row has only zeros. The rules and the code that they judge both
+// use these two, so each has a claim of its own.
 pub fn of_kind(rows: [KindRow], kind: Kind) -> SafeFigures {
+  claim rows.has(KindRow { kind, figures: result })
+    or (result == SafeFigures {} and rows.all(row => row.kind != kind))
+
   rows.first_where(row => row.kind == kind)?.figures else SafeFigures {}
 }
 
 pub fn of_machine(rows: [MachineRow], machine: Int) -> BagFigures {
+  claim rows.has(MachineRow { machine, figures: result })
+    or (result == BagFigures {} and rows.all(row => row.machine != machine))
+
   rows.first_where(row => row.machine == machine)?.figures else BagFigures {}
 }
 
