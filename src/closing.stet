@@ -49,6 +49,11 @@ export mutation close(
     is_as_counted(db, access.office(user), began.lots, tallies, began.lots.size)
   }
 
+  // A kind that agrees with the books adds nothing to the log.
+  claim if succeeds {
+    log_only_gained_recounts(db, old db, access.office(user), Stamp { by: tx.user_id, at: tx.now })
+  }
+
   (reader, current) = (access.office(user), books(user, db))
   if began.sheet != current.sheet {
     problem = if 1 <= began.sheet < current.sheet {
