@@ -1,11 +1,11 @@
 # Change for the Checkouts
 
-Self-checkout attendants order coin rolls and bundles of bills from a supermarket's cash office, and flag machines that have stopped. The office packs those first. When a kind runs out, the app proposes smaller coins of exactly the same value. Someone else then counts the bag, and both figures are kept. NOTES.md says who may do what.
+Self-checkout attendants order coin rolls and bundles of bills from a supermarket's cash office, and flag machines that have stopped. The office packs those first. When a kind runs out, the app proposes smaller coins of exactly the same value. Someone else then counts the bag, and both figures are kept. Each night a clerk counts the safe and closes a balance sheet, which shows where the cash went and what each machine was given. NOTES.md says who may do what.
 
 ## Starting it
     ADMIN_EMAIL=you@example.com ADMIN_PASSWORD=… stet run --watch    # http://127.0.0.1:8081
 
-That account is the first manager. Sign in, add the machines under Checkouts, list the rolls and enter a delivery under Stock, and invite the others under People. With no mail settings, invitations are printed in the terminal. This and the tests need Node 22.15 or later, and the tests need Chromium.
+That account is the first manager. Sign in, add the machines under Checkouts, list the rolls and enter a delivery under Stock, and invite the others under People. The balance sheets are under Sheets. With no mail settings, invitations are printed in the terminal. This and the tests need Node 22.15 or later, and the tests need Chromium.
 
     stet prove --thorough && stet test --thorough --scripts
 
@@ -25,6 +25,9 @@ The proofs are about the server. They cover calls that return, and take Stet's s
 - No step, flag or entry in the log is saved in someone else's name.
 - No account is given a name that another has. Which spellings count as one name is only tested.
 - Only a manager adds, moves or removes a machine. Only the cash office changes the list of kinds or the stock.
+- A closed sheet's saved figures and lists never change. Only the open sheet is closed, by the cash office and in the closer's own name.
+- A sheet opens with just what the one before closed with, for each kind and each machine, and sheet 1 with nothing. Each of its kinds closes with the stock at that moment, and each listed kind has a row.
+- A sheet is only checked once it's closed, at most once, and by someone in the cash office other than its closer, in their own name.
 
 These are about changes, so they say nothing of rows that an older release saved. When the invariants change, the next start tests all the rows for two of them: a bag's lines, and the stock's sum.
 
@@ -36,21 +39,27 @@ These are about changes, so they say nothing of rows that an older release saved
 - An order is only "received" if its count matches the bag in every kind. That a matching count is never called a difference is only tested.
 - The queue that the clerk is sent has each waiting order once, and no others. Those for stopped machines come first, and within each group the oldest does. The list of machines has them all, with the stopped ones first.
 - The test of who may take a step refuses nobody whom NOTES.md allows. That the rest of the step then goes through is only tested.
-- What an attendant gets from a query, even a refusal, doesn't depend on the stock or its log. That covers the queries listed in src/privacy.stet, which is all but the managers' list of people. Attendants do see each bag, so they can tell when a kind has run out.
+- A close is only saved if it's for the open sheet, the log has no later entry than the clerk was sent, and every listed kind has a figure. The stock is then just what was entered, and the log gains only recounts that change a figure. That a close is saved otherwise, and that each recount has its own kind's reason, is only tested.
+- The page is sent a closed sheet's rows, lists of orders, and recounts' figures and reasons as they were saved. The open sheet that it's sent opens as the last one closed, and closes with the stock as it is now.
+- A check is refused just when NOTES.md says so, and its note is saved as it was entered.
+- What an attendant gets from a query, even a refusal, doesn't depend on the stock, its log or the sheets. That covers the queries listed in src/privacy.stet, which is all but the managers' list of people. Attendants do see each bag, so they can tell when a kind has run out.
 
 **Checked as it runs**
 - Whenever a line is made or read, its type checks that any substitutes are smaller coins that are worth exactly what's missing. It's proved from this that a line is marked short just when it isn't worth what was ordered, and that it's never worth more.
+- That a sheet balances is checked on every call: whenever a kind's row, a machine's row or a total is made or read, its type checks the sum. One that failed would be neither shown nor saved. That none ever fails is only tested.
 - A plan is only made if neither the order nor the stock has a kind twice.
 - The stock of a kind stays between 0 and 9,999, and only a manager sets someone else's name.
 
-The compiler also checks that only the rules, and the test for the cash office, can open a row of the stock or its log.
+The compiler also checks that only the rules, and the test for the cash office, can open a row of the stock, its log or the sheets.
 
 **Only tested**
 - That a substitution is found whenever a line has one, which is compared with trying every choice, and how an order's lines share the spare coins.
-- That the whole server accepts, refuses and shows what a plain model does, on drawn steps by four people.
+- That the whole server accepts, refuses and shows what a plain model does, on drawn steps by four people. That includes closing, checking and every sheet.
+- That each entry and each bag is on the right sheet and in the right column, what a sheet's lists and totals have, the list of sheets, and which kinds a refused close names.
+- That after a year of 365 sheets and 12,000 orders, the server sends the list and any sheet within a second (test/a_year.mjs). Drawing them was timed by hand in Chromium. It took under 0.2 seconds with 600 differences unsigned, and 0.7 with all 12,000.
 - That a free name is accepted, that a refused invitation sends no mail, and how start-up managers are numbered.
-- That an attendant's writes give nothing away about the stock, and that only a manager can tell someone's email address. Timing isn't tested.
-- That no request panics. The search for one never manages to cancel an order or to save a recount, so only the model and the scenes try those.
+- That an attendant's writes give nothing away about the stock or the sheets, and that only a manager can tell someone's email address. Timing isn't tested.
+- That no request panics. The search for one never gets some changes saved, such as a cancellation, a close or a new role, so only the model and the scenes try those.
 - The limit on an order's value, the rest of the log's entries, such as their balances, the history, accounts, people acting at once, lost replies, crashes, and all that the page shows.
 
 **Limits of the two-person check.** Every rule about who took a step goes by account.
@@ -63,7 +72,8 @@ The compiler also checks that only the rules, and the test for the cash office, 
 - src/substitution.stet finds exact change, and src/bag_plan.stet plans a whole bag.
 - src/naming.stet says when two names are the same, and gives them out.
 - src/state.stet has the tables and their rules, and src/access.stet says who may do what. An order goes through src/orders.stet, src/packing.stet and src/receiving.stet.
-- site/src/ is the page. It uses Stet's look, data tables, dialogs, menus and toasts. The lists of rolls in its forms are the look's plain lists, since they have no columns to name, sort or filter.
+- src/balancing.stet works out the open sheet from the last closed one, and src/closing.stet saves it whole. src/sheet.stet has its types, and src/sheets.stet its queries.
+- site/src/ is the page. It uses Stet's look, data tables, dialogs, menus and toasts. The lists of rolls in its forms, and of recounts and orders on a sheet, are the look's plain lists, since they have no columns to name, sort or filter.
 
 ## Putting it online
 Stet's pages are experimental, and `stet doc KNOWN.pages` lists their known bugs.
@@ -71,6 +81,6 @@ Stet's pages are experimental, and `stet doc KNOWN.pages` lists their known bugs
 For a hosting service, run `stet release --verify --target x86_64-linux-gnu` and then `stet deploy docker`, which adds a Dockerfile and out/backup. Ship everything in out/, and give it these settings. `stet doc DEPLOY BACKUPS` has the rest.
 - HOST=0.0.0.0 serves other machines, and PORT is 8080 by default. HOSTS lists the names that people call it by, separated by commas, such as notes.example.com or a router's nas.lan or nas.fritz.box. The server refuses any other, apart from an address or a local name such as localhost.
 - STET_BEHIND_PROXY=https says that a proxy in front of it handles TLS. With no proxy, as on a local network, set it to `none`. Passwords and cookies then travel unencrypted.
-- DATA is the folder that it saves in, which has to be on a disk that lasts. After the first start, set DATA_THERE=1, so that it won't start empty if that disk is missing. Back it up with `out/backup --from FOLDER --to NEW_FOLDER`, and never with cp.
+- DATA is the folder that it saves in, which has to be on a disk that lasts. After the first start, set DATA_THERE=1, so that it won't start empty if that disk is missing. Back it up with `out/backup --from FOLDER --to NEW_FOLDER`, and never with cp. Once a sheet has been closed, a release from before there were sheets won't start on it.
 - ADMIN_EMAIL and ADMIN_PASSWORD add a manager. Use an address that's yours, since its mail can reset the password. If no manager can sign in, a new address adds another.
 - SMTP is the mail relay's HOST:PORT, and SMTP_LOGIN is user:password@HOST if it needs a login. MAIL_FROM is the sender's address, and SITE_URL is where a mail's links lead.
