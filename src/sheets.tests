@@ -219,3 +219,23 @@ test "a list that's drawn in parts has every order, on paper too" with test_tabs
       == List.filled_by(201, i => "Order {i + 1} for machine 1 −$5.00")
   })
 }
+
+test "each of many machines can be scrolled to on a phone, and is printed" with test_tabs {
+  set_time_limit(2m)
+  play(() => {
+    Cast { ann, cal, manager } = open_store([lot(40, dimes)])
+    for number in reverse 1..=40 {
+      if number > 3 { manager.send(Server.machines.add(number, "")) }
+      cal.send(pack_call(cal, place_order(ann, number, [lot(1, dimes)])))
+    }
+
+    tab = cal.open_tab("/sheets/1")
+    tab.resize(360, 800)
+    tab.focus("Order 1")
+    expect table_rows(tab, "The machines").last()?.ends_with("$200.00") == true
+
+    tab.reload()
+    tab.set_printing(true)
+    expect column(tab, "The machines", 1) == List.filled_by(40, i => "Machine {i + 1}") + ["Total"]
+  })
+}
