@@ -1,13 +1,15 @@
 # Notes
 
 ## Open questions
-There are none.
+- Is the open sheet the right place for a correction to a count that's on a closed sheet? The
+  figures are to go by the corrected count, but rule 17 says that a closed sheet never changes. So
+  that sheet keeps the first count, and the open one takes the change (see Balance sheets).
 
 ## Rules that always hold
 | Who | May see | May do |
 |-|-|-|
 | A visitor | Nothing | Sign in, once a manager has invited them |
-| An attendant | The machines, the kinds of rolls and bundles, and every order | Order change, flag a machine as stopped or running, count a bag, and cancel their own order until it's packed |
+| An attendant | The machines, the kinds of rolls and bundles, and every order | Order change, flag a machine as stopped or running, count a bag, correct their own count, and cancel their own order until it's packed |
 | A cash clerk | Also the stock, its log, the packing queue and the balance sheets | Also keep the stock, pack bags, cancel any order that they didn't pack until it's counted, sign off a difference, close the open sheet, and check one that someone else closed |
 | A manager | Also everyone's email address | Also add and remove machines, invite people and give roles |
 
@@ -18,14 +20,15 @@ There are none.
 5. Whoever packed a bag neither counts it nor cancels it, whatever their role, and even if they
    placed the order.
 6. The receiver's count is saved beside the packed amount. Neither is ever changed afterward.
-7. Nobody orders, packs, counts, cancels, signs off, flags, closes or checks in someone else's name.
+7. Nobody orders, packs, counts, corrects, cancels, signs off, flags, closes or checks in someone
+   else's name.
 8. An order is never deleted, and what it asked for is never changed.
 9. Every change to the stock is in the log, and the log is never rewritten.
 10. Attendants aren't shown how much cash the office holds, or which sheets there are.
 11. A difference is signed off by someone who neither packed nor counted the bag.
 12. A bag has just the lines that its order asked for.
-13. An order is packed, then counted, and then signed off if it differs. A counted bag is never
-    canceled, and nothing more is done with a canceled order.
+13. An order is packed, then counted, perhaps corrected, and then signed off if it differs. A counted
+    bag is never canceled, and nothing more is done with a canceled order.
 14. No recount changes the stock, and no packed bag goes back into it, without a saved reason.
 15. No account is ever given a name that another account has, whether that one is active, disabled
     or only invited.
@@ -34,6 +37,9 @@ There are none.
     moment. For each machine, out at opening + packed − put back + difference = counted + still out.
 17. A closed sheet's figures and lists never change.
 18. Nobody checks a sheet that they closed.
+19. Only whoever counted a bag corrects its count, at most once, with a saved reason, and never after
+    a sign-off.
+20. A correction changes neither the stock, nor what was packed, nor the first count.
 
 ## Other rules
 - The money is US dollars.
@@ -63,6 +69,14 @@ There are none.
 - A count differs if any kind differs, even when the values agree. It doesn't change the stock.
 - A count can include a kind that wasn't packed, if that kind is listed. It can't include one that's
   neither packed nor listed. A row at zero is ignored.
+- A count can be corrected even if it matched, however old it is. The order's status and difference
+  then go by the correction, and its page shows both counts.
+- A correction is a whole new count, and follows a count's rules about kinds, by the list as it is
+  then. Its form starts blank, with a row for each kind that was packed or first counted.
+- A correction that's the same as the first count in every kind is refused. A refused one keeps what
+  was typed, even if the order has been signed off meanwhile.
+- A sign-off is refused if the count has been corrected since the signer saw it, even if the
+  difference is worth the same. They're told so, and can then sign off what they now see.
 - In an office of two, where one packs a bag and the other counts it, a difference waits for a third
   person.
 - Counting a bag doesn't clear its machine's flag. Someone has to say that it's running again.
@@ -87,6 +101,9 @@ There are none.
   its figures isn't zero, even if it has been removed.
 - A bag is out from packing until it's counted or canceled, and is worth what was packed. Its count
   and its difference go on the sheet that's open when the count is saved.
+- A correction goes on the sheet that's open when it's saved. It adds the corrected value, less the
+  first, to both its machine's counted and difference figures. So if the count is on an earlier
+  sheet, the open one shows just the change, which may be below zero.
 - A sheet lists each of its recounts that changed a figure, the orders that are still out, and every
   difference that isn't signed off, however old, even one worth $0.
 - To close, one person counts every listed kind, and each starts blank. The form shows what the
@@ -99,5 +116,6 @@ There are none.
   were at that refusal. A count is only ever for the sheet that it began on.
 - A count that's left by a link or a reload only comes back into the form if the books haven't
   changed since it began.
+- A printout of the open sheet says when it was printed, by the device's clock.
 - A closed sheet is checked at most once, with an optional note. An unchecked one holds nothing up.
 - The list of sheets begins with the open one, and its figures so far.
