@@ -52,7 +52,7 @@ pub fn orders_that_are(db: State, _user: User, status: Status) -> List<(Int, Ord
   db.orders.all_with_key(it => it.status, status.name).to_list()
 }
 
-pub type Step = pack | count | sign_off | cancel
+pub type Step = pack | count | correct | sign_off | cancel
 
 // Returns the order if `user` may take this step now. Otherwise the page shows why they may not.
 pub fn order_for(db: State, user: User, number: Int, step: Step) -> Order {
@@ -73,6 +73,7 @@ pub spec fn may_take(user: User, saved: Order, status: Status, step: Step) -> Bo
   match step {
     :pack => status is :waiting and is_office
     :count => status is :packed and packer != user.id
+    :correct => status is :received | :differs and counter == user.id and saved.correction is none
     :sign_off => status is :differs and is_office and packer != user.id and counter != user.id
     :cancel => saved.is_open() and packer != user.id and (is_office or is_own_and_waiting)
   }
@@ -88,6 +89,7 @@ fn refusal(user: User, saved: Order, step: Step) -> Literal? {
   match step {
     :pack => refusal_to_pack(user, saved)
     :count => refusal_to_count(user, saved)
+    :correct => refusal_to_correct(user, saved)
     :sign_off => refusal_to_sign_off(user, saved)
     :cancel => refusal_to_cancel(user, saved)
   }
@@ -104,6 +106,17 @@ fn refusal_to_count(user: User, saved: Order) -> Literal? {
   if saved.receipt is not none { return "This bag has already been counted." }
   if packed.stamp.by == user.id {
     return "You packed this bag, so someone else has to count it."
+  }
+
+  none
+}
+
+fn refusal_to_correct(user: User, saved: Order) -> Literal? {
+  receipt = saved.receipt else return "This bag hasn't been counted yet."
+  if receipt.stamp.by != user.id { return "Only whoever counted this bag can correct the count." }
+  if saved.correction is not none { return "This count has already been corrected." }
+  if saved.sign_off is not none {
+    return "This count has been signed off, so it can't be corrected."
   }
 
   none

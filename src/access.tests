@@ -189,6 +189,7 @@ fn fill_an_order(manager: TestClient, clerk: TestClient, attendant: TestClient) 
   number = place_order(attendant, machine, [lot(2, dimes), lot(1, ones)])
   clerk.send(pack_call(clerk, number))
   attendant.send(Server.receiving.confirm(number, [lot(1, dimes), lot(1, ones)], ""))
+  attendant.send(Server.receiving.correct(number, [lot(3, dimes), lot(1, ones)], "Miscounted"))
   manager.send(Server.receiving.sign_off(number, "Found it"))
   unwanted = attendant.send(Server.orders.one(place_order(attendant, machine, [lot(1, dimes)])))
   attendant.send(Server.orders.cancel(Seen.of(unwanted.summary), ""))

@@ -63,18 +63,24 @@ pub fn store_with_a_bag() -> Cast {
 // Di is a second clerk.
 pub data Day { manager: TestClient, ann: TestClient, cal: TestClient, di: TestClient }
 
-// The day that the balance sheets' scenes begin with. Order 1 was counted a roll short, order 2 is
-// out, order 3 was put back, and order 4 is waiting. That leaves 16 rolls of dimes, and no
-// quarters.
-pub fn trial_day() -> Day {
+// Cal has packed order 1, which is five rolls of quarters for machine 1. That leaves 20 rolls of
+// dimes and 4 of quarters, and no other kind is listed.
+pub fn day_with_a_bag() -> Day {
   (manager, ann, cal, di) =
     (signed_in("admin"), invited("ann").0, invited("cal", :clerk).0, invited("di", :clerk).0)
   for number in 1..=2 { manager.send(Server.machines.add(number, "")) }
   cal.send(Server.stock.add_kind(:roll, 0.10, 5))
   cal.send(Server.stock.add_kind(:roll, 0.25, 10))
   cal.send(Server.stock.take_delivery([lot(20, dimes), lot(9, quarters)], ""))
-
   cal.send(pack_call(cal, place_order(ann, 1, [lot(5, quarters)])))
+  Day { manager, ann, cal, di }
+}
+
+// The day that the balance sheets' scenes begin with. Order 1 was counted a roll short, order 2 is
+// out, order 3 was put back, and order 4 is waiting. That leaves 16 rolls of dimes, and no
+// quarters.
+pub fn trial_day() -> Day {
+  Day { manager, ann, cal, di } = day_with_a_bag()
   ann.send(Server.receiving.confirm(1, [lot(4, quarters)], ""))
   cal.send(pack_call(cal, place_order(ann, 2, [lot(6, quarters)])))
   cal.send(pack_call(cal, place_order(ann, 1, [lot(2, dimes)])))

@@ -13,6 +13,7 @@ pub data Order {
   request: Request,
   bag: Bag? = none,
   receipt: Receipt? = none,
+  correction: Receipt? = none,  // a whole new count, whose note is the reason
   sign_off: Remark? = none,
   cancellation: Remark? = none,
 }
@@ -23,19 +24,24 @@ pub fn Order.status(self) -> Status {
   // A count that's wrong in any kind is never shown as a match.
   claim if result is :received {
     @bag is some(packed) and @receipt is some(receipt) and every kind: Kind {
-      cash.number_in(receipt.counted, kind) == bag.number_in(packed.lines, kind)
+      cash.number_in((@correction else receipt).counted, kind) == bag.number_in(packed.lines, kind)
     }
   }
 
   if @cancellation is not none { return :canceled }
   packed = @bag else return :waiting
-  receipt = @receipt else return :packed
+  counted = @latest_count() else return :packed
   if @sign_off is not none { return :signed_off }
-  if receipt.counted == bag.contents(packed.lines) { :received } else { :differs }
+  if counted == bag.contents(packed.lines) { :received } else { :differs }
+}
+
+fn Order.latest_count(self) -> List<Lot>? {
+  receipt = try @receipt
+  (@correction else receipt).counted
 }
 
 pub fn Order.difference(self) -> Int? {
-  cash.total((try @receipt).counted) - cash.total(bag.contents((try @bag).lines))
+  cash.total(try @latest_count()) - cash.total(bag.contents((try @bag).lines))
 }
 
 // Whether its machine is still waiting for the change.

@@ -12,6 +12,7 @@ pub fn keeps_earlier_steps(was: Order, now: Order) -> Bool {
   now.request == was.request
     and (was.bag is none or now.bag == was.bag)
     and (was.receipt is none or now.receipt == was.receipt)
+    and (was.correction is none or now.correction == was.correction)
     and (was.sign_off is none or now.sign_off == was.sign_off)
     and (was.cancellation is none or now.cancellation == was.cancellation)
 }
@@ -21,6 +22,7 @@ pub fn is_stamped(was: Order?, now: Order, own: Stamp) -> Bool {
   (was is not none or now.request.stamp == own)
     and is_old_or_own(was?.bag?.stamp, now.bag?.stamp, own)
     and is_old_or_own(was?.receipt?.stamp, now.receipt?.stamp, own)
+    and is_old_or_own(was?.correction?.stamp, now.correction?.stamp, own)
     and is_old_or_own(was?.sign_off?.stamp, now.sign_off?.stamp, own)
     and is_old_or_own(was?.cancellation?.stamp, now.cancellation?.stamp, own)
 }
@@ -42,6 +44,15 @@ pub fn has_reason_if_put_back(order: Order) -> Bool {
   order.bag is none or not cancellation.note.is_blank()
 }
 
+pub fn may_be_corrected_by(order: Order, user_id: Str) -> Bool {
+  order.receipt?.stamp.by == user_id and order.correction is none and order.sign_off is none
+}
+
+pub fn has_reason_if_corrected(order: Order) -> Bool {
+  correction = order.correction else return true
+  not correction.note.is_blank()
+}
+
 pub fn has_third_signer(order: Order) -> Bool {
   signer = order.sign_off?.stamp.by else return true
   order.receipt is some(receipt) and receipt.stamp.by != signer and order.bag?.stamp.by != signer
@@ -51,11 +62,13 @@ pub fn has_third_signer(order: Order) -> Bool {
 pub fn is_in_sequence(was: Order?, now: Order) -> Bool {
   earlier = was else return now == Order { request: now.request }
   is_cancellation = now == Order { ..earlier, cancellation: now.cancellation }
+  is_correction = now == Order { ..earlier, correction: now.correction }
   match earlier.status() {
     :waiting => is_cancellation or now == Order { ..earlier, bag: now.bag }
     :packed => is_cancellation or now == Order { ..earlier, receipt: now.receipt }
-    :differs => now == Order { ..earlier, sign_off: now.sign_off }
-    :received | :signed_off | :canceled => now == earlier
+    :received => is_correction
+    :differs => is_correction or now == Order { ..earlier, sign_off: now.sign_off }
+    :signed_off | :canceled => now == earlier
   }
 }
 

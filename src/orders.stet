@@ -97,7 +97,7 @@ export mutation cancel(user: User, edit db: State, edit tx: Tx, seen: Seen<Summa
 // ## What the page shows
 
 // An order in a list. `value` is what was ordered, and `outcome` is none until it's packed.
-// `difference` is the value that was counted, less the value that was packed.
+// `difference` is the value of the count, as corrected, less the value that was packed.
 pub data Summary {
   key number: Int,
   machine: Int,
@@ -124,13 +124,15 @@ pub fn summary(db: State, number: Int, order: Order) -> Summary {
 
 pub data Event { key verb: Text, by: Signature, note: Text }
 
-// `lines` is none until the order is packed, and `counted` until it's received.
+// `lines` is none until the order is packed, and `counted` until it's received. That stays the
+// first count, even if there's a `corrected` one.
 pub data Details {
   summary: Summary,
   flag: Flag?,
   wanted: List<Lot>,
   lines: List<Line>?,
   counted: List<Lot>?,
+  corrected: List<Lot>?,
   events: List<Event>,
   steps: List<Step>,  // what this person may do now
 }
@@ -142,6 +144,7 @@ export query one(user: User, db: State, number: Int) -> Details {
       and result.wanted == saved.request.lots
       and result.lines == saved.bag?.lines
       and result.counted == saved.receipt?.counted
+      and result.corrected == saved.correction?.counted
   }
 
   order = access.order(db, user, number)
@@ -151,6 +154,7 @@ export query one(user: User, db: State, number: Int) -> Details {
     wanted: order.request.lots,
     lines: order.bag?.lines,
     counted: order.receipt?.counted,
+    corrected: order.correction?.counted,
     events: events_of(db, order),
     steps: access.steps_open_to(user, order),
   }
@@ -160,6 +164,7 @@ fn events_of(db: State, order: Order) -> List<Event> {
   var events: List<Event> = [Event(db, "Ordered", order.request.stamp, order.request.note)]
   if order.bag is some(step) { events.push(Event(db, "Packed", step.stamp, "")) }
   if order.receipt is some(step) { events.push(Event(db, "Counted", step.stamp, step.note)) }
+  if order.correction is some(step) { events.push(Event(db, "Corrected", step.stamp, step.note)) }
   if order.sign_off is some(step) { events.push(Event(db, "Signed off", step.stamp, step.note)) }
   if order.cancellation is some(step) { events.push(Event(db, "Canceled", step.stamp, step.note)) }
   events

@@ -1,4 +1,4 @@
-// Counting a bag when it arrives, and signing off a count that differs.
+// Counting a bag when it arrives, correcting that count, and signing off one that differs.
 import calls
 import server/backend { Tx, User }
 import ../share/bag
@@ -29,6 +29,41 @@ export mutation confirm(
   packed = order.bag else panic("only a packed order can be counted")
   check_count(db, bag.contents(packed.lines), counted)
   order.receipt = Receipt { counted: cash.combined(counted), note, stamp: Stamp(tx) }
+  db.orders.put(number, order)
+}
+
+export mutation correct(
+  user: User,
+  edit db: State,
+  edit tx: Tx,
+  number: Int,
+  counted: List<Lot>,
+  note: Note,
+) {
+  // What's saved is what was entered, with the reason that was given, and isn't the first count.
+  claim if succeeds {
+    db.orders.row(number) is some(saved)
+      and saved.correction is some(correction)
+      and cash.same_cash(correction.counted, counted)
+      and correction.note == note
+      and saved.receipt is some(first)
+      and not cash.same_cash(first.counted, counted)
+  }
+
+  var order = access.order_for(db, user, number, :correct)
+  packed = order.bag else panic("only a packed order can be counted")
+  first = order.receipt?.counted else panic("only a count can be corrected")
+  check_count(db, bag.contents(packed.lines), counted)
+  kinds = cash.kinds_in(first + counted)
+  if kinds.all(kind => cash.count_of(counted, kind) == cash.count_of(first, kind)) {
+    fail calls.invalid("That's the same as your first count, so there's nothing to correct.")
+  }
+
+  if note.is_blank() {
+    fail calls.invalid("Say why the count has changed.", field: "note")
+  }
+
+  order.correction = Receipt { counted: cash.combined(counted), note, stamp: Stamp(tx) }
   db.orders.put(number, order)
 }
 

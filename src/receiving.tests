@@ -1,8 +1,11 @@
+import calls { ExportCall }
 import tasks
 import test_tabs { css }
-import server/scenarios { kill, start }
+import server/scenarios { TestClient, kill, start }
 import ../share/cash { dimes, nickels, quarters }
-import ./cast { Cast, column, in_stock, pack_call, place_order, store_with_a_bag }
+import ./cast {
+  Cast, Day, column, day_with_a_bag, in_stock, pack_call, place_order, store_with_a_bag,
+}
 import ./main { play }
 import ./people { invited }
 import ./substitution { lot }
@@ -145,5 +148,80 @@ test "a row that was added by mistake can be left at zero, even if its kind is t
     cal.send(Server.stock.remove_kind(nickels))
     tab.click("Confirm my count")
     expect tab.is_visible("Received")
+  })
+}
+
+// ## Correcting a count
+
+fn counted_day(rolls_of_quarters: cash.Count) -> Day {
+  day = day_with_a_bag()
+  day.ann.send(Server.receiving.confirm(1, [lot(rolls_of_quarters, quarters)], ""))
+  day
+}
+
+fn correct_call(rolls_of_quarters: cash.Count) -> ExportCall<()> {
+  Server.receiving.correct(1, [lot(rolls_of_quarters, quarters)], "Bottom of the bag")
+}
+
+test "only whoever counted a bag corrects the count, whoever ordered it" {
+  play(() => {
+    (Day { ann, cal, di, manager }, (bo, _)) = (day_with_a_bag(), invited("bo"))
+    others: List<TestClient> = [ann, cal, di, manager]
+    for person in others + [copy bo] {
+      expect person.send(correct_call(5)) fails e
+        and e.message == "This bag hasn't been counted yet."
+    }
+
+    bo.send(Server.receiving.confirm(1, [lot(4, quarters)], ""))
+    for person in others {
+      expect person.send(correct_call(5)) fails e
+        and e.message == "Only whoever counted this bag can correct the count."
+    }
+
+    bo.send(correct_call(5))
+    order = bo.send(Server.orders.one(1))
+    expect order.summary.status is :received and order.summary.difference == 0
+    expect order.counted == some([lot(4, quarters)]) and order.corrected == some([lot(5, quarters)])
+  })
+}
+
+test "a correction follows a count's rules about kinds, and has to change one and say why" {
+  play(() => {
+    ann = counted_day(4).ann
+    before = ann.send(Server.orders.one(1))
+    (counted, why, problem) = each<(List<Lot>, Note, Str)>(
+      ([], "Empty", "Count the quarters too"),
+      ([lot(1, dimes)], "Dimes", "Count the quarters too"),
+      ([lot(2, quarters), lot(3, quarters)], "Two piles", "Enter each kind only once"),
+      ([lot(5, quarters), lot(1, nickels)], "Not listed", "Nickels"),
+      ([lot(4, quarters), lot(0, dimes), lot(0, nickels)], "Same", "same as your first count"),
+      ([lot(5, quarters)], "", "Say why"),
+      ([lot(5, quarters)], "\u{a0}\t", "Say why"),
+    )
+    expect ann.send(Server.receiving.correct(1, counted, why)) fails e
+      and e.kind is :invalid
+      and e.message.contains(problem)
+    expect ann.send(Server.orders.one(1)) == before
+  })
+}
+
+test "a correction can take back a kind that wasn't packed, and keep one that's now unlisted" {
+  play(() => {
+    Day { ann, cal, .. } = day_with_a_bag()
+    ann.send(Server.receiving.confirm(1, [lot(5, quarters), lot(1, dimes)], ""))
+    cal.send(cast.recount_call(cal, quarters, 0, why: "Sent to the bank"))
+    cal.send(Server.stock.remove_kind(quarters))
+    ann.send(correct_call(5))
+    expect ann.send(Server.orders.one(1)).summary.status is :received
+  })
+}
+
+test "of two corrections that are sent at once, only one is saved" {
+  play(() => {
+    ann = counted_day(4).ann
+    replies = tasks.map_index(2, i => ann.post_call(correct_call(5 + i)))
+    first = replies.find_where(reply => reply.status() == 200) else never
+    expect replies[1 - first].contains("This count has already been corrected.")
+    expect ann.send(Server.orders.one(1)).corrected == some([lot(5 + first, quarters)])
   })
 }

@@ -149,6 +149,31 @@ pub State is saved_state.Stored {
     kept_three_people = tx.keeps_rule("a third person signs off a difference", has_three_people)
     proved require kept_three_people
 
+    corrects_own = orders.all_changes(before.orders, (_, was, now) => {
+      was?.correction == now?.correction
+        or (was is some(earlier) and order_rules.may_be_corrected_by(earlier, own_stamp.by))
+    })
+
+    kept_correctors =
+      tx.keeps_rule("only its counter corrects a count, once, before a sign-off", corrects_own)
+    proved require kept_correctors
+
+    says_why_corrected = orders.all_changes(before.orders, (_, was, now) => {
+      was?.correction is not none
+        or (now is some(later) and order_rules.has_reason_if_corrected(later))
+    })
+
+    kept_correction_reasons =
+      tx.keeps_rule("a count is only corrected with a reason", says_why_corrected)
+    proved require kept_correction_reasons
+
+    same_corrections =
+      orders.all_changes(before.orders, (_, was, now) => was?.correction == now?.correction)
+    leaves_stock = same_stock and stock.all_changes(before.stock, (_, _, _) => false)
+    kept_apart =
+      tx.keeps_rule("a correction doesn't change the stock", same_corrections or leaves_stock)
+    proved require kept_apart
+
     same_bags = orders.all_changes(before.orders, (_, was, now) => was?.bag == now?.bag)
     kept_packers = tx.keeps_rule("only the cash office packs bags", same_bags or is_in_office)
     proved require kept_packers

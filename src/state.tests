@@ -338,6 +338,46 @@ test "an order's steps are taken in sequence" {
   expect signing_off(counted_order(2), "max", :manager) == rule  // It has no difference.
 }
 
+fn correction_by(user_id: Str) -> Receipt { Receipt { ..count_by(user_id, 3), note: "Found more" } }
+
+fn correcting(order: Order, correction: Receipt?, user_id: Str) -> Text {
+  broken_by_step(order, Order { ..order, correction }, user_id, :manager)
+}
+
+test "only its counter corrects a count, once, before a sign-off" {
+  rule = "only its counter corrects a count, once, before a sign-off"
+  counted = counted_order(each(1, 2))
+  expect correcting(counted, correction_by("ann"), "ann") == ""
+  for other in ["cal", "max"] {
+    expect correcting(counted, correction_by(other), other) == rule
+  }
+
+  for order in [packed_order(), Order { ..counted, sign_off: remark_by("di") }] {
+    expect correcting(order, correction_by("ann"), "ann") == rule
+  }
+
+  expect correcting(counted, correction_by("ann"), "max")
+    == "nobody takes a step in someone else's name"
+  corrected = Order { ..counted, correction: correction_by("ann") }
+  for again in [none, some(Receipt { ..correction_by("ann"), counted: [] })] {
+    expect correcting(corrected, again, "ann")
+      == "what was ordered, packed or counted never changes"
+  }
+}
+
+test "a count is only corrected with a reason" {
+  correction = Receipt { ..correction_by("ann"), note: each("", "   ", "\u{a0}\t") }
+  expect correcting(counted_order(1), correction, "ann")
+    == "a count is only corrected with a reason"
+}
+
+test "a correction doesn't change the stock" {
+  expect "a correction doesn't change the stock" == broken_by("ann", :clerk, db => {
+    _ = db.orders.update(3, order => { order.correction = correction_by("ann") })
+    deliver_dimes(edit db, "ann")
+  })
+}
+
 test "a bag has just the lines that were ordered" {
   right = Line { wanted: lot(2, dimes), given: 2 }
   expect broken_by_step(order_by("ann"), packed_order(), "cal", :clerk) == ""
