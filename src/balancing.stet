@@ -16,18 +16,21 @@ fn sheet_after(db: State, user: User, previous: Sheet) -> Sheet {
   claim if succeeds { result.follows(previous) }
   claim if succeeds { closes_with_stock(db, access.office(user), result.kinds) }
   claim if succeeds { result.last_entry == db.stock_log.size() }
+  claim if succeeds { result.last_correction == db.corrections.size() }
 
   reader = access.office(user)
   entries = safe.entries_after(db, reader, previous.last_entry)
   packed = packed_in(db, user, entries)
   fates = fates_of(db, user, previous.out + packed)
+  corrected = corrections_after(db, user, previous.last_correction)
   Sheet {
     kinds: kind_rows(db, reader, previous, entries),
     recounts: entries.filter(entry => entry.cause is :recount and entry.change != 0),
-    machines: machine_rows(previous.machines, packed, fates),
+    machines: machine_rows(previous.machines, packed, fates, corrected),
     out: fates.out.sorted_by(it => it.order),
     unsigned: unsigned_differences(db, user),
     last_entry: db.stock_log.size(),
+    last_correction: db.corrections.size(),
   }
 }
 
@@ -113,7 +116,18 @@ fn packed_in(db: State, user: User, entries: [Movement]) -> List<OrderAmount> {
   bags
 }
 
-// What has become of some bags.
+// What each correction added to the value of its first count, which may be on an earlier sheet.
+fn corrections_after(db: State, user: User, last: Int) -> List<OrderAmount> {
+  db.corrections.all().after(last).values().map(number => {
+    order = access.order(db, user, number)
+    (some(first), some(correction)) = (order.receipt, order.correction)
+      else panic("an order is only listed as corrected if it was")
+    cents = cash.total(correction.counted) - cash.total(first.counted)
+    OrderAmount { order: number, machine: order.request.machine, cents }
+  })
+}
+
+// What has become of some bags, going by their first counts.
 data Fates {
   put_back: List<OrderAmount> = [],
   counted: List<OrderAmount> = [],
@@ -161,10 +175,10 @@ fn total_for(amounts: [OrderAmount], machine: Int) -> Int {
   amounts.sum(it => if it.machine == machine { it.cents } else { 0 })
 }
 
-fn machine_rows(previous: [MachineRow], packed: [OrderAmount], fates: Fates) -> List<MachineRow> {
+fn machine_rows(previous: [MachineRow], packed: [OrderAmount], fates: Fates, corrected: [OrderAmount]) -> List<MachineRow> {
   claim sheet.machines_follow(result, previous)
 
-  candidates = previous.map(row => row.machine) + packed.map(it => it.machine)
+  candidates = previous.map(row => row.machine) + (packed + corrected).map(it => it.machine)
   machines = Map.of(candidates, machine => (machine, true)).keys().sorted()
   var rows = List<MachineRow>()
   for done, machine in machines {
@@ -180,8 +194,8 @@ fn machine_rows(previous: [MachineRow], packed: [OrderAmount], fates: Fates) -> 
       opening: sheet.of_machine(previous, machine).still_out,
       packed: total_for(packed, machine),
       put_back: total_for(fates.put_back, machine),
-      counted: total_for(fates.counted, machine),
-      difference: total_for(fates.differences, machine),
+      counted: total_for(fates.counted, machine) + total_for(corrected, machine),
+      difference: total_for(fates.differences, machine) + total_for(corrected, machine),
       still_out: total_for(fates.out, machine),
     }
 

@@ -65,6 +65,7 @@ export mutation correct(
 
   order.correction = Receipt { counted: cash.combined(counted), note, stamp: Stamp(tx) }
   db.orders.put(number, order)
+  db.corrections.insert(db.corrections.size() + 1, number)
 }
 
 // Each kind that was packed needs a count, even of zero. Others may have got in by mistake.

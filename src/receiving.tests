@@ -153,13 +153,13 @@ test "a row that was added by mistake can be left at zero, even if its kind is t
 
 // ## Correcting a count
 
-fn counted_day(rolls_of_quarters: cash.Count) -> Day {
+pub fn counted_day(rolls_of_quarters: cash.Count) -> Day {
   day = day_with_a_bag()
   day.ann.send(Server.receiving.confirm(1, [lot(rolls_of_quarters, quarters)], ""))
   day
 }
 
-fn correct_call(rolls_of_quarters: cash.Count) -> ExportCall<()> {
+pub fn correct_call(rolls_of_quarters: cash.Count) -> ExportCall<()> {
   Server.receiving.correct(1, [lot(rolls_of_quarters, quarters)], "Bottom of the bag")
 }
 

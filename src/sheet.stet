@@ -38,6 +38,7 @@ pub data Sheet {
   out: List<OrderAmount> = [],
   unsigned: List<OrderAmount> = [],
   last_entry: Int = 0,  // The next sheet takes in the log from after this entry.
+  last_correction: Int = 0,  // and the corrections from after this one
 }
 
 pub data Closed { sheet: Sheet, stamp: Stamp }

@@ -1,5 +1,6 @@
+import tasks
 import test_tabs { BrowserTab, css }
-import server/scenarios { TestClient }
+import server/scenarios { TestClient, kill, move_clock, start }
 import ../share/cash { dimes, ones, quarters }
 import ./account { signed_in }
 import ./cast { Cast, Day, column, open_store, pack_call, place_order, recount_call, trial_day }
@@ -7,8 +8,9 @@ import ./closing { close_call }
 import ./main { play }
 import ./substitution { lot }
 import ./machines
-import ./receiving
+import ./receiving { correct_call, counted_day }
 import ./stock
+import ./orders
 
 with scenarios
 
@@ -80,6 +82,67 @@ test "a difference that's worth nothing is listed, and a removed machine keeps i
       OrderAmount { order: 1, machine: 1, cents: -10_00 },
       OrderAmount { order: 2, machine: 2, cents: 0 },
     ]
+  })
+}
+
+// ## Corrections
+
+test "a correction that's worth what was packed, in other kinds, waits to be signed off" {
+  play(() => {
+    Day { ann, cal, .. } = counted_day(4)
+    ann.send(Server.receiving.correct(1, [lot(4, quarters), lot(2, dimes)], "Two were dimes"))
+    order = ann.send(Server.orders.one(1)).summary
+    expect order.status is :differs and order.difference == 0
+    expect machine_rows(cal, 1) == [[1, 0, 50, 0, 50, 0, 0]] and order_lists(cal, 1) == [[], [1]]
+  })
+}
+
+test "a count can be corrected after a restart, and after its machine is removed" {
+  play(() => {
+    Day { ann, cal, manager, .. } = counted_day(4)
+    kill()
+    start([])
+    manager.send(Server.machines.remove(1))
+    ann.send(correct_call(5))
+    expect ann.send(Server.orders.one(1)).summary.status is :received
+    expect machine_rows(cal, 1) == [[1, 0, 50, 0, 50, 0, 0]] and order_lists(cal, 1) == [[], []]
+  })
+}
+
+test "a correction leaves a closed sheet alone, and goes on the open one, whatever the clock says" {
+  (first, corrected, change, unsigned) =
+    each<(cash.Count, cash.Count, Int, List<Int>)>((4, 5, 10, []), (5, 3, -20, [1]))
+  play(() => {
+    Day { ann, cal, manager, .. } = counted_day(first)
+    for _ in 0..2 { cal.send(close_call(cal, [20, 4])) }
+    closed = [1, 2].map(number => cal.send(Server.sheets.one(number)))
+    manager.send(Server.machines.remove(1))
+    move_clock(each(0s, -2h))
+    ann.send(correct_call(corrected))
+    expect [1, 2].map(number => cal.send(Server.sheets.one(number))) == closed
+    expect machine_rows(cal, 3) == [[1, 0, 0, 0, change, change, 0]]
+    expect order_lists(cal, 3) == [[], unsigned]
+    expect cal.send(Server.sheets.list(Query {})).rows.sum(row => row.difference)
+      == ann.send(Server.orders.one(1)).summary.difference
+
+    cal.send(close_call(cal, [20, 4]))
+    expect machine_rows(cal, 3) == [[1, 0, 0, 0, change, change, 0]]
+    expect machine_rows(cal, 4).is_empty()
+  })
+}
+
+test "a correction that comes with a close doesn't stop it, and is on just one sheet" {
+  play(() => {
+    Day { ann, cal, .. } = counted_day(4)
+    (people, steps, first) =
+      ([ann, copy cal], [correct_call(5), close_call(cal, [20, 4])], each(0, 1))
+    _ = tasks.map_index(2, i => people[(first + i) % 2].send(steps[(first + i) % 2]))
+    expect machine_rows(cal, 1) + machine_rows(cal, 2)
+      == if order_lists(cal, 1)[1].is_empty() {
+        [[1, 0, 50, 0, 50, 0, 0]]
+      } else {
+        [[1, 0, 50, 0, 40, -10, 0], [1, 0, 0, 0, 10, 10, 0]]
+      }
   })
 }
 

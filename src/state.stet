@@ -29,6 +29,9 @@ pub type State {
   pub stock_log: store.Table<Int, Private<Movement>> = store.Table(),  // numbered from 1
   pub orders: store.Table<Int, Order, store.InMemory, OrderIndexes> = store.Table(),  // by number
 
+  // The numbers of the orders whose counts were corrected, in turn from 1. The sheets go by this.
+  pub corrections: store.Table<Int, Int> = store.Table(),
+
   // Numbered from 1. The open sheet isn't saved, but is worked out from the last of these.
   pub sheets: store.Table<Int, Private<Closed>> = store.Table(),
   pub sheet_checks: store.Table<Int, Private<Remark>> = store.Table(),  // by the sheet's number
@@ -56,7 +59,8 @@ pub State is saved_state.Stored {
   // This runs after every change, whichever mutation, job or sign-up made it. If a rule is broken,
   // nothing is saved. Each `proved require` shows that no mutation can break the rule above it.
   fn rules(before: State, after: State, edit tx: saved_state.Tx) {
-    State { names, machines, kinds, stock, stock_log, orders, sheets, sheet_checks } = after
+    State { names, machines, kinds, stock, stock_log, orders, corrections, sheets, sheet_checks } =
+      after
     is_manager = tx.role >= Role.manager.rank()
 
     only_own_name = names.all_changes(before.names, (member_id, _, _) => member_id == tx.user_id)
@@ -174,6 +178,23 @@ pub State is saved_state.Stored {
       tx.keeps_rule("a correction doesn't change the stock", same_corrections or leaves_stock)
     proved require kept_apart
 
+    // Otherwise a correction would be on no sheet, or on two.
+    next_correction = before.corrections.size() + 1
+    is_listed = orders.all_changes(before.orders, (number, was, now) => {
+      was?.correction == now?.correction or corrections.get(next_correction) == number
+    })
+
+    lists_no_other = corrections.all_changes(before.corrections, (turn, was, now) => {
+      turn == next_correction
+        and was is none
+        and now is some(number)
+        and orders.get(number)?.correction != before.orders.get(number)?.correction
+    })
+
+    kept_corrections =
+      tx.keeps_rule("each correction is listed once, in turn", is_listed and lists_no_other)
+    proved require kept_corrections
+
     same_bags = orders.all_changes(before.orders, (_, was, now) => was?.bag == now?.bag)
     kept_packers = tx.keeps_rule("only the cash office packs bags", same_bags or is_in_office)
     proved require kept_packers
@@ -287,6 +308,13 @@ pub State is saved_state.Stored {
 
     kept_closings = tx.keeps_rule("a sheet closes with the stock at that moment", is_up_to_date)
     proved require kept_closings
+
+    has_corrections = sheets.all_changes(before.sheets, (_, _, now) => {
+      now?.read(reader)?.sheet.last_correction == corrections.size()
+    })
+
+    kept_cutoffs = tx.keeps_rule("a sheet closes after the latest correction", has_corrections)
+    proved require kept_cutoffs
 
     is_checked_once = sheet_checks.all_changes(before.sheet_checks, (_, was, now) => {
       was is none and now is some(row) and row.read(reader)?.stamp == own_stamp

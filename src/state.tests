@@ -251,6 +251,7 @@ fn broken_by_step(was: Order?, now: Order, user_id: Str, role: Role) -> Text {
   if was is some(earlier) { before.orders.insert(1, earlier) }
   var after = copy before
   after.orders.put(1, now)
+  if now.correction != was?.correction { after.corrections.insert(1, 1) }
   change = dimes_out(was) - dimes_out(now)
   if change != 0 {
     cause: safe.Cause = if change < 0 { :packed(1) } else { :put_back(1) }
@@ -378,6 +379,18 @@ test "a correction doesn't change the stock" {
   })
 }
 
+test "each correction is listed once, in turn" {
+  rule = "each correction is listed once, in turn"
+  listed = each<List<(Int, Int)>>([(1, 3)], [], [(2, 3)], [(1, 2)], [(1, 3), (2, 3)])
+  broken = broken_by("ann", :attendant, db => {
+    _ = db.orders.update(3, order => { order.correction = correction_by("ann") })
+    for (turn, number) in listed { db.corrections.insert(turn, number) }
+  })
+
+  expect broken == if listed == [(1, 3)] { "" } else { rule }
+  expect broken_by("ann", :attendant, db => db.corrections.insert(1, 3)) == rule
+}
+
 test "a bag has just the lines that were ordered" {
   right = Line { wanted: lot(2, dimes), given: 2 }
   expect broken_by_step(order_by("ann"), packed_order(), "cal", :clerk) == ""
@@ -444,6 +457,12 @@ test "a sheet closes with the stock at that moment" {
   expect closing_second(with_dimes(SafeFigures { opening: 9, packed: 1, closing: 8 })) == rule
   behind = each(Sheet { last_entry: 1 }, Sheet { ..first_sheet(), last_entry: 0 })
   expect broken_by("cal", :clerk, db => db.sheets.put(1, closed_by("cal", behind))) == rule
+}
+
+test "a sheet closes after the latest correction" {
+  ahead = Sheet { ..first_sheet(), last_correction: 1 }
+  expect broken_by("cal", :clerk, db => db.sheets.put(1, closed_by("cal", ahead)))
+    == "a sheet closes after the latest correction"
 }
 
 fn check_by(user_id: Str) -> Private<Remark> { Private(safe.office, remark_by(user_id)) }
