@@ -113,7 +113,10 @@ fn refusal_to_count(user: User, saved: Order) -> Literal? {
 
 fn refusal_to_correct(user: User, saved: Order) -> Literal? {
   receipt = saved.receipt else return "This bag hasn't been counted yet."
-  if receipt.stamp.by != user.id { return "Only whoever counted this bag can correct the count." }
+  if receipt.stamp.by != user.id {
+    return "Only whoever counted this bag can correct the count."
+  }
+
   if saved.correction is not none { return "This count has already been corrected." }
   if saved.sign_off is not none {
     return "This count has been signed off, so it can't be corrected."

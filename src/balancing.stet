@@ -120,8 +120,8 @@ fn packed_in(db: State, user: User, entries: [Movement]) -> List<OrderAmount> {
 fn corrections_after(db: State, user: User, last: Int) -> List<OrderAmount> {
   db.corrections.all().after(last).values().map(number => {
     order = access.order(db, user, number)
-    (some(first), some(correction)) = (order.receipt, order.correction)
-      else panic("an order is only listed as corrected if it was")
+    (some(first), some(correction)) =
+      (order.receipt, order.correction) else panic("an order is only listed as corrected if it was")
     cents = cash.total(correction.counted) - cash.total(first.counted)
     OrderAmount { order: number, machine: order.request.machine, cents }
   })
@@ -175,7 +175,12 @@ fn total_for(amounts: [OrderAmount], machine: Int) -> Int {
   amounts.sum(it => if it.machine == machine { it.cents } else { 0 })
 }
 
-fn machine_rows(previous: [MachineRow], packed: [OrderAmount], fates: Fates, corrected: [OrderAmount]) -> List<MachineRow> {
+fn machine_rows(
+  previous: [MachineRow],
+  packed: [OrderAmount],
+  fates: Fates,
+  corrected: [OrderAmount],
+) -> List<MachineRow> {
   claim sheet.machines_follow(result, previous)
 
   candidates = previous.map(row => row.machine) + (packed + corrected).map(it => it.machine)

@@ -1,14 +1,17 @@
 import calls { ExportCall }
 import tasks
-import test_tabs { css }
-import server/scenarios { TestClient, kill, start }
+import test_tabs { BrowserTab, css }
+import extra/data_table { Query }
+import server/scenarios { TestClient, kill, start, wait }
 import ../share/cash { dimes, nickels, quarters }
 import ./cast {
   Cast, Day, column, day_with_a_bag, in_stock, pack_call, place_order, store_with_a_bag,
 }
 import ./main { play }
 import ./people { invited }
+import ./sheets { list_items, machine_rows, order_lists, table_rows }
 import ./substitution { lot }
+import ./history
 import ./orders
 
 with scenarios
@@ -163,7 +166,7 @@ pub fn correct_call(rolls_of_quarters: cash.Count) -> ExportCall<()> {
   Server.receiving.correct(1, [lot(rolls_of_quarters, quarters)], "Bottom of the bag")
 }
 
-test "only whoever counted a bag corrects the count, whoever ordered it" {
+test "only whoever counted a bag corrects the count, whoever ordered it" with test_tabs {
   play(() => {
     (Day { ann, cal, di, manager }, (bo, _)) = (day_with_a_bag(), invited("bo"))
     others: List<TestClient> = [ann, cal, di, manager]
@@ -176,6 +179,7 @@ test "only whoever counted a bag corrects the count, whoever ordered it" {
     for person in others {
       expect person.send(correct_call(5)) fails e
         and e.message == "Only whoever counted this bag can correct the count."
+      expect not person.open_tab("/orders/1").is_visible("Correct my count")
     }
 
     bo.send(correct_call(5))
@@ -223,5 +227,163 @@ test "of two corrections that are sent at once, only one is saved" {
     first = replies.find_where(reply => reply.status() == 200) else never
     expect replies[1 - first].contains("This count has already been corrected.")
     expect ann.send(Server.orders.one(1)).corrected == some([lot(5 + first, quarters)])
+  })
+}
+
+const dimes_field = "Dimes, $5 roll"
+const quarters_field = "Quarters, $10 roll"
+
+fn begin_to_correct(person: TestClient) -> BrowserTab {
+  tab = person.open_tab("/orders/1")
+  tab.click("Correct my count")
+  tab
+}
+
+fn save_correction(tab: BrowserTab, rolls_of_quarters: Str, why: Str) {
+  tab.type(quarters_field, rolls_of_quarters)
+  tab.type("Why", why)
+  tab.click("Save the correction")
+}
+
+fn add_dimes(tab: BrowserTab, rolls: Str) {
+  tab.click("There's something else in the bag")
+  tab.click(dimes_field)
+  tab.type(dimes_field, rolls)
+}
+
+fn typed(tab: BrowserTab) -> List<Text> { [tab.value(quarters_field), tab.value("Why")] }
+fn problems(tab: BrowserTab) -> List<Text> { tab.texts(css(".form-error, .field-error")) }
+
+test "a count that's corrected to match is received, and its page shows both" with test_tabs {
+  set_time_limit(2m)
+  play(() => {
+    Day { ann, cal, di, .. } = day_with_a_bag()
+    log = cal.send(Server.history.of_stock(Query {}))
+    tab = ann.open_tab("/orders/1")
+    tab.type(quarters_field, "4")
+    tab.type("Note (optional)", "One short")
+    tab.click("Confirm my count")
+    tab.click("Save my count")
+    wait(5m)
+    tab.click("Correct my count")
+    expect typed(tab) == ["", ""]
+    tab.set_network(each(:ok, :lost_reply(1)), only: "/_calls/receiving/correct", optional: true)
+    save_correction(tab, "5", "Bottom of the bag")
+    wait(1m)
+
+    for _ in 0..2 {
+      expect tab.is_visible("Received") and tab.count(css("main form, main button")) == 0
+      expect tab.texts(css(".stats dt")) == ["Packed", "First counted", "Corrected", "Difference"]
+      expect tab.texts(css(".stats dd")) == ["$50.00", "$40.00", "$50.00", "$0.00"]
+      expect tab.texts(css("thead th"))[2..]
+        == ["Packed", "First counted", "Corrected", "Difference"]
+      expect [3, 4, 5, 6].flat_map(n => column(tab, "Rolls and bundles", n)) == ["5", "4", "5", "0"]
+      expect tab.texts(css(".timeline li:last-child > *")).map(it => it.replace("\u{202f}", " "))
+        == ["Corrected by ann", "Mar 1, 2027, 9:05 AM", "Bottom of the bag"]
+      expect di.send(Server.receiving.sign_off(1, "Fine")) fails e and e.kind is :forbidden
+      expect machine_rows(cal, 1) == [[1, 0, 50, 0, 50, 0, 0]] and order_lists(cal, 1) == [[], []]
+      expect in_stock(cal) == [lot(20, dimes), lot(4, quarters)]
+      expect cal.send(Server.history.of_stock(Query {})) == log
+      kill()
+      start([])
+      tab.reload()
+    }
+  })
+}
+
+test "a count that matched can be corrected, and then differs everywhere" with test_tabs {
+  set_time_limit(2m)
+  play(() => {
+    Day { ann, cal, di, .. } = counted_day(5)
+    tab = begin_to_correct(ann)
+    add_dimes(tab, "1")
+    save_correction(tab, "4", "One was dimes")
+    expect tab.is_visible("Count differs")
+    expect tab.texts(css(".stats dd")) == ["$50.00", "$50.00", "$45.00", "−$5.00"]
+    columns = [3, 4, 5, 6].map(number => column(tab, "Rolls and bundles", number).join(" "))
+    expect columns == ["0 5", "0 5", "1 4", "+1 −1"]
+    tab.visit("/orders?filter=status:differs")
+    expect column(tab, "All orders", 1) == ["Order 1"]
+      and column(tab, "All orders", 7) == ["−$5.00"]
+    tab.visit("/orders?filter=status:received")
+    expect not tab.is_visible("Order 1")
+
+    office = di.open_tab("/sheets/1")
+    expect table_rows(office, "The machines")[0]
+      == "Machine 1 | $0.00 | $50.00 | $0.00 | $45.00 | −$5.00 | $0.00"
+    expect list_items(office, "Differences not signed off") == ["Order 1 for machine 1 −$5.00"]
+    expect cal.send(Server.receiving.sign_off(1, "Fine")) fails e and e.kind is :forbidden
+    office.visit("/queue")
+    office.click("Open order 1")
+    office.type("What you found", "A roll of dimes was packed by mistake")
+    office.click("Sign off")
+    expect office.is_visible("Signed off by di")
+  })
+}
+
+test "a refused correction says why and keeps what was typed, and only one is saved"
+    with test_tabs {
+  set_time_limit(2m)
+  play(() => {
+    ann = counted_day(4).ann
+    (tab, before) = (begin_to_correct(ann), ann.send(Server.orders.one(1)))
+    add_dimes(tab, "0")
+    for (rolls, why, problem) in [
+      ("4", "Counted again", "That's the same as your first count, so there's nothing to correct."),
+      ("", "Counted again", "This is required."),
+      ("5", "   ", "Say why the count has changed."),
+    ] {
+      save_correction(tab, rolls, why)
+      expect problems(tab) == [problem]
+      expect typed(tab) == [rolls, why] and tab.value(dimes_field) == "0"
+      expect ann.send(Server.orders.one(1)) == before
+    }
+
+    save_correction(tab, "3", "Counted again")
+    expect tab.texts(css(".stats dd")) == ["$50.00", "$40.00", "$30.00", "−$20.00"]
+    expect not tab.is_visible("Correct my count") and not tab.is_visible("Save the correction")
+    expect ann.send(correct_call(5)) fails e
+      and e.message == "This count has already been corrected."
+  })
+}
+
+test "a correction asks again for a kind that was only in the first count" with test_tabs {
+  play(() => {
+    ann = day_with_a_bag().ann
+    ann.send(Server.receiving.confirm(1, [lot(4, quarters), lot(1, dimes)], ""))
+    tab = begin_to_correct(ann)
+    save_correction(tab, "5", "Bottom of the bag")
+    expect tab.value(dimes_field) == "" and problems(tab).size == 1
+    tab.click("Cancel")
+    tab.click("Correct my count")
+    expect typed(tab) == ["", ""]
+  })
+}
+
+test "a correction that a sign-off overtakes is refused, and keeps what was typed" with test_tabs {
+  play(() => {
+    Day { ann, di, .. } = counted_day(4)
+    tab = begin_to_correct(ann)
+    di.send(Server.receiving.sign_off(1, "Not found"))
+    wait(each(0s, 1m))
+    save_correction(tab, "5", "Bottom of the bag")
+    expect problems(tab) == ["This count has been signed off, so it can't be corrected."]
+    expect typed(tab) == ["5", "Bottom of the bag"]
+    order = ann.send(Server.orders.one(1))
+    expect order.summary.status is :signed_off and order.summary.difference == -10_00
+    tab.click("Cancel")
+    expect not tab.is_visible("Correct my count")
+  })
+}
+
+test "a corrected count's figures fit a phone, a tablet and a desk" with test_tabs {
+  play(() => {
+    ann = counted_day(4).ann
+    ann.send(correct_call(3))
+    tab = ann.open_tab("/orders/1")
+    for width in [360, 768, 920, 1_120, 1_280] {
+      tab.resize(width, 800)
+      for part in ["html", ":has(> table)"] { expect not tab.overflows_horizontally(css(part)) }
+    }
   })
 }

@@ -37,7 +37,7 @@ pub data Sheet {
   machines: List<MachineRow> = [],
   out: List<OrderAmount> = [],
   unsigned: List<OrderAmount> = [],
-  last_entry: Int = 0,  // The next sheet takes in the log from after this entry.
+  last_entry: Int = 0,       // The next sheet takes in the log from after this entry.
   last_correction: Int = 0,  // and the corrections from after this one
 }
 

@@ -5,7 +5,7 @@ import ../../share/words
 import ../../src/orders { Details, Event }
 import ./closing_forms { CancelButton, SignOffForm }
 import ./comparison { Comparison }
-import ./count_form { CountForm }
+import ./count_form { Correction, CountForm }
 import ./layout { Shell }
 import ./order_views { LotList, Shortage, StatusBadge }
 import ./packing_panel { PackingPanel }
@@ -48,7 +48,12 @@ view PackedBag(order: Details, lines: [bag.Line]) {
 
   for line in lines key line.wanted.kind.key() { <Shortage line={line}/> }
   if order.counted is some(counted) {
-    <Comparison ordered={order.wanted} packed={@packed} counted={counted}/>
+    <Comparison
+      ordered={order.wanted}
+      packed={@packed}
+      counted={counted}
+      corrected={order.corrected}
+    />
     if order.steps.has(:sign_off) {
       <SignOffForm number={order.summary.number}/>
     } else if order.summary.status is :differs {
@@ -56,6 +61,12 @@ view PackedBag(order: Details, lines: [bag.Line]) {
         "A clerk or a manager who neither packed nor counted this bag has to sign it off."
       </p>
     }
+    <Correction
+      number={order.summary.number}
+      packed={@packed}
+      first={counted}
+      is_offered={order.steps.has(:correct)}
+    />
   } else if order.steps.has(:count) {
     <CountForm number={order.summary.number} packed={@packed}/>
   } else {
