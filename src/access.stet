@@ -127,6 +127,10 @@ fn refusal_to_correct(user: User, saved: Order) -> Literal? {
 
 fn refusal_to_sign_off(user: User, saved: Order) -> Literal? {
   if not is_in_office(user) { return "Only the cash office signs off a difference." }
+  if saved.status() is :received and saved.correction is not none {
+    return "The count has been corrected, and now there's no difference to sign off."
+  }
+
   if saved.status() is not :differs { return "There's no difference to sign off." }
   if saved.bag?.stamp.by == user.id or saved.receipt?.stamp.by == user.id {
     return "You packed or counted this bag, so someone else has to sign it off."

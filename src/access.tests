@@ -6,7 +6,7 @@ import server/two_worlds
 import ../share/bag { Line }
 import ../share/cash { Count, Lot, dimes, ones, quarters }
 import ./account { joined, signed_in }
-import ./cast { Cast, cancel_call, open_store, pack_call, place_order, recount_call }
+import ./cast { Cast, cancel_call, open_store, pack_call, place_order, recount_call, sign_off_call }
 import ./closing { close_call }
 import ./machine { Place }
 import ./main { play }
@@ -46,7 +46,7 @@ fn set_up_open_orders(name: Str) -> Customer {
     attendant.send(Server.receiving.confirm(number, [lot(1, dimes), lot(0, quarters)], ""))
   }
 
-  manager.send(Server.receiving.sign_off(numbers[0], "Found it"))
+  manager.send(sign_off_call(manager, numbers[0]))
   manager.send(cancel_call(manager, numbers[2], why: "Not needed"))
   clerk.send(recount_call(clerk, ones, 1, why: "Found one"))
   close_and_check(clerk, manager)
@@ -190,7 +190,7 @@ fn fill_an_order(manager: TestClient, clerk: TestClient, attendant: TestClient) 
   clerk.send(pack_call(clerk, number))
   attendant.send(Server.receiving.confirm(number, [lot(1, dimes), lot(1, ones)], ""))
   attendant.send(Server.receiving.correct(number, [lot(3, dimes), lot(1, ones)], "Miscounted"))
-  manager.send(Server.receiving.sign_off(number, "Found it"))
+  manager.send(sign_off_call(manager, number))
   unwanted = attendant.send(Server.orders.one(place_order(attendant, machine, [lot(1, dimes)])))
   attendant.send(Server.orders.cancel(Seen.of(unwanted.summary), ""))
   clerk.send(recount_call(clerk, ones, 1, why: "Found one"))

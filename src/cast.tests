@@ -48,6 +48,12 @@ pub fn cancel_call(person: TestClient, number: Int, why: Note = "") -> ExportCal
   Server.orders.cancel(Seen.of(person.send(Server.orders.one(number)).summary), why)
 }
 
+// The call that signs off the count as it now stands.
+pub fn sign_off_call(person: TestClient, number: Int) -> ExportCall<()> {
+  is_corrected = person.send(Server.orders.one(number)).corrected is not none
+  Server.receiving.sign_off(number, Seen.of(is_corrected), "Found it")
+}
+
 // The call that saves a recount which the clerk begins now.
 pub fn recount_call(clerk: TestClient, kind: Kind, count: Count, why: Note = "") -> ExportCall<()> {
   Server.stock.recount(Seen.of(clerk.send(Server.stock.books_for(kind))), count, why)

@@ -7,6 +7,7 @@ import ../share/cash { dimes, quarters }
 import ./account { signed_in }
 import ./cast {
   Day, cancel_call, column, in_stock, pack_call, place_order, recount_call, trial_day,
+  sign_off_call,
 }
 import ./main { play }
 import ./sheets { list_items, machine_rows, order_lists, safe_rows, table_rows }
@@ -37,7 +38,7 @@ test "what's saved after a close goes on the next sheet, whatever the clock says
 
     move_clock(each(0s, -2h))
     ann.send(Server.receiving.confirm(2, [lot(4, quarters), lot(3, dimes)], ""))
-    di.send(Server.receiving.sign_off(1, "Found it"))
+    di.send(sign_off_call(di, 1))
     after = cal.send(Server.sheets.one(1))
     expect after.closed?.name == "cal" and after.figures == before.figures
     expect safe_rows(cal, 2).last() == some([80_00, 0, 0, 0, 0, 80_00])
@@ -126,7 +127,7 @@ test "orders, counts and sign-offs don't stop a close, and are on the sheet that
     closing = close_call(cal, [16, 0])
     _ = place_order(ann, 1, [lot(1, dimes)])
     ann.send(Server.receiving.confirm(2, [lot(4, quarters), lot(4, dimes)], ""))
-    di.send(Server.receiving.sign_off(1, "Found it"))
+    di.send(sign_off_call(di, 1))
     cal.send(closing)
     expect machine_rows(cal, 1)[1] == [2, 0, 60, 0, 60, 0, 0] and order_lists(cal, 1) == [[], []]
   })

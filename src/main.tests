@@ -4,7 +4,7 @@ import server/scenarios { TestClient, kill, start }
 import ../share/bag
 import ../share/cash { Count, Kind, Lot }
 import ./account { joined }  // so that stet eval has it
-import ./cast { Cast, cancel_call, in_stock, open_store, recount_call }
+import ./cast { Cast, cancel_call, in_stock, open_store, recount_call, sign_off_call }
 import ./closing { close_call }
 import ./machines
 import ./order { Status }
@@ -276,7 +276,7 @@ fn is_accepted(client: TestClient, clerk: TestClient, model: Model, action: Acti
       counted = model.orders[number - 1].count_with(extra_dimes)
       client.post_call(Server.receiving.confirm(number, counted.lots().reversed(), ""))
     }
-    :sign_off(number) => client.post_call(Server.receiving.sign_off(number, "Found it"))
+    :sign_off(number) => client.post_call(sign_off_call(client, number))
     :cancel(number, why) => client.post_call(cancel_call(client, number, why: why.note))
     :deliver(dimes, quarters) =>
       client.post_call(Server.stock.take_delivery(Rolls { dimes, quarters }.lots(), ""))

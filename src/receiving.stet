@@ -1,5 +1,5 @@
 // Counting a bag when it arrives, correcting that count, and signing off one that differs.
-import calls
+import calls { Seen }
 import server/backend { Tx, User }
 import ../share/bag
 import ../share/cash { Lot }
@@ -86,9 +86,23 @@ export query differences(user: User, db: State) -> List<Summary> {
     .map(((number, order)) => orders.summary(db, number, order))
 }
 
-// Says that a difference has been looked into. Both figures stay as they were.
-export mutation sign_off(user: User, edit db: State, edit tx: Tx, number: Int, note: Note) {
+// Says that a difference has been looked into. Every figure stays as it was. A count can only
+// change by its one correction, so `is_corrected` is enough to say which the signer saw.
+export mutation sign_off(
+  user: User,
+  edit db: State,
+  edit tx: Tx,
+  number: Int,
+  is_corrected: Seen<Bool>,
+  note: Note,
+) {
+  // Nobody signs off a correction that they haven't seen.
+  claim if succeeds {
+    db.orders.row(number) is some(saved) and is_corrected.value == (saved.correction is not none)
+  }
+
   var order = access.order_for(db, user, number, :sign_off)
+  is_corrected.check_unchanged(order.correction is not none, message: words.count_was_corrected)
   if note.is_blank() { fail calls.invalid("Say what you found.", field: "note") }
   order.sign_off = Remark { note, stamp: Stamp(tx) }
   db.orders.put(number, order)

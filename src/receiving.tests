@@ -6,6 +6,7 @@ import server/scenarios { TestClient, kill, start, wait }
 import ../share/cash { dimes, nickels, quarters }
 import ./cast {
   Cast, Day, column, day_with_a_bag, in_stock, pack_call, place_order, store_with_a_bag,
+  sign_off_call,
 }
 import ./main { play }
 import ./people { invited }
@@ -108,7 +109,7 @@ test "a difference is signed off by a third person, and both figures stay" with 
   play(() => {
     Cast { ann, cal, manager } = store_with_a_bag()
     (di, _) = invited("di", :clerk)
-    signing = Server.receiving.sign_off(1, "Fine")
+    signing = sign_off_call(manager, 1)
     expect manager.send(signing) fails e and e.message == "There's no difference to sign off."
     di.send(Server.receiving.confirm(1, [lot(5, dimes), lot(1, quarters)], ""))
     for person in [copy cal, ann, di] {
@@ -280,7 +281,7 @@ test "a count that's corrected to match is received, and its page shows both" wi
       expect [3, 4, 5, 6].flat_map(n => column(tab, "Rolls and bundles", n)) == ["5", "4", "5", "0"]
       expect tab.texts(css(".timeline li:last-child > *")).map(it => it.replace("\u{202f}", " "))
         == ["Corrected by ann", "Mar 1, 2027, 9:05 AM", "Bottom of the bag"]
-      expect di.send(Server.receiving.sign_off(1, "Fine")) fails e and e.kind is :forbidden
+      expect di.send(sign_off_call(di, 1)) fails e and e.kind is :forbidden
       expect machine_rows(cal, 1) == [[1, 0, 50, 0, 50, 0, 0]] and order_lists(cal, 1) == [[], []]
       expect in_stock(cal) == [lot(20, dimes), lot(4, quarters)]
       expect cal.send(Server.history.of_stock(Query {})) == log
@@ -312,7 +313,7 @@ test "a count that matched can be corrected, and then differs everywhere" with t
     expect table_rows(office, "The machines")[0]
       == "Machine 1 | $0.00 | $50.00 | $0.00 | $45.00 | −$5.00 | $0.00"
     expect list_items(office, "Differences not signed off") == ["Order 1 for machine 1 −$5.00"]
-    expect cal.send(Server.receiving.sign_off(1, "Fine")) fails e and e.kind is :forbidden
+    expect cal.send(sign_off_call(cal, 1)) fails e and e.kind is :forbidden
     office.visit("/queue")
     office.click("Open order 1")
     office.type("What you found", "A roll of dimes was packed by mistake")
@@ -364,7 +365,7 @@ test "a correction that a sign-off overtakes is refused, and keeps what was type
   play(() => {
     Day { ann, di, .. } = counted_day(4)
     tab = begin_to_correct(ann)
-    di.send(Server.receiving.sign_off(1, "Not found"))
+    di.send(sign_off_call(di, 1))
     wait(each(0s, 1m))
     save_correction(tab, "5", "Bottom of the bag")
     expect problems(tab) == ["This count has been signed off, so it can't be corrected."]
@@ -385,5 +386,79 @@ test "a corrected count's figures fit a phone, a tablet and a desk" with test_ta
       tab.resize(width, 800)
       for part in ["html", ":has(> table)"] { expect not tab.overflows_horizontally(css(part)) }
     }
+  })
+}
+
+// ## Signing off a count that has been corrected
+
+test "a sign-off of the first count is refused, whatever the correction is worth" {
+  (corrected, problem) = each<(List<Lot>, Str)>(
+    ([lot(3, quarters)], "The count has been corrected since you saw it."),
+    ([lot(3, quarters), lot(2, dimes)], "The count has been corrected since you saw it."),
+    ([lot(5, quarters)], "The count has been corrected, and now there's no difference"),
+  )
+  play(() => {
+    Day { ann, di, .. } = counted_day(4)
+    signing = sign_off_call(di, 1)
+    ann.send(Server.receiving.correct(1, corrected, "Counted again"))
+    before = di.send(Server.orders.one(1))
+    expect di.send(signing) fails e and e.message.starts_with(problem)
+    expect di.send(Server.orders.one(1)) == before
+  })
+}
+
+test "of a correction and a sign-off that are sent at once, only one is saved" {
+  play(() => {
+    Day { ann, di, .. } = counted_day(4)
+    (people, steps, first) = ([ann, copy di], [correct_call(3), sign_off_call(di, 1)], each(0, 1))
+    replies = tasks.map_index(2, i => people[(first + i) % 2].post_call(steps[(first + i) % 2]))
+    expect replies.count(reply => reply.status() == 200) == 1
+    order = di.send(Server.orders.one(1)).summary
+    expect order.difference == if order.status is :signed_off { -10_00 } else { -20_00 }
+  })
+}
+
+fn begin_to_sign_off(clerk: TestClient) -> BrowserTab {
+  tab = clerk.open_tab("/orders/1")
+  tab.type("What you found", "Not in the office")
+  tab
+}
+
+test "a signer is told of a correction that comes as they type, or as they send" with test_tabs {
+  set_time_limit(2m)
+  play(() => {
+    Day { ann, di, .. } = counted_day(4)
+    tab = begin_to_sign_off(di)
+    if each(true, false) {
+      ann.send(correct_call(3))
+      wait(1m)
+      tab.double_click("Sign off")  // The second click mustn't count as having read the refusal.
+    } else {
+      tab.set_network(:late_request(5s), only: "/_calls/receiving/sign_off")
+      tab.click("Sign off")
+      ann.send(correct_call(3))
+    }
+
+    wait(1m)
+    expect problems(tab) == [words.count_was_corrected]
+    expect tab.is_visible("Count differs") and tab.value("What you found") == "Not in the office"
+    expect tab.texts(css(".stats dd")) == ["$50.00", "$40.00", "$30.00", "−$20.00"]
+
+    tab.click("Sign off")
+    expect tab.is_visible("Signed off by di")
+    expect machine_rows(di, 1) == [[1, 0, 50, 0, 30, -20, 0]] and order_lists(di, 1) == [[], []]
+  })
+}
+
+test "a sign-off that a matching correction overtakes is refused, and says so" with test_tabs {
+  play(() => {
+    Day { ann, di, .. } = counted_day(4)
+    tab = begin_to_sign_off(di)
+    tab.set_network(:late_request(5s), only: "/_calls/receiving/sign_off")
+    tab.click("Sign off")
+    ann.send(correct_call(5))
+    wait(6s)
+    expect tab.is_visible("Received")
+    expect tab.screen().contains("The count has been corrected, and now there's no difference")
   })
 }

@@ -1,7 +1,9 @@
 // The two ways to close an order that didn't go to plan.
 import calls
+import ../../share/words
 import ../../src/orders { Summary }
 import ../../src/receiving
+import ../../src/stamp { Note }
 import ./form_parts { DialogButtons, Field, FormDialog }
 
 pub view CancelButton(order: Summary) {
@@ -28,11 +30,22 @@ pub view CancelButton(order: Summary) {
   }
 }
 
-pub view SignOffForm(number: Int) {
-  <form class="card" on.submit={await Server.receiving.sign_off(number, form)}>
+pub view SignOffForm(number: Int, is_corrected: Bool) {
+  live decision = calls.deciding_on(is_corrected)
+
+  action sign_off(note: Note) {
+    skip if running
+
+    await Server.receiving.sign_off(number, @decision.seen, note) catch refusal {
+      if refusal.code == "changed_elsewhere" { fail calls.invalid(words.count_was_corrected) }
+      fail refusal
+    }
+  }
+
+  <form class="card" on.submit={sign_off(form)}>
     <hgroup>
       <h2>"Look into the difference"</h2>
-      <p>"Both figures are kept. If the rolls turn up in the office, recount the stock too."</p>
+      <p>"Every figure is kept. If the rolls turn up in the office, recount the stock too."</p>
     </hgroup>
     <Field label="What you found" name="note" required/>
     <footer><button class="primary">"Sign off"</button></footer>

@@ -55,7 +55,7 @@ view PackedBag(order: Details, lines: [bag.Line]) {
       corrected={order.corrected}
     />
     if order.steps.has(:sign_off) {
-      <SignOffForm number={order.summary.number}/>
+      <SignOffForm number={order.summary.number} is_corrected={order.corrected is not none}/>
     } else if order.summary.status is :differs {
       <p class="alert">
         "A clerk or a manager who neither packed nor counted this bag has to sign it off."
