@@ -50,7 +50,8 @@ type Action =
   | place(Third, Few, Few)
   | pack(Third, declines: Bool)
   | count(Third, extra_dimes: Bool)
-  | sign_off(Third)
+  | correct(Third, extra_dimes: Few, why: Why)
+  | sign_off(Third, saw_first_count: Bool)
   | cancel(Third, why: Why)
   | deliver(Few, Few)
   | recount_dimes(Few, why: Why)
@@ -68,6 +69,7 @@ data ModelOrder {
   status: Status = :waiting,
   packed: Rolls? = none,
   counted: Rolls? = none,
+  corrected: Rolls? = none,
   handlers: List<Person> = [],  // who packed it, and who counted it
 }
 
@@ -119,8 +121,19 @@ fn Model.apply(edit self, person: Person, action: Action) -> Bool {
       @sheet.write_dollars(order.machine, :counted, order.count_with(extra_dimes).dollars())
       if extra_dimes { @sheet.write_dollars(order.machine, :difference, 5) }
     }
-    :sign_off(number) => {
+    :correct(number, extra_dimes, why) => {
       edit order = @orders[number - 1]
+      (first, found) = (order.counted else return false, order.bag_with(extra_dimes))
+      if order.handlers[1] != person or order.status is :signed_off { return false }
+      if order.corrected is not none or found == first or why is not :given { return false }
+      order.corrected = found
+      order.status = if extra_dimes > 0 { :differs } else { :received }
+      @sheet.write_dollars(order.machine, :counted, found.dollars() - first.dollars())
+      @sheet.write_dollars(order.machine, :difference, found.dollars() - first.dollars())
+    }
+    :sign_off(number, saw_first_count) => {
+      edit order = @orders[number - 1]
+      if saw_first_count and order.corrected is not none { return false }
       if not is_office or order.status is not :differs or order.handlers.has(person) {
         return false
       }
@@ -239,8 +252,12 @@ fn model_bag(wanted: Rolls, held: Rolls, declines: Bool) -> Rolls {
 }
 
 fn ModelOrder.count_with(self, extra_dimes: Bool) -> Rolls {
+  @bag_with(if extra_dimes { 1 } else { 0 })
+}
+
+fn ModelOrder.bag_with(self, extra_dimes: Int) -> Rolls {
   bag = @packed else Rolls {}
-  if extra_dimes { Rolls { ..bag, dimes: bag.dimes + 1 } } else { bag }
+  Rolls { ..bag, dimes: bag.dimes + extra_dimes }
 }
 
 fn Model.queue(self) -> List<Int> {
@@ -257,7 +274,8 @@ fn Rolls.dollars(self) -> Int { 5 * @dimes + 10 * @quarters }
 fn Rolls.lots(self) -> List<Lot> { [lot(@dimes, cash.dimes), lot(@quarters, cash.quarters)] }
 fn Rolls.shown(self) -> List<Lot> { @lots().filter(it => it.count > 0) }
 
-// Sends the action as an up-to-date page would, and returns whether the server accepted it.
+// Sends the action as a page would, and returns whether the server accepted it. The page is up to
+// date, unless the action says otherwise.
 fn is_accepted(client: TestClient, clerk: TestClient, model: Model, action: Action) -> Bool {
   reply = match action {
     :place(machine, dimes, quarters) => {
@@ -276,7 +294,13 @@ fn is_accepted(client: TestClient, clerk: TestClient, model: Model, action: Acti
       counted = model.orders[number - 1].count_with(extra_dimes)
       client.post_call(Server.receiving.confirm(number, counted.lots().reversed(), ""))
     }
-    :sign_off(number) => client.post_call(sign_off_call(client, number))
+    :correct(number, extra_dimes, why) => {
+      found = model.orders[number - 1].bag_with(extra_dimes)
+      client.post_call(Server.receiving.correct(number, found.lots().reversed(), why.note))
+    }
+    :sign_off(number, true) =>
+      client.post_call(Server.receiving.sign_off(number, Seen.of(false), "Found it"))
+    :sign_off(number, false) => client.post_call(sign_off_call(client, number))
     :cancel(number, why) => client.post_call(cancel_call(client, number, why: why.note))
     :deliver(dimes, quarters) =>
       client.post_call(Server.stock.take_delivery(Rolls { dimes, quarters }.lots(), ""))
@@ -315,6 +339,7 @@ const opening: List<(Person, Action)> = [
 test "the server accepts, refuses and shows just what a plain model does" (
   turns: Turns,
   closes_first: Bool,
+  corrects_first: Few?,
 ) with scenarios {
   set_time_limit(5m)
   play(() => {
@@ -327,7 +352,11 @@ test "the server accepts, refuses and shows just what a plain model does" (
       []
     }
 
-    for (person, action) in opening + first_close + turns {
+    // Few drawn turns are a correction by the right person, and with a reason.
+    var first_correction = List<(Person, Action)>()
+    if corrects_first is some(dimes) { first_correction.push((:bo, :correct(3, dimes, :given))) }
+
+    for (person, action) in opening + first_close + first_correction + turns {
       accepted = is_accepted(clients[Int(person)], cal, model, action)
       expect accepted == model.apply(person, action)
       expect in_stock(cal) == model.stock.shown()
@@ -342,6 +371,10 @@ test "the server accepts, refuses and shows just what a plain model does" (
       expect shown.summary.status == order.status and shown.wanted == order.wanted.shown()
       expect shown.lines.map(lines => bag.contents(lines)) == order.packed.map(it => it.shown())
       expect shown.counted == order.counted.map(it => it.shown())
+      expect shown.corrected == order.corrected.map(it => it.shown())
+      latest = if order.corrected is none { order.counted } else { order.corrected }
+      expect shown.summary.difference
+        == latest.map(it => 100 * (it.dollars() - order.bag_with(0).dollars()))
     }
   })
 }
