@@ -155,8 +155,8 @@ test "of two who close at once one is refused, and a bag that's packed then is o
 
 // ## Through the page
 
-const dimes_field = "Dimes, $5 roll"
-const quarters_field = "Quarters, $10 roll"
+const dimes_field = "Counted: Dimes, $5 roll"
+const quarters_field = "Counted: Quarters, $10 roll"
 const save = "Save the count and close"
 
 fn begin_to_close(clerk: TestClient) -> BrowserTab {
@@ -176,6 +176,15 @@ fn typed(tab: BrowserTab) -> List<Text> { [tab.value(dimes_field), tab.value(qua
 fn refusal(tab: BrowserTab) -> Text { tab.texts(css(".form-error")).join(" ") }
 fn open_number(clerk: TestClient) -> Int { clerk.send(Server.closing.books()).sheet }
 
+test "each box for a figure has a label that shows, on a phone too" with test_tabs {
+  play(() => {
+    tab = begin_to_close(trial_day().cal)
+    tab.resize(360, 800)
+    expect tab.texts(css("label:has(input.count)")) == ["Counted", "Counted"]
+    expect not tab.overflows_horizontally(css("html"))
+  })
+}
+
 test "each kind that differs becomes a recount, once it has a reason" with test_tabs {
   play(() => {
     cal = trial_day().cal
@@ -185,9 +194,9 @@ test "each kind that differs becomes a recount, once it has a reason" with test_
     expect tab.count(css("li:nth-child(2) .field-error")) == 1 and open_number(cal) == 1
 
     tab.type(dimes_field, "15")
-    tab.type("Why (if it differs): {dimes_field}", "Roll not found")
+    tab.type("Why (if it differs): Dimes, $5 roll", "Roll not found")
     tab.type(quarters_field, "1")
-    tab.type("Why (if it differs): {quarters_field}", "   ")
+    tab.type("Why (if it differs): Quarters, $10 roll", "   ")
     tab.click(save)
     expect tab.count(css(".field-error")) == 1
     expect tab.texts(css("li:nth-child(2) .reason .field-error"))
@@ -195,7 +204,7 @@ test "each kind that differs becomes a recount, once it has a reason" with test_
     expect typed(tab) == ["15", "1"]
     expect in_stock(cal) == [lot(16, dimes)] and log_size(cal) == entries
 
-    tab.type("Why (if it differs): {quarters_field}", "Behind the tray")
+    tab.type("Why (if it differs): Quarters, $10 roll", "Behind the tray")
     tab.click(save)
     expect tab.address() == "/sheets/1"
       and tab.has_text(css("main > header"), "Closed by cal, Mar 1")
@@ -244,10 +253,10 @@ test "after a refusal the form has the new list, and a later change is refused t
     di.send(Server.stock.add_kind(:roll, 0.05, 2))
     tab.click(save)
     expect refusal(tab).contains("Added to the list of kinds: Nickels")
-    expect typed(tab) == ["16", "0"] and tab.value("Nickels, $2 roll") == ""
+    expect typed(tab) == ["16", "0"] and tab.value("Counted: Nickels, $2 roll") == ""
 
     di.send(Server.stock.take_delivery([lot(3, quarters)], ""))
-    tab.type("Nickels, $2 roll", "0")
+    tab.type("Counted: Nickels, $2 roll", "0")
     tab.click(save)
     expect refusal(tab).contains("Quarters") and not refusal(tab).contains("Nickels")
     tab.click(save)

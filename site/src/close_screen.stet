@@ -59,14 +59,17 @@ view CloseForm(at_start: SafeBooks) {
         <li>
           <KindLabel kind={lot.kind}/>
           <span class="books muted">"{lot.count} on the books"</span>
-          <input
-            class="count"
-            inputmode="numeric"
-            autocomplete="off"
-            name="tallies[{row}].count"
-            aria-label={name}
-            required
-          />
+          <label>
+            "Counted"
+            <input
+              class="count"
+              inputmode="numeric"
+              autocomplete="off"
+              name="tallies[{row}].count"
+              aria-label="Counted: {name}"
+              required
+            />
+          </label>
           <div class="reason">
             <input
               name="tallies[{row}].reason"
