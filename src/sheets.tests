@@ -1,6 +1,6 @@
 import tasks
 import test_tabs { BrowserTab, css }
-import server/scenarios { TestClient, kill, move_clock, start }
+import server/scenarios { TestClient, kill, move_clock, start, wait }
 import ../share/cash { dimes, ones, quarters }
 import ./account { signed_in }
 import ./cast { Cast, Day, column, open_store, pack_call, place_order, recount_call, trial_day }
@@ -264,6 +264,21 @@ test "a sheet fits a phone, and prints without menus or buttons" with test_tabs 
     tab.set_printing(true)
     expect not controls.any(control => tab.is_visible(control))
     expect table_rows(tab, "The safe").size == 3 and tab.is_visible("Order 2")
+  })
+}
+
+test "a printout of the open sheet says when it was made, and not when it was opened"
+    with test_tabs {
+  set_time_limit(2m)
+  play(() => {
+    tab = trial_day().cal.open_tab("/sheets/1")
+    for time in ["9:05 AM", "9:10 AM"] {
+      expect not tab.screen().contains("Printed")
+      wait(5m)
+      tab.set_printing(true)
+      expect tab.screen().replace("\u{202f}", " ").contains("Printed Mar 1, 2027, {time}")
+      tab.set_printing(false)
+    }
   })
 }
 

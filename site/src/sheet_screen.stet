@@ -21,6 +21,7 @@ view SheetScreen(number: Int) at "/sheets/{number}" in Shell {
         <CheckLine check={@shown.check}/>
       } else {
         <p>"Open, with the figures so far"</p>
+        <PrintedLine/>
       }
     </hgroup>
     if @shown.closed is none {
@@ -41,6 +42,20 @@ view SheetScreen(number: Int) at "/sheets/{number}" in Shell {
     <OrderList label="Differences not signed off" orders={@figures.unsigned} shows_plus={true}/>
   </section>
   if @shown.may_check { <CheckForm number={number}/> }
+}
+
+view PrintedLine() {
+  var printed_at = Clock.now()
+
+  // The screen may have been open for hours.
+  task note_the_time {
+    loop {
+      await Window.wait_for(["beforeprint"])
+      @printed_at = Clock.now()
+    }
+  }
+
+  <p class="printed">"Printed {locale.date_time(@printed_at)}"</p>
 }
 
 view CheckLine(check: Check?) {
