@@ -54,6 +54,35 @@ fn set_up_open_orders(name: Str) -> Customer {
   Customer { people: [manager, clerk, attendant] }
 }
 
+// Adding these steps to the set-up above makes that search lose others, such as packing.
+test "no change of role, flag or count breaks a rule, or gets a 500" with scenarios {
+  set_time_limit(10m)
+  request_search.run(play, u8(each(0..8)), set_up_second_thoughts)
+}
+
+// Changes a role, a flag and a count, and leaves a flag and a count to be changed.
+fn set_up_second_thoughts(name: Str) -> Customer {
+  ((attendant, id), manager) = (invited(name, :clerk), signed_in("admin"))
+  manager.send(Server.people.set_role(id, :attendant))
+  machine = manager.send(Server.machines.list()).size + 1
+  manager.send(Server.machines.add(machine, ""))
+  attendant.send(Server.machines.flag_stopped(machine, ""))
+  flag = attendant.send(Server.orders.form_for(machine)).machine.flag else never
+  attendant.send(Server.machines.mark_running(Seen.of(flag)))
+  attendant.send(Server.machines.flag_stopped(machine, ""))
+
+  manager.send(Server.stock.add_usual_kinds())
+  manager.send(recount_call(manager, dimes, 9, why: "Found them"))
+  numbers = List.filled_by(3, _ => place_order(attendant, machine, [lot(2, dimes)]))
+  for number in numbers {
+    manager.send(pack_call(manager, number))
+    attendant.send(Server.receiving.confirm(number, [lot(1, dimes)], ""))
+  }
+
+  attendant.send(Server.receiving.correct(numbers[0], [lot(2, dimes)], "Found one"))
+  Customer { people: [manager, attendant] }
+}
+
 // Closes two sheets, so that one is left to be checked.
 fn close_and_check(clerk: TestClient, manager: TestClient) {
   books = clerk.send(Server.closing.books())

@@ -13,6 +13,7 @@ import ./packing
 import ./people { invited }
 import ./receiving
 import ./sheets { machine_rows, order_lists, safe_rows }
+import ./stamp { Signature }
 import ./stock
 import ./substitution { lot }
 
@@ -33,7 +34,7 @@ pub fn play(scene: fn()) {
 // The model is written from NOTES.md, and shares no code with the server. It knows only dimes and
 // quarters, so that its one substitution is two rolls of dimes for a roll of quarters.
 
-// Ann and Bo are attendants, Cal is a clerk, and Max is a manager.
+// Ann is an attendant, Cal is a clerk, and Max is a manager. Bo begins as an attendant.
 type Person = ann | bo | cal | max
 type Few = Int where 0 <= it <= 3
 type Third = Int where 1 <= it <= 3
@@ -56,6 +57,8 @@ type Action =
   | deliver(Few, Few)
   | recount_dimes(Few, why: Why)
   | flag(Third)
+  | mark_running(Third)
+  | set_role_of_bo(is_clerk: Bool)
   | close(extra_dimes: Few, why: Why)
   | check(Third)
   | restart
@@ -91,13 +94,14 @@ type Model {
   stock: Rolls = Rolls {},
   orders: List<ModelOrder> = [],
   stopped: List<Int> = [],
+  is_bo_a_clerk: Bool = false,
   sheet: ModelSheet = ModelSheet {},
   closed: List<ModelSheet> = [],
 }
 
 // Returns whether the action is allowed.
 fn Model.apply(edit self, person: Person, action: Action) -> Bool {
-  is_office = person is :cal | :max
+  is_office = person is :cal | :max or (person is :bo and @is_bo_a_clerk)
   match action {
     :place(machine, dimes, quarters) => {
       if dimes + quarters == 0 { return false }
@@ -168,6 +172,11 @@ fn Model.apply(edit self, person: Person, action: Action) -> Bool {
     :flag(machine) => {
       if @stopped.has(machine) { return false }
       @stopped.push(machine)
+    }
+    :mark_running(machine) => @stopped.retain(other => other != machine)
+    :set_role_of_bo(is_clerk) => {
+      if person is not :max { return false }
+      @is_bo_a_clerk = is_clerk
     }
     :close(extra_dimes, why) => {
       if not is_office or (extra_dimes > 0 and why is not :given) { return false }
@@ -276,7 +285,13 @@ fn Rolls.shown(self) -> List<Lot> { @lots().filter(it => it.count > 0) }
 
 // Sends the action as a page would, and returns whether the server accepted it. The page is up to
 // date, unless the action says otherwise.
-fn is_accepted(client: TestClient, clerk: TestClient, model: Model, action: Action) -> Bool {
+fn is_accepted(
+  client: TestClient,
+  clerk: TestClient,
+  bo_id: Text,
+  model: Model,
+  action: Action,
+) -> Bool {
   reply = match action {
     :place(machine, dimes, quarters) => {
       open = client.send(Server.orders.form_for(machine)).machine.orders.map(it => it.number)
@@ -307,6 +322,19 @@ fn is_accepted(client: TestClient, clerk: TestClient, model: Model, action: Acti
     :recount_dimes(dimes, why) =>
       client.post_call(recount_call(clerk, cash.dimes, dimes, why: why.note))
     :flag(machine) => client.post_call(Server.machines.flag_stopped(machine, ""))
+    :mark_running(machine) => {
+      // A press for a flag that has gone does nothing, and isn't refused.
+      gone = machines.Flag {
+        machine,
+        by: Signature { name: "ann", at: Moment.epoch() },
+        reason: "",
+      }
+
+      flag = client.send(Server.orders.form_for(machine)).machine.flag else gone
+      client.post_call(Server.machines.mark_running(Seen.of(flag)))
+    }
+    :set_role_of_bo(is_clerk) =>
+      client.post_call(Server.people.set_role(bo_id, if is_clerk { :clerk } else { :attendant }))
     :close(extra_dimes, why) => {
       found = Rolls { ..model.stock, dimes: model.stock.dimes + extra_dimes }.lots()
       counts: List<Count> = cash.usual_kinds.map(kind => Count(cash.count_of(found, kind)))
@@ -324,7 +352,7 @@ fn is_accepted(client: TestClient, clerk: TestClient, model: Model, action: Acti
   reply.status() == 200
 }
 
-// This leaves one order waiting, one packed, and one whose count differs.
+// This leaves one order waiting, one packed, and one whose count differs. Machine 3 is stopped.
 const opening: List<(Person, Action)> = [
   (:cal, :deliver(3, 2)),
   (:max, :deliver(3, 0)),
@@ -334,6 +362,7 @@ const opening: List<(Person, Action)> = [
   (:cal, :pack(2, false)),
   (:cal, :pack(3, false)),
   (:bo, :count(3, true)),
+  (:ann, :flag(3)),
 ]
 
 test "the server accepts, refuses and shows just what a plain model does" (
@@ -344,7 +373,8 @@ test "the server accepts, refuses and shows just what a plain model does" (
   set_time_limit(5m)
   play(() => {
     Cast { ann, cal, manager } = open_store()
-    clients = [ann, invited("bo").0, copy cal, manager]
+    (bo, bo_id) = invited("bo")
+    clients = [ann, copy bo, copy cal, manager]
     var model = Model {}
     first_close: List<(Person, Action)> = if closes_first {
       [(:cal, :close(0, :empty))]
@@ -357,10 +387,13 @@ test "the server accepts, refuses and shows just what a plain model does" (
     if corrects_first is some(dimes) { first_correction.push((:bo, :correct(3, dimes, :given))) }
 
     for (person, action) in opening + first_close + first_correction + turns {
-      accepted = is_accepted(clients[Int(person)], cal, model, action)
+      accepted = is_accepted(clients[Int(person)], cal, bo_id, model, action)
       expect accepted == model.apply(person, action)
       expect in_stock(cal) == model.stock.shown()
       expect cal.send(Server.packing.queue()).map(it => it.summary.number) == model.queue()
+      expect cal.send(Server.machines.list()).filter_map(it => it.flag?.machine)
+        == model.stopped.sorted()
+      expect bo.send(Server.account.me()).is_in_office == model.is_bo_a_clerk
       expect_sheet(cal, model.closed.size + 1, model.sheet_so_far())
     }
 
