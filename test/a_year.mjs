@@ -1,6 +1,7 @@
 #!/usr/bin/env node
 // Plays a year of 365 sheets and over 12,000 orders on the built server, and then times the list and
 // every sheet. Each count is short and none is signed off, so the sheets are as long as they can be.
+// Then every count is corrected, which puts the whole year's corrections on the open sheet.
 import assert from "node:assert/strict";
 import { spawn } from "node:child_process";
 import { randomUUID } from "node:crypto";
@@ -79,12 +80,13 @@ try {
   await manager("people/invite", { name: "Ann", email: "ann@example.com", role: "attendant" });
   const [, code] = await waitFor(() => printed.match(/http:\S+#([\w.-]+)/));
   await post("", "reset/set_password", { code, password });
-  await playYear(manager, await signIn("ann@example.com"));
+  const attendant = await signIn("ann@example.com");
+  await playYear(manager, attendant);
 
   let slowest = 0;
-  async function timed(name, body) {
+  async function timed(name, body, person = manager) {
     const start = performance.now();
-    const value = await manager(name, body);
+    const value = await person(name, body);
     slowest = Math.max(slowest, performance.now() - start);
     return value;
   }
@@ -97,6 +99,18 @@ try {
     const { figures } = await timed("sheets/one", { number });
     assert.equal(figures.unsigned.length, Math.min(number, days) * ordersPerDay);
   }
+
+  const { wanted } = await attendant("orders/one", { number: 1 });
+  await Promise.all(Array.from({ length: machines }, async (_, lane) => {
+    for (let number = lane + 1; number <= days * ordersPerDay; number += machines) {
+      await timed("receiving/correct", { number, counted: wanted, note: "Bottom of the bag" }, attendant);
+    }
+  }));
+
+  const { figures } = await timed("sheets/one", { number: days + 1 });
+  assert.deepEqual([figures.machines_total.counted, figures.unsigned], [50 * days * ordersPerDay, []]);
+  const { rows } = await timed("sheets/list", { query: { page_size: 100 } });
+  assert.deepEqual(rows.slice(0, 2).map((row) => row.difference), [50 * days * ordersPerDay, -50 * ordersPerDay]);
 
   console.log(`The slowest reply took ${Math.round(slowest)} ms.`);
   assert.ok(slowest < 1_000);
