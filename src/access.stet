@@ -112,8 +112,8 @@ fn refusal_to_count(user: User, saved: Order) -> Literal? {
 }
 
 fn refusal_to_correct(user: User, saved: Order) -> Literal? {
-  receipt = saved.receipt else return "This bag hasn't been counted yet."
-  if receipt.stamp.by != user.id {
+  if saved.status() is :waiting | :packed { return "This bag hasn't been counted yet." }
+  if saved.receipt?.stamp.by != user.id {
     return "Only whoever counted this bag can correct the count."
   }
 
