@@ -1,6 +1,6 @@
 # Change for the Checkouts
 
-Self-checkout attendants order coin rolls and bundles of bills from a supermarket's cash office, and flag machines that have stopped. The office packs those first. When a kind runs out, the app proposes smaller coins of exactly the same value. Someone else then counts the bag, and both figures are kept. Each night a clerk counts the safe and closes a balance sheet, which shows where the cash went and what each machine was given. NOTES.md says who may do what.
+Self-checkout attendants order coin rolls and bundles of bills from a supermarket's cash office, and flag machines that have stopped. The office packs those first. When a kind runs out, the app proposes smaller coins of exactly the same value. Someone else then counts the bag, and both figures are kept. They can correct their count once, until it's signed off. Each night a clerk counts the safe and closes a balance sheet, which shows where the cash went and what each machine was given. NOTES.md says who may do what.
 
 ## Starting it
     ADMIN_EMAIL=you@example.com ADMIN_PASSWORD=… stet run --watch    # http://127.0.0.1:8081
@@ -18,6 +18,7 @@ The proofs are about the server. They cover calls that return, and take Stet's s
 - A packed order is only canceled with a saved reason that isn't blank.
 - An order takes its steps one at a time and in sequence. A counted bag is never canceled, and nothing more is done with a canceled order.
 - A new order gets the next number. No order is deleted, and what was ordered, packed or counted never changes.
+- Only whoever counted a bag corrects its count, at most once, with a saved reason that isn't blank, and never after a sign-off. A correction changes neither the stock, its log, what was packed nor the first count.
 - A bag has just the lines that its order asked for.
 - Packing takes just the bag's contents out of the stock, and canceling puts them back. No other step of an order changes the stock.
 - The stock's log is only added to, and the stock changes by just what the log says. A kind that's in stock stays listed.
@@ -27,6 +28,7 @@ The proofs are about the server. They cover calls that return, and take Stet's s
 - Only a manager adds, moves or removes a machine. Only the cash office changes the list of kinds or the stock.
 - A closed sheet's saved figures and lists never change. Only the open sheet is closed, by the cash office and in the closer's own name.
 - A sheet opens with just what the one before closed with, for each kind and each machine, and sheet 1 with nothing. Each of its kinds closes with the stock at that moment, and each listed kind has a row.
+- Each correction gets the next number, and a closed sheet records the latest of those. Adding them up on a sheet is only tested.
 - A sheet is only checked once it's closed, at most once, and by someone in the cash office other than its closer, in their own name.
 
 These are about changes, so they say nothing of rows that an older release saved. When the invariants change, the next start tests all the rows for two of them: a bag's lines, and the stock's sum.
@@ -34,9 +36,10 @@ These are about changes, so they say nothing of rows that an older release saved
 **Proved of today's queries and mutations.** A new one would need claims of its own.
 - A substitution has exactly the missing value, and only smaller coins. The search gives up if its total isn't exact, so that it finds one is only tested.
 - A bag's plan fits the stock, with all its lines and substitutes together. Each line gets all that there is of its own kind first, and a declined kind gets no substitutes. The bag that's saved is the plan that the clerk was shown.
-- The receiver's count is saved as it was entered, and so are an order's lots, a delivery, a recount, and the reason for a recount or a cancellation. The page is sent what was ordered, packed and counted as they were saved.
+- The receiver's count is saved as it was entered, and so are an order's lots, a delivery, a recount, and the reason for a recount or a cancellation. The page is sent what was ordered, packed, counted and corrected as they were saved.
+- A correction and its reason are saved as they were entered, and only if it differs from the first count in some kind. A sign-off is only saved if it's sent knowing whether the count has been corrected. That the page sends what the signer saw is only tested.
 - A recount is only saved if the log has no later entry for its kind than the clerk was sent. That it's saved otherwise is only tested.
-- An order is only "received" if its count matches the bag in every kind. That a matching count is never called a difference is only tested.
+- An order is only "received" if its count, or the correction if there is one, matches the bag in every kind. That a matching count is never called a difference, and the difference's value, are only tested.
 - The queue that the clerk is sent has each waiting order once, and no others. Those for stopped machines come first, and within each group the oldest does. The list of machines has them all, with the stopped ones first.
 - The test of who may take a step refuses nobody whom NOTES.md allows. That the rest of the step then goes through is only tested.
 - A close is only saved if it's for the open sheet, the log has no later entry than the clerk was sent, and every listed kind has a figure. The stock is then just what was entered, and the log gains only recounts that change a figure. That a close is saved otherwise, and that each recount has its own kind's reason, is only tested.
@@ -54,12 +57,13 @@ The compiler also checks that only the rules, and the test for the cash office, 
 
 **Only tested**
 - That a substitution is found whenever a line has one, which is compared with trying every choice, and how an order's lines share the spare coins.
-- That the whole server accepts, refuses and shows what a plain model does, on drawn steps by four people. That includes closing, checking and every sheet.
-- That each entry and each bag is on the right sheet and in the right column, what a sheet's lists and totals have, the list of sheets, and which kinds a refused close names.
-- That after a year of 365 sheets and 12,000 orders, the server sends the list and any sheet within a second (test/a_year.mjs). Drawing them was timed by hand in Chromium. It took under 0.2 seconds with 600 differences unsigned, and 0.7 with all 12,000.
+- That the whole server accepts, refuses and shows what a plain model does, on drawn steps by four people. That includes corrections, a change of role, "running again", closing, checking and every sheet.
+- That a count or a correction has just the kinds that it may.
+- That each entry, bag and correction is on the right sheet and in the right column, what a sheet's lists and totals have, the list of sheets, and which kinds a refused close names.
+- That after a year of 365 sheets and 12,000 orders, the server sends the list and any sheet within a second, even once every count has been corrected (test/a_year.mjs). Drawing them was timed by hand in Chromium. It took under 0.2 seconds with 600 differences unsigned, and 0.7 with all 12,000.
 - That a free name is accepted, that a refused invitation sends no mail, and how start-up managers are numbered.
 - That an attendant's writes give nothing away about the stock or the sheets, and that only a manager can tell someone's email address. Timing isn't tested.
-- That no request panics. The search for one never gets some changes saved, such as a cancellation, a close or a new role, so only the model and the scenes try those.
+- That no request panics. The two searches for one never get a cancellation, a close or a new password saved. The model tries the first two on drawn steps, and only scenes try the last.
 - The limit on an order's value, the rest of the log's entries, such as their balances, the history, accounts, people acting at once, lost replies, crashes, and all that the page shows.
 
 **Limits of the two-person check.** Every rule about who took a step goes by account.
@@ -81,6 +85,6 @@ Stet's pages are experimental, and `stet doc KNOWN.pages` lists their known bugs
 For a hosting service, run `stet release --verify --target x86_64-linux-gnu` and then `stet deploy docker`, which adds a Dockerfile and out/backup. Ship everything in out/, and give it these settings. `stet doc DEPLOY BACKUPS` has the rest.
 - HOST=0.0.0.0 serves other machines, and PORT is 8080 by default. HOSTS lists the names that people call it by, separated by commas, such as notes.example.com or a router's nas.lan or nas.fritz.box. The server refuses any other, apart from an address or a local name such as localhost.
 - STET_BEHIND_PROXY=https says that a proxy in front of it handles TLS. With no proxy, as on a local network, set it to `none`. Passwords and cookies then travel unencrypted.
-- DATA is the folder that it saves in, which has to be on a disk that lasts. After the first start, set DATA_THERE=1, so that it won't start empty if that disk is missing. Back it up with `out/backup --from FOLDER --to NEW_FOLDER`, and never with cp. Once a sheet has been closed, a release from before there were sheets won't start on it.
+- DATA is the folder that it saves in, which has to be on a disk that lasts. After the first start, set DATA_THERE=1, so that it won't start empty if that disk is missing. Back it up with `out/backup --from FOLDER --to NEW_FOLDER`, and never with cp. Once a sheet has been closed, a release from before there were sheets won't start on it, and likewise once a count has been corrected.
 - ADMIN_EMAIL and ADMIN_PASSWORD add a manager. Use an address that's yours, since its mail can reset the password. If no manager can sign in, a new address adds another.
 - SMTP is the mail relay's HOST:PORT, and SMTP_LOGIN is user:password@HOST if it needs a login. MAIL_FROM is the sender's address, and SITE_URL is where a mail's links lead.
