@@ -10,9 +10,11 @@ That account is the first manager. Sign in, add the machines under Checkouts, li
     stet prove --thorough && stet test --thorough --scripts
 
 ## What's proved, and what's tested
-The proofs are about the server. They cover calls that return, and take Stet's store and sign-in on trust. A call that panics saves nothing.
+The proofs are about the server, and take Stet's store and sign-in on trust. A call that panics saves nothing. They have two gaps throughout:
+- **The page is only tested.** Where a rule goes by what someone entered or saw, the proof goes by what their page sent. REVIEWS.md has cases where a page sends newer figures than the person worked from.
+- **Most of them say what's never saved.** That a proper request goes through is only tested, unless a line below says otherwise.
 
-**Proved of every mutation,** including any that's added later
+**Proved of every change,** including any kind that's added later
 - The account that packed a bag can't confirm it or cancel it. Only the cash office packs or signs off, and nobody signs off a bag that they packed or counted.
 - An attendant cancels only their own order, and only before it's packed.
 - A packed order is only canceled with a saved reason that isn't blank.
@@ -28,24 +30,27 @@ The proofs are about the server. They cover calls that return, and take Stet's s
 - Only a manager adds, moves or removes a machine. Only the cash office changes the list of kinds or the stock.
 - A closed sheet's saved figures and lists never change. Only the open sheet is closed, by the cash office and in the closer's own name.
 - A sheet opens with just what the one before closed with, for each kind and each machine, and sheet 1 with nothing. Each of its kinds closes with the stock at that moment, and each listed kind has a row.
-- Each correction gets the next number, and a closed sheet records the latest of those. Adding them up on a sheet is only tested.
+- A closed sheet records which corrections were made before it closed. That its figures include the right ones is only tested.
 - A sheet is only checked once it's closed, at most once, and by someone in the cash office other than its closer, in their own name.
 
-These are about changes, so they say nothing of rows that an older release saved. When the invariants change, the next start tests all the rows for two of them: a bag's lines, and the stock's sum.
+These say nothing of records that an older release saved. Two rules are checked on those too, at the first start after such a check has changed: a bag has the lines that were ordered, and the stock is the sum of its log.
 
-**Proved of today's queries and mutations.** A new one would need claims of its own.
-- A substitution has exactly the missing value, and only smaller coins. The search gives up if its total isn't exact, so that it finds one is only tested.
-- A bag's plan fits the stock, with all its lines and substitutes together. Each line gets all that there is of its own kind first, and a declined kind gets no substitutes. The bag that's saved is the plan that the clerk was shown.
-- The receiver's count is saved as it was entered, and so are an order's lots, a delivery, a recount, and the reason for a recount or a cancellation. The page is sent what was ordered, packed, counted and corrected as they were saved.
-- A correction and its reason are saved as they were entered, and only if it differs from the first count in some kind. A sign-off is only saved if it's sent knowing whether the count has been corrected. That the page sends what the signer saw is only tested.
-- A recount is only saved if the log has no later entry for its kind than the clerk was sent. That it's saved otherwise is only tested.
-- An order is only "received" if its count, or the correction if there is one, matches the bag in every kind. That a matching count is never called a difference, and the difference's value, are only tested.
-- The queue that the clerk is sent has each waiting order once, and no others. Those for stopped machines come first, and within each group the oldest does. The list of machines has them all, with the stopped ones first.
-- The test of who may take a step refuses nobody whom NOTES.md allows. That the rest of the step then goes through is only tested.
-- A close is only saved if it's for the open sheet, the log has no later entry than the clerk was sent, and every listed kind has a figure. The stock is then just what was entered, and the log gains only recounts that change a figure. That a close is saved otherwise, and that each recount has its own kind's reason, is only tested.
+**Proved of what the server does today.** A new feature would need proofs of its own.
+- A substitution has exactly the missing value, and only smaller coins. It isn't proved that one is found whenever there is one, or that it uses the largest coins.
+- A bag's plan fits the stock, with all its lines and substitutes together. Each line gets all that there is of its own kind first, and a declined kind gets no substitutes.
+- A bag is saved just as the clerk's page listed it, or not at all.
+- An order, a count, a correction, a delivery and a recount are saved with the figures that were entered. A correction, a recount and a cancellation keep the reason that was given.
+- A correction is only saved if it differs from the first count in some kind.
+- A sign-off is refused if the count has been corrected and the signer's page didn't have the correction.
+- A recount is refused if its kind has come in, gone out or been recounted since the figure that the clerk's page sent with it. That this is the figure from when they began counting is only tested.
+- An order is only "received" if its count, or the correction if there is one, matches the bag in every kind. That a matching count is never called a difference is only tested.
+- An order's page is sent what was ordered, packed, counted and corrected, as they were saved. The status, difference, names and times that it's sent are only tested.
+- The clerk's queue has each waiting order once, and no others. Those for stopped machines come first, and within each group the oldest does. The list of machines has them all, with the stopped ones first.
+- Nobody is denied permission for a step of an order that NOTES.md allows them.
+- A close is refused unless it's for the open sheet, every listed kind has a figure, and the stock hasn't moved since the books that the clerk's page sent with it. The stock is then just what was entered, and the log gains only recounts that change a figure. That each recount gets its own kind's reason is only tested.
 - The page is sent a closed sheet's rows, lists of orders, and recounts' figures and reasons as they were saved. The open sheet that it's sent opens as the last one closed, and closes with the stock as it is now.
-- A check is refused just when NOTES.md says so, and its note is saved as it was entered.
-- What an attendant gets from a query, even a refusal, doesn't depend on the stock, its log or the sheets. That covers the queries listed in src/privacy.stet, which is all but the managers' list of people. Attendants do see each bag, so they can tell when a kind has run out.
+- A check of a sheet goes through just when NOTES.md allows it, and its note is saved as it was entered.
+- Nothing that an attendant can look up, even a refusal, depends on the stock, its log or the sheets. That leaves out only the managers' list of people. Attendants do see each bag, so they can tell when a kind has run out.
 
 **Checked as it runs**
 - Whenever a line is made or read, its type checks that any substitutes are smaller coins that are worth exactly what's missing. It's proved from this that a line is marked short just when it isn't worth what was ordered, and that it's never worth more.
