@@ -74,3 +74,73 @@ closing form, type 20 and 4. Someone adds nickels to the list. Reload.
   account that's in use, and two managers disabling each other at once.
 - A queue of 200 orders of $10,000 took 20 ms, and 0.4 s with single pennies listed as a kind.
 - A corrected order on a phone, and the time on a second printout of the open sheet.
+
+## 2027-01-09, of aca61da (issue 23)
+
+This looked where the review above didn't. The code is the same, so its four bugs still stand, and
+weren't tried again. All of this was seen on the built server, with the page in Chromium, and each
+case begins as those above do, with a machine 2 as well.
+
+### Bugs, worst first
+
+**5. "Mark short instead" is forgotten after Back or a reload, and the declined coins are saved as
+packed.** Ann orders 6 quarters for machine 2. Di opens the order, presses "Mark short instead", and
+fills the bag with the 4 quarters that are listed. She looks at Stock and goes Back, or the page
+reloads. She presses "The bag is packed". Nobody else has done anything.
+- The right answer is a $40 bag that's marked short, or else to tell her that her choice was dropped.
+  NOTES.md: "The clerk may decline a substitution. The line is then marked short." A count that's typed
+  on this page comes back after the same steps.
+- The program saved a $60 bag with 4 rolls of dimes, and took them off the books, leaving 16 where the
+  safe has 20. Ann's true count then differed by −$20. The list on the screen had gone back to $60,
+  but nothing pointed that out. Following "Pack its bag first" and going Back does the same.
+
+**6. Pressing "Running again" on the same page lets a stale sign-off, bag or order through.** Machine 1
+is flagged as stopped, and Ann counts 4 quarters. Di opens order 1, and types "Ten dollars short". Ann
+corrects the count to 3. Ten and a half minutes later Di comes back to the page, presses "Running
+again", and presses "Sign off" once.
+- The right answer is to refuse it. TICKET.md: "Refuse a sign-off if the count has been corrected since
+  the signer saw it, and say so." That's what happens after the same wait if she doesn't press "Running
+  again".
+- The program signed off −$20 in her name, with that note, and didn't say that anything had changed.
+- Packing goes the same way. A stopped machine's order for 5 quarters was listed as 4 quarters and 2
+  dimes, and 10 quarters were delivered. After the wait and "Running again", it was saved as 5 quarters.
+- No wait is needed if the page's live updates have stalled, which was tried with a proxy that held back
+  the replies to `/_calls/live`. The sign-off and the bag then went through, and so did a second order
+  for 2 dimes that Bo had begun before Ann placed hers. Without "Running again", all three were refused.
+
+### Gaps that could hurt, for the owner to decide
+- **A bag's changed list isn't pointed out after Back or a reload.** Di fills the bag with 4 quarters
+  and 2 dimes, and looks at Stock. 10 quarters are delivered, and she goes Back. The page lists 5
+  quarters, and one press saves that. She's stopped once if she stays on the page. This is a bug if
+  "since the clerk saw it" in NOTES.md means the list that she packed from.
+- **A printout can put a new time on old figures.** With the open sheet on a device that had been
+  offline for two minutes, the printout had the current time and a closing value of $140, where the
+  books had $645. The screen said that the page couldn't be brought up to date, but the printout didn't.
+- **Disabling a manager leaves their invitations working.** Mo invited a second address as a manager,
+  and was then disabled. That link still set a password, and the new manager signed in.
+- **A mistyped delivery can only be put right as a loss.** After 200 dimes were entered for 20, and the
+  stock was recounted, sheet 1 had $900 too much delivered and −$900 under Recounts.
+- **A recount doesn't say which size it's for.** With $1 bills in both $20 and $100 bundles, the dialog
+  says only "Recount the $1 bills" and "There should be 30 bundles of $1 bills".
+- **An early order is hard to find by its number.** Among 12,000 orders, a search for 12 gives 439,
+  with the newest first.
+
+### Tried, with nothing wrong
+- Data from three earlier releases (c758529, 4e96f87 and 077e068) was upgraded, corrected and closed,
+  and its sheets added up. A sign-off from a page of the old release was refused, and each old release
+  then refused to start on the new data.
+- Each data file was cut short, altered, emptied and removed. The server either refused to start or
+  had the right stock. A second server on the same folder was refused.
+- A recount and a sign-off that were pressed in an outage, while someone else made a change, were still
+  stopped once. So were they, a bag and an order after a double click or a held Enter, and so was a
+  recount in a frozen tab, or after the same clerk had packed a bag in another.
+- A shared device: signing out, Back, and someone else signing in brought back no figures or typing.
+  A clerk who was demoted lost the stock screen at once.
+- Invitations that were sent again, withdrawn or disabled, a reset link after a change of password,
+  an ADMIN_EMAIL that's in use, and a mail relay that was down through a restart or refused an address.
+- Plain HTTP under a local name, eight tabs in one browser, typing before the script had loaded, and a
+  dialog whose card or row moved while it was open.
+- Amounts such as 0,50, $10, 2,000 and 08, and a close with ten kinds, two of them $1 bills. Screens
+  from 320 to 900 pixels wide with a million dollars in stock and the longest notes lost no figure,
+  though two of them scrolled sideways on a phone.
+- With 12,000 differences unsigned, To pack opened in about 2 seconds, and Orders and Stock in under 1.
