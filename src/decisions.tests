@@ -1,0 +1,191 @@
+// A form is only saved against the figures that the person worked from, unless they've been told.
+import test_tabs { BrowserTab, css }
+import extra/data_table { Query }
+import server/scenarios { TestClient, wait }
+import ../share/cash { dimes, quarters }
+import ./account { sign_in_by_form }
+import ./cast { Day, day_with_a_bag, in_stock, pack_call, place_order }
+import ./history
+import ./machines
+import ./main { play }
+import ./orders { Details }
+import ./people { id_of, invited }
+import ./receiving { correct_call }
+import ./stock
+import ./substitution { lot }
+
+with scenarios
+
+table Job  | address: Str        | machine: Int | button: Str         | refusal: Str {
+  recount  | "/stock"            | 2            | "Save the count"    | "changed while you were counting"
+  sign_off | "/orders/1"         | 1            | "Sign off"          | "The count has been corrected"
+  bag      | "/orders/2"         | 2            | "The bag is packed" | "Check the bag against the new list"
+  order    | "/machines/2/order" | 2            | "Send the order"    | "Check that yours is still needed"
+  cancel   | "/orders/2"         | 2            | "Cancel it"         | "changed"
+}
+
+// What the person types, by its field's label.
+fn Job.entries(self) -> List<(Text, Text)> {
+  match self {
+    :recount => [("How many there are", "19"), ("Why (if it differs)", "one lost")]
+    :sign_off => [("What you found", "Ten dollars short")]
+    :bag => []
+    :order => [("Dimes, $5 roll", "2")]
+    :cancel => [(css("dialog [name='note']"), "Not needed")]
+  }
+}
+
+// Returns a tab in which the person has done all but press the button.
+fn Job.begin(self, day: Day, person: TestClient) -> BrowserTab {
+  if self is :sign_off {
+    day.ann.send(Server.receiving.confirm(1, [lot(4, quarters)], ""))
+  }
+
+  if self is :bag | :cancel { _ = place_order(day.ann, 2, [lot(5, quarters)]) }
+  tab = person.open_tab(@address)
+  if self is :recount { tab.click("Recount Dimes, $5 roll") }
+  if self is :cancel { tab.click("Cancel the order") }
+  for (field, text) in @entries() { tab.type(field, text) }
+  tab
+}
+
+// Someone else changes what the job depends on.
+fn Job.overtake(self, day: Day) {
+  match self {
+    :recount => day.cal.send(pack_call(day.cal, place_order(day.ann, 2, [lot(5, dimes)])))
+    :sign_off => day.ann.send(correct_call(3))
+    :bag => day.cal.send(Server.stock.take_delivery([lot(10, quarters)], ""))
+    :order => _ = place_order(day.ann, 2, [lot(2, dimes)])
+    :cancel => day.cal.send(pack_call(day.cal, 2))
+  }
+}
+
+// Presses the button, which has to save nothing, say why, and keep what was typed.
+fn Job.expect_stopped(self, day: Day, tab: BrowserTab) {
+  before = records(day.cal)
+  tab.click(@button)
+  expect records(day.cal) == before
+  expect tab.has_text(css(".form-error"), @refusal)
+  for (field, text) in @entries() { expect tab.value(field) == text }
+}
+
+// Presses the button, which has to save the job against the figures as they now are.
+fn Job.expect_saved(self, day: Day, tab: BrowserTab, is_overtaken: Bool) {
+  if self is :recount and is_overtaken { tab.type("How many there are", "14") }
+  tab.click(@button)
+  (log_size, saved) = records(day.cal)
+  left = in_stock(day.cal).map(it => Int(it.count))
+  match self {
+    :recount => {
+      expect left == if is_overtaken { [14, 4] } else { [19, 4] }
+      expect log_size == if is_overtaken { 5 } else { 4 }
+    }
+    :sign_off => {
+      expect saved[0].summary.status is :signed_off
+      expect saved[0].summary.difference == if is_overtaken { -20_00 } else { -10_00 }
+    }
+    :bag => expect left == if is_overtaken { [20, 9] } else { [18] }
+    :order => expect saved.size == if is_overtaken { 3 } else { 2 }
+    :cancel => expect saved[1].summary.status is :canceled and left == [20, 4]
+  }
+}
+
+// The size of the stock's log, and every order.
+fn records(clerk: TestClient) -> (Int, List<Details>) {
+  count = clerk.send(Server.history.of_orders(Query {})).total
+  saved = List.filled_by(count, i => clerk.send(Server.orders.one(i + 1)))
+  (clerk.send(Server.history.of_stock(Query {})).total, saved)
+}
+
+pub fn end_session(day: Day) {
+  id = id_of(day.manager, "di")
+  for is_disabled in [true, false] {
+    day.manager.send(Server.people.set_disabled(id, is_disabled))
+  }
+
+  wait(1m)
+}
+
+pub fn sign_in_again(tab: BrowserTab) {
+  expect tab.is_visible("Your session has ended.")
+  sign_in_by_form(tab, "di", "a-password")
+  wait(1s)
+}
+
+// Hiding the tab ends the request for news that it had already sent. Its next one is held.
+pub fn stall(tab: BrowserTab) {
+  tab.hide()
+  tab.set_network(:late_request(1m), only: "/_calls/live")
+  tab.show()
+  wait(1s)
+}
+
+fn clear_flag(tab: BrowserTab, machine: Int) {
+  button: Text = "Machine {machine} is running again"
+  tab.click(button)
+  expect not tab.is_visible(button)
+  wait(1s)
+}
+
+test "signing in again doesn't count as having seen a change" with test_tabs {
+  set_time_limit(3m)
+  (job, is_overtaken) = (each(Job.all), each(true, false))
+  play(() => {
+    day = day_with_a_bag()
+    tab = job.begin(day, day.di)
+    end_session(day)
+    if is_overtaken { job.overtake(day) }
+    sign_in_again(tab)
+    if is_overtaken { job.expect_stopped(day, tab) }
+    job.expect_saved(day, tab, is_overtaken)
+  })
+}
+
+test "nor does signing in again let a newer flag be cleared unseen" with test_tabs {
+  play(() => {
+    day = day_with_a_bag()
+    day.ann.send(Server.machines.flag_stopped(2, "Out of change"))
+    (tab, button) = (day.di.open_tab("/"), "Machine 2 is running again")
+    end_session(day)
+    clear_flag(day.ann.open_tab("/"), 2)
+    day.ann.send(Server.machines.flag_stopped(2, "Jammed"))
+    sign_in_again(tab)
+    tab.click(button)
+    expect tab.is_visible("Stopped: Jammed")
+    expect tab.has_text(css("body"), "Machine 2 has stopped again since you looked.")
+    clear_flag(tab, 2)
+  })
+}
+
+test "pressing “Running again” long after a change doesn't count as having seen it" with test_tabs {
+  set_time_limit(3m)
+  job = each<Job>(:sign_off, :bag, :order)
+  play(() => {
+    day = day_with_a_bag()
+    day.ann.send(Server.machines.flag_stopped(job.machine, ""))
+    tab = job.begin(day, day.di)
+    job.overtake(day)
+    wait(11m)
+    clear_flag(tab, job.machine)
+    job.expect_stopped(day, tab)
+    job.expect_saved(day, tab, true)
+  })
+}
+
+test "nor does pressing it while live updates have stalled" with test_tabs {
+  set_time_limit(3m)
+  (job, is_overtaken) = (each<Job>(:sign_off, :bag, :order), each(true, false))
+  play(() => {
+    day = day_with_a_bag()
+    day.ann.send(Server.machines.flag_stopped(job.machine, ""))
+    tab = job.begin(day, if job is :order { invited("bo").0 } else { copy day.di })
+    stall(tab)
+    shown = tab.texts(css(".list, .stats, .order-link"))
+    if is_overtaken { job.overtake(day) }
+    wait(2s)
+    expect tab.texts(css(".list, .stats, .order-link")) == shown
+    clear_flag(tab, job.machine)
+    if is_overtaken { job.expect_stopped(day, tab) }
+    job.expect_saved(day, tab, is_overtaken)
+  })
+}
