@@ -115,7 +115,7 @@ pub fn sign_in_again(tab: BrowserTab) {
 // Hiding the tab ends the request for news that it had already sent. Its next one is held.
 pub fn stall(tab: BrowserTab) {
   tab.hide()
-  tab.set_network(:late_request(1m), only: "/_calls/live")
+  tab.set_network(:late_request(1m), only: "/_calls/live", optional: true)
   tab.show()
   wait(1s)
 }
@@ -188,4 +188,71 @@ test "nor does pressing it while live updates have stalled" with test_tabs {
     if is_overtaken { job.expect_stopped(day, tab) }
     job.expect_saved(day, tab, is_overtaken)
   })
+}
+
+// ## Whatever happens between beginning a job and pressing its button
+
+type Happening =
+  | change
+  | long_wait
+  | session_ends
+  | signs_in
+  | updates_stall
+  | goes_offline
+  | looks_away
+  | other_button
+
+test "a press is stopped just once if the figures have changed, and otherwise never" (
+  job: Job,
+  happenings: [Happening; 5],
+) with test_tabs {
+  set_time_limit(5m)
+  play(() => {
+    day = day_with_a_bag()
+    day.ann.send(Server.machines.flag_stopped(job.machine, ""))
+    tab = job.begin(day, day.di)
+    var is_overtaken = false, is_signed_out = false
+    var has_other_button = job is :sign_off | :bag | :order  // The others are in dialogs.
+    for happening in happenings {
+      match happening {
+        :change if not is_overtaken => {
+          job.overtake(day)
+          is_overtaken = true
+        }
+        :long_wait => wait(11m)
+        :session_ends => {
+          end_session(day)
+          is_signed_out = true
+        }
+        :signs_in if is_signed_out => {
+          sign_in_again(tab)
+          is_signed_out = false
+        }
+        :updates_stall => stall(tab)
+        :goes_offline => go_offline(tab)
+        :looks_away => {
+          tab.hide()
+          wait(1m)
+          tab.show()
+        }
+        :other_button if has_other_button and not is_signed_out => {
+          clear_flag(tab, job.machine)
+          has_other_button = false
+        }
+        else => {}
+      }
+
+      wait(1s)
+    }
+
+    if is_signed_out { sign_in_again(tab) }
+    if is_overtaken { job.expect_stopped(day, tab) }
+    job.expect_saved(day, tab, is_overtaken)
+  })
+}
+
+fn go_offline(tab: BrowserTab) {
+  tab.set_network(:offline, optional: true)
+  wait(1m)
+  tab.set_network(:ok)
 }

@@ -17,6 +17,9 @@ import ./sheet_screen
 import ./sign_in { SignInForm }
 import ./stock_screen
 
+// That helper takes a sign-in, another button or an old change for the person's having seen it.
+claim never uses calls.deciding_on
+
 // The page's settings, which an ordinary app leaves as they are.
 const config = site.Config {}
 
