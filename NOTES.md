@@ -40,6 +40,8 @@
 19. Only whoever counted a bag corrects its count, at most once, with a saved reason, and never after
     a sign-off.
 20. A correction changes neither the stock, nor what was packed, nor the first count.
+21. A bag, recount, sign-off or order is only saved against the figures that the person worked from,
+    unless they've been told of the change.
 
 ## Other rules
 - The money is US dollars.
@@ -57,7 +59,12 @@
 - Among stopped machines, and among running ones, the oldest order comes first. A clerk may pack out
   of turn, and is warned if that passes another machine that has stopped. Stock isn't held for a
   waiting order.
-- An empty bag can't be packed. Nor can one whose proposal has changed since the clerk saw it.
+- If someone's figures have changed, they're stopped once: the press saves nothing, says so, and keeps
+  what was typed. The next goes by what they then see. Signing in again, time passing and pressing
+  another button don't count as having seen a change. That goes for canceling and "Running again" too.
+- An empty bag can't be packed. Nor can one whose proposal has changed since the clerk saw it, even
+  if her page has shown it change back. A list that appears while she waits on the page, with nothing
+  to pack, doesn't stop her.
 - A recount is refused if any of its kind has come in, gone out or been recounted since it began,
   even if the figure is the same again.
 - A recount that changes the figure, up or down, has to say why, and the log shows that reason. One

@@ -1,10 +1,6 @@
 // How money is written, on the page and in the server's refusals.
 import ./cash { Kind, Lot }
 
-// The page says this if it has heard of the correction, and otherwise the server does.
-pub const count_was_corrected: Literal =
-  "The count has been corrected since you saw it. Check the new figures before you sign off."
-
 pub fn dollars(cents: Int) -> Text {
   sign = if cents < 0 { "−" } else { "" }
   "{sign}${(cents.abs() / 100).with_commas()}.{(cents.abs() % 100).zero_pad(2)}"

@@ -1,10 +1,10 @@
 // A form is only saved against the figures that the person worked from, unless they've been told.
 import test_tabs { BrowserTab, css }
 import extra/data_table { Query }
-import server/scenarios { TestClient, wait }
+import server/scenarios { TestClient, becomes_true, wait }
 import ../share/cash { dimes, quarters }
 import ./account { sign_in_by_form }
-import ./cast { Day, day_with_a_bag, in_stock, pack_call, place_order }
+import ./cast { Day, cancel_call, day_with_a_bag, in_stock, pack_call, place_order }
 import ./history
 import ./machines
 import ./main { play }
@@ -112,12 +112,12 @@ pub fn sign_in_again(tab: BrowserTab) {
   wait(1s)
 }
 
-// Hiding the tab ends the request for news that it had already sent. Its next one is held.
+// Hiding the tab ends the request for news that it had already sent. Its next one is held, and
+// the page has no news until it asks in another way, some two seconds later.
 pub fn stall(tab: BrowserTab) {
   tab.hide()
   tab.set_network(:late_request(1m), only: "/_calls/live", optional: true)
   tab.show()
-  wait(1s)
 }
 
 fn clear_flag(tab: BrowserTab, machine: Int) {
@@ -182,11 +182,39 @@ test "nor does pressing it while live updates have stalled" with test_tabs {
     stall(tab)
     shown = tab.texts(css(".list, .stats, .order-link"))
     if is_overtaken { job.overtake(day) }
-    wait(2s)
+    wait(1s)
     expect tab.texts(css(".list, .stats, .order-link")) == shown
     clear_flag(tab, job.machine)
     if is_overtaken { job.expect_stopped(day, tab) }
     job.expect_saved(day, tab, is_overtaken)
+    wait(1m)  // for the request that's held
+  })
+}
+
+test "a change that the page only hears of with the refusal stops just one press" with test_tabs {
+  set_time_limit(3m)
+  job = each(Job.all)
+  play(() => {
+    day = day_with_a_bag()
+    tab = job.begin(day, day.di)
+    stall(tab)
+    job.overtake(day)
+    job.expect_stopped(day, tab)
+    job.expect_saved(day, tab, true)
+    wait(1m)  // for the request that's held
+  })
+}
+
+test "an order that came and went doesn't stop another" with test_tabs {
+  play(() => {
+    day = day_with_a_bag()
+    tab = Job.order.begin(day, day.di)
+    Job.order.overtake(day)
+    expect becomes_true(15s, () => tab.is_visible("Open order 2"))
+    day.ann.send(cancel_call(day.ann, 2))
+    wait(15s)
+    tab.click("Send the order")
+    expect tab.is_visible("Open order 3")
   })
 }
 
@@ -248,6 +276,7 @@ test "a press is stopped just once if the figures have changed, and otherwise ne
     if is_signed_out { sign_in_again(tab) }
     if is_overtaken { job.expect_stopped(day, tab) }
     job.expect_saved(day, tab, is_overtaken)
+    wait(1m)  // for any request that's held
   })
 }
 

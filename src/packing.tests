@@ -2,7 +2,7 @@ import tasks
 import test_tabs { css }
 import server/scenarios { becomes_true, wait }
 import ../share/cash { dimes, nickels, ones, pennies, quarters }
-import ./cast { Cast, in_stock, open_store, pack_call, place_order }
+import ./cast { Cast, in_stock, open_store, pack_call, place_order, recount_call }
 import ./main { play }
 import ./substitution { lot }
 import ./stock
@@ -150,6 +150,8 @@ test "a bag leaves the stock once, even if the server crashes or its disk fails"
   })
 }
 
+pub const list_has_changed = "The stock has just changed. Check the bag against the new list."
+
 test "a clerk is stopped once if the list changes while they fill the bag" with test_tabs {
   play(() => {
     Cast { ann, cal, manager } = open_store([lot(9, dimes)])
@@ -159,9 +161,41 @@ test "a clerk is stopped once if the list changes while they fill the bag" with 
     manager.send(Server.stock.take_delivery([lot(1, quarters)], ""))
     wait(15s)
     tab.click("The bag is packed")
-    expect tab.has_text(css("body"), "has changed since") and tab.texts(css(".times")) == ["× 1"]
+    expect tab.is_visible(list_has_changed) and tab.texts(css(".times")) == ["× 1"]
     tab.click("The bag is packed")
     expect in_stock(cal) == [lot(9, dimes)] and tab.count(css(".tally")) == 0
+  })
+}
+
+test "so they are if it has changed back, since they may have packed from either" with test_tabs {
+  play(() => {
+    Cast { ann, cal, manager } = open_store([lot(9, dimes)])
+    _ = place_order(ann, 1, [lot(1, quarters)])
+    tab = cal.open_tab("/orders/1")
+    for (count, shown) in [(1, "× 1"), (0, "× 2")] {
+      manager.send(recount_call(manager, quarters, count, why: "Miscounted"))
+      wait(15s)
+      expect tab.texts(css(".times")) == [shown]
+    }
+
+    tab.double_click("The bag is packed")
+    expect tab.is_visible(list_has_changed) and in_stock(cal) == [lot(9, dimes)]
+    wait(1s)
+    tab.click("The bag is packed")
+    expect in_stock(cal) == [lot(7, dimes)]
+  })
+}
+
+test "a clerk who had nothing to pack isn't stopped by the delivery they waited for"
+    with test_tabs {
+  play(() => {
+    Cast { ann, cal, manager } = open_store()
+    _ = place_order(ann, 1, [lot(1, quarters)])
+    tab = cal.open_tab("/orders/1")
+    manager.send(Server.stock.take_delivery([lot(3, quarters)], ""))
+    wait(15s)
+    tab.click("The bag is packed")
+    expect in_stock(cal) == [lot(2, quarters)]
   })
 }
 

@@ -86,6 +86,9 @@ export query differences(user: User, db: State) -> List<Summary> {
     .map(((number, order)) => orders.summary(db, number, order))
 }
 
+const count_was_corrected =
+  "The count has been corrected since you saw it. Check the new figures before you sign off."
+
 // Says that a difference has been looked into. Every figure stays as it was. A count can only
 // change by its one correction, so `is_corrected` is enough to say which the signer saw.
 export mutation sign_off(
@@ -102,7 +105,7 @@ export mutation sign_off(
   }
 
   var order = access.order_for(db, user, number, :sign_off)
-  is_corrected.check_unchanged(order.correction is not none, message: words.count_was_corrected)
+  is_corrected.check_unchanged(order.correction is not none, message: count_was_corrected)
   if note.is_blank() { fail calls.invalid("Say what you found.", field: "note") }
   order.sign_off = Remark { note, stamp: Stamp(tx) }
   db.orders.put(number, order)

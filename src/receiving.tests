@@ -440,7 +440,7 @@ test "a signer is told of a correction that comes as they type, or as they send"
     }
 
     wait(1m)
-    expect problems(tab) == [words.count_was_corrected]
+    expect problems(tab) == [count_was_corrected]
     expect tab.is_visible("Count differs") and tab.value("What you found") == "Not in the office"
     expect tab.texts(css(".stats dd")) == ["$50.00", "$40.00", "$30.00", "−$20.00"]
 

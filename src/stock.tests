@@ -204,7 +204,7 @@ test "a clerk is stopped if a bag went out and came back during their count" wit
     wait(1m)
     tab.click("Save the count")
     expect in_stock(cal) == [lot(9, dimes)]
-    expect tab.has_text(css("body"), "has changed since")
+    expect tab.has_text(css(".form-error"), "The stock changed while you were counting.")
 
     tab.type("How many there are", "8")
     tab.click("Save the count")

@@ -17,7 +17,7 @@ import ./sheet_screen
 import ./sign_in { SignInForm }
 import ./stock_screen
 
-// That helper takes a sign-in, another button or an old change for the person's having seen it.
+// That helper takes a sign-in or another button for having seen a change. Use deciding.stet.
 claim never uses calls.deciding_on
 
 // The page's settings, which an ordinary app leaves as they are.

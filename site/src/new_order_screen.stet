@@ -1,10 +1,10 @@
 // Where an attendant orders change for one machine.
-import calls
 import router
 import widgets/toasts
 import ../../share/cash { Lot }
 import ../../src/orders
 import ./cash_views { LotsPicker }
+import ./deciding { working_from }
 import ./form_parts { Field }
 import ./layout { Shell }
 import ./order_views { OrderLink }
@@ -12,7 +12,7 @@ import ./stop_notice { StopNotice }
 
 view NewOrderScreen(number: Int) at "/machines/{number}/order" in Shell {
   live choices = await Server.orders.form_for(number)
-  live on_order = calls.deciding_on(@choices.machine.orders.map(order => order.number))
+  live on_order = working_from(@choices.machine.orders.map(order => order.number))
   var lots = List<Lot>()
 
   <title>"Change for machine {number}"</title>
@@ -29,7 +29,9 @@ view NewOrderScreen(number: Int) at "/machines/{number}/order" in Shell {
       <form
         class="card"
         on.submit={
-          placed = await Server.orders.place(number, @on_order.seen, @lots, form)
+          placed = await Server.orders.place(number, @on_order.seen, @lots, form) catch refusal {
+            @on_order.tell(refusal)
+          }
           form.reset()
           toasts.show("Order {placed} has gone to the cash office.", kind: :success)
           router.push("/")

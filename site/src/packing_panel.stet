@@ -8,6 +8,7 @@ import ../../share/cash { Kind }
 import ../../share/words
 import ../../src/orders { Summary }
 import ../../src/packing { Proposal, Waiting }
+import ./filling { filling }
 import ./order_views { LotList, Shortage }
 
 pub view PackingPanel(number: Int) {
@@ -51,7 +52,7 @@ fn first_passed(queue: [Waiting], number: Int) -> Summary? {
 }
 
 view ProposalCard(proposal: Proposal, is_stale: Bool, on.decline: List<Kind>) {
-  live decision = calls.deciding_on(proposal)
+  live bag_in_hand = filling(proposal)
 
   for line in proposal.lines key line.wanted.kind.key() {
     kind = line.wanted.kind
@@ -87,7 +88,7 @@ view ProposalCard(proposal: Proposal, is_stale: Bool, on.decline: List<Kind>) {
     <form
       class="card"
       on.submit={
-        await Server.packing.pack(@decision.seen)
+        await @bag_in_hand.pack()
         toasts.show(
           "Order {proposal.order} is packed. Someone else has to count it.",
           kind: :success,

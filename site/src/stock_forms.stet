@@ -1,9 +1,9 @@
 // The dialogs that change the stock.
-import calls
 import ../../share/cash { Kind, Lot }
 import ../../share/words
 import ../../src/stock
 import ./cash_views { LotsPicker }
+import ./deciding { working_from }
 import ./form_parts { DialogButtons, Field, FormDialog }
 
 pub view NewKindDialog(on.close) {
@@ -74,11 +74,11 @@ pub view RecountDialog(kind: Kind, on.close) {
 }
 
 view RecountForm(books: stock.Books, on.close) {
-  live decision = calls.deciding_on(books)
+  live decision = working_from(books)
 
   <form
     on.submit={
-      await Server.stock.recount(@decision.seen, form)
+      await Server.stock.recount(@decision.seen, form) catch refusal { @decision.tell(refusal) }
       form.reset()
       on.close()
     }

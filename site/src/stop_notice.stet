@@ -1,10 +1,10 @@
 // Says why a machine has stopped, and lets anyone clear its flag.
-import calls
 import widgets/relative_time { RelativeTime }
 import ../../src/machines { Flag }
+import ./deciding { working_from }
 
 pub view StopNotice(flag: Flag) {
-  live decision = calls.deciding_on(flag)
+  live decision = working_from(flag)
 
   <div class="stop-notice">
     <p>
@@ -16,7 +16,9 @@ pub view StopNotice(flag: Flag) {
     <button
       class="small"
       aria-label="Machine {flag.machine} is running again"
-      on.click={await Server.machines.mark_running(@decision.seen)}
+      on.click={await Server.machines.mark_running(@decision.seen) catch refusal {
+        @decision.tell(refusal)
+      }}
     >
       "Running again"
     </button>
