@@ -1,7 +1,7 @@
 // A bag is saved as the clerk filled it, whatever she chooses and wherever she looks meanwhile.
 import test_tabs { BrowserTab, css }
 import server/scenarios { wait }
-import ../share/cash { Lot, dimes, nickels, quarters }
+import ../share/cash { Count, Lot, dimes, nickels, quarters }
 import ./cast { Day, day_with_a_bag, in_stock, place_order, recount_call }
 import ./decisions { stall }
 import ./main { play }
@@ -70,5 +70,81 @@ test "nor does taking that back hide that the substitutes are now others" with t
     tab.click(accept)
     expect_stopped(day, tab)
     expect_saved(day, tab, [lot(5, nickels), lot(4, quarters)])
+  })
+}
+
+// ## The page against a plain model of the clerk
+// Order 2 is for two rolls of nickels and five of quarters.
+
+data Rolls { nickels: Count, dimes: Count, quarters: Count }
+
+fn lots_of(rolls: Rolls) -> List<Lot> {
+  [lot(rolls.nickels, nickels), lot(rolls.dimes, dimes), lot(rolls.quarters, quarters)]
+}
+
+fn bag_from(held: Rolls, is_declined: Bool) -> Rolls {
+  own = Rolls { nickels: min(held.nickels, 2), dimes: 0, quarters: min(held.quarters, 5) }
+  if own.quarters == 5 or is_declined { return own }
+  if held.dimes >= 2 { return Rolls { ..own, dimes: 2 } }
+  if held.nickels >= 7 { Rolls { ..own, nickels: 7 } } else { own }
+}
+
+// Each of these takes one kind to its other level.
+type Move = nickels | dimes | quarters
+
+fn Rolls.after(self, move: Move) -> Rolls {
+  match move {
+    :nickels => Rolls { ..self, nickels: 7 - @nickels }
+    :dimes => Rolls { ..self, dimes: 20 - @dimes }
+    :quarters => Rolls { ..self, quarters: 18 - @quarters }
+  }
+}
+
+fn set_stock(day: Day, held: Rolls) {
+  for Lot { kind, count } in lots_of(held) {
+    day.cal.send(recount_call(day.cal, kind, count, why: "Drawn"))
+  }
+}
+
+// In `chooses_unaware`, the page first hears of the move with the answer to her choice.
+type Step = moves(Move) | chooses | chooses_unaware(Move)
+
+test "a bag is stopped once if it isn't what she began with and chose, and otherwise never" (
+  has_nickels: Bool,
+  steps: [Step; 5],
+) with test_tabs {
+  set_time_limit(5m)
+  play(() => {
+    day = day_with_a_bag()
+    day.cal.send(Server.stock.add_kind(:roll, 0.05, 2))
+    began = Rolls { nickels: if has_nickels { 7 } else { 0 }, dimes: 20, quarters: 4 }
+    set_stock(day, began)
+    _ = place_order(day.ann, 2, [lot(2, nickels), lot(5, quarters)])
+    tab = day.di.open_tab("/orders/2")
+
+    var held = began, is_declined = false, last_seen = bag_from(began, false), has_changed = false
+    for step in steps {
+      button = if is_declined { accept } else { decline }
+      is_choice = step is not :moves(_) and tab.is_visible(button)
+      if step is :moves(move) | :chooses_unaware(move) {
+        if is_choice { stall(tab) }
+        held = held.after(move)
+        set_stock(day, held)
+      }
+
+      if is_choice {
+        tab.click(button)
+        is_declined = not is_declined
+      }
+
+      wait(1m)
+      listed = bag_from(held, is_declined)
+      expect tab.texts(css(".times")) == cash.combined(lots_of(listed)).map(it => "× {it.count}")
+      if listed != last_seen and not is_choice { has_changed = true }
+      last_seen = listed
+    }
+
+    if has_changed or last_seen != bag_from(began, is_declined) { expect_stopped(day, tab) }
+    expect_saved(day, tab, cash.combined(lots_of(last_seen)))
   })
 }
