@@ -51,7 +51,9 @@
   marked short, however many smaller bills are in stock.
 - Each line gets all that there is of its own kind before any substitution is made. A substitution
   uses the largest coins that it can, and a short line gets no part of one.
-- The clerk may decline a substitution. The line is then marked short.
+- The clerk may decline a substitution. The line is then marked short. A change that comes only of
+  her own choice doesn't stop her. One does if the stock that she began with would have given
+  another bag for that choice.
 - Not every way of sharing coins between short lines has to be tried. The smallest coin's line
   chooses first, and a line that's left short then gets to try first. A line is only short if what
   remains in stock can't make it up, though another split sometimes covers more.

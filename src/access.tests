@@ -159,6 +159,7 @@ fn try_to_tell(outsider: TestClient, attendant: TestClient) {
     order: number,
     declined: [],
     lines,
+    last_entry: 1,
   })))
 
   _ = outsider.post_call(Server.stock.take_delivery([lot(9_500, dimes)], ""))

@@ -66,8 +66,9 @@ fn most_urgent_first(waiting: [Waiting]) -> List<Waiting> {
   waiting.sorted_by(entry => (entry.flag is none, entry.summary.number))
 }
 
-// `declined` has the kinds for which the clerk doesn't want substitutes.
-pub data Proposal { order: Int, declined: List<Kind>, lines: List<Line> }
+// `declined` has the kinds for which the clerk doesn't want substitutes. `last_entry` is the
+// number of the log's last entry, and the page sends back the one from when she began.
+pub data Proposal { order: Int, declined: List<Kind>, lines: List<Line>, last_entry: Int }
 
 export query proposal(user: User, db: State, number: Int, declined: List<Kind>) -> Proposal {
   claim if succeeds {
@@ -76,7 +77,8 @@ export query proposal(user: User, db: State, number: Int, declined: List<Kind>) 
 
   stock = safe.contents(db, access.office(user))
   wanted = access.order(db, user, number).request.lots
-  Proposal { order: number, declined, lines: bag_plan.plan(wanted, stock, declined: declined) }
+  lines = bag_plan.plan(wanted, stock, declined: declined)
+  Proposal { order: number, declined, lines, last_entry: db.stock_log.size() }
 }
 
 // Each line has all that the office holds of its own kind, and no substitutes that were declined.
@@ -87,6 +89,8 @@ pub spec fn is_planned_from(db: State, reader: Reader, lines: [Line], declined: 
     }
   }
 }
+
+pub const list_has_changed = "The stock has just changed. Check the bag against the new list."
 
 // The lines that the browser sends are only compared. What's saved is planned afresh.
 export mutation pack(user: User, edit db: State, edit tx: Tx, seen: Seen<Proposal>) {
@@ -100,10 +104,16 @@ export mutation pack(user: User, edit db: State, edit tx: Tx, seen: Seen<Proposa
   (reader, number) = (access.office(user), seen.value.order)
   var order = access.order_for(db, user, number, :pack)
   planned = proposal(user, db, number, seen.value.declined)
-  seen.check_unchanged(
-    planned,
-    message: "The stock has just changed. Check the bag against the new list.",
-  )
+  began_at = seen.value.last_entry
+  seen.check_unchanged(Proposal { ..planned, last_entry: began_at }, message: list_has_changed)
+
+  // Her own choice brings a new list, which may have someone else's change in it too. So the stock
+  // that she began with has to give the same bag.
+  if began_at != planned.last_entry {
+    at_start = safe.contents_at(db, reader, began_at)
+    lines = bag_plan.plan(order.request.lots, at_start, declined: planned.declined)
+    seen.check_unchanged(Proposal { ..seen.value, lines }, message: list_has_changed)
+  }
 
   contents = bag.contents(planned.lines)
   if contents.is_empty() { fail calls.invalid("There's nothing to put in this bag.") }

@@ -132,7 +132,8 @@ test "an attendant can't pack, and a clerk can't pack a bag of their own making"
     Cast { ann, cal, .. } = open_store([lot(1, dimes)])
     _ = place_order(ann, 1, [lot(2, dimes)])
     expect ann.send(pack_call(cal, 1)) fails e and e.kind is :forbidden
-    forged = Proposal { order: 1, declined: [], lines: [Line { wanted: lot(2, dimes), given: 2 }] }
+    lines = [Line { wanted: lot(2, dimes), given: 2 }]
+    forged = Proposal { order: 1, declined: [], lines, last_entry: each(-1, 0, 1, Int.max_value()) }
     expect cal.send(Server.packing.pack(Seen.of(forged))) fails e and e.code == "changed_elsewhere"
   })
 }
@@ -149,8 +150,6 @@ test "a bag leaves the stock once, even if the server crashes or its disk fails"
     expect ann.send(Server.orders.one(1)).summary.status is :packed
   })
 }
-
-pub const list_has_changed = "The stock has just changed. Check the bag against the new list."
 
 test "a clerk is stopped once if the list changes while they fill the bag" with test_tabs {
   play(() => {

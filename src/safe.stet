@@ -90,6 +90,16 @@ pub fn entries_after(db: State, reader: Reader, entry: Int) -> List<Movement> {
     .map(row => row.read(reader) else panic("the office owns the whole log"))
 }
 
+// Returns the stock as it was when this entry was the log's last.
+pub fn contents_at(db: State, reader: Reader, entry: Int) -> List<Lot> {
+  var counts = Map.of(contents(db, reader), lot => (lot.kind, lot.count))
+  for movement in reverse entries_after(db, reader, entry) {
+    counts[movement.kind] = movement.left - movement.change
+  }
+
+  counts.map((kind, count) => Lot { kind, count })
+}
+
 // Changes how many of a kind there are, and logs it.
 pub fn move(
   edit db: State,

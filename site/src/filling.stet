@@ -4,14 +4,23 @@ import ../../share/bag
 import ../../src/packing { Proposal }
 import ./deciding
 
-// `seen` is the list that she last saw. If it `has_changed` since she began or was last stopped,
-// nobody knows which list she filled the bag from, even if it has changed back.
+// `seen` has the list that she last saw, and the log's last entry from when she began or was last
+// stopped. If the list `has_changed` since then, other than by her own choice, nobody knows which
+// one she filled the bag from, even if it has changed back.
 data Progress { seen: Proposal, has_changed: Bool = false }
 
 fn Progress.after(self, shown: Proposal) -> Progress {
-  // She can't have begun a bag that had nothing to go in it.
-  if not @has_changed and bag.contents(@seen.lines).is_empty() { return Progress { seen: shown } }
-  Progress { seen: shown, has_changed: @has_changed or shown.lines != @seen.lines }
+  if @is_waiting_for_stock() { return Progress { seen: shown } }
+  is_own_choice = shown.declined != @seen.declined
+  Progress {
+    seen: Proposal { ..shown, last_entry: @seen.last_entry },
+    has_changed: @has_changed or (shown.lines != @seen.lines and not is_own_choice),
+  }
+}
+
+// She can't have begun a bag that has had nothing to go in it.
+fn Progress.is_waiting_for_stock(self) -> Bool {
+  not @has_changed and @seen.declined.is_empty() and bag.contents(@seen.lines).is_empty()
 }
 
 // No order's bag is without lines, so the server refuses that one, and says that it has changed.

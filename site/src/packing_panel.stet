@@ -18,13 +18,7 @@ pub view PackingPanel(number: Int) {
 
   <StoppedAhead number={number}/>
   if @shown.value is some(proposal) {
-    // The key keeps the clerk's own choice from being taken for someone else's change.
-    <ProposalCard
-      key={proposal.declined.size}
-      proposal={proposal}
-      is_stale={@shown.is_stale}
-      on.decline={@declined = value}
-    />
+    <ProposalCard proposal={proposal} is_stale={@shown.is_stale} on.decline={@declined = value}/>
   } else if @latest.failure is some(error) {
     <p class="alert danger">{error.message}</p>
   }
