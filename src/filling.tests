@@ -2,8 +2,9 @@
 import test_tabs { BrowserTab, css }
 import server/scenarios { wait }
 import ../share/cash { Count, Lot, dimes, nickels, quarters }
+import ./account { sign_in_by_form }
 import ./cast { Day, day_with_a_bag, in_stock, place_order, recount_call }
-import ./decisions { stall }
+import ./decisions { end_session, stall }
 import ./main { play }
 import ./orders
 import ./packing { list_has_changed }
@@ -70,6 +71,106 @@ test "nor does taking that back hide that the substitutes are now others" with t
     tab.click(accept)
     expect_stopped(day, tab)
     expect_saved(day, tab, [lot(5, nickels), lot(4, quarters)])
+  })
+}
+
+// ## Leaving the order, and returning to it
+
+type Way = back | reload | link
+
+// Looks elsewhere while `meanwhile` happens, and returns to order 2.
+fn Way.leave_and_return(self, tab: BrowserTab, meanwhile: fn()) {
+  if self is :reload { tab.hide() } else { tab.click("Checkouts") }
+  meanwhile()
+  match self {
+    :back => tab.back()
+    :reload => {
+      tab.reload()
+      tab.show()
+    }
+    :link => tab.click("Open order 2")
+  }
+
+  wait(1s)
+}
+
+// Di has opened order 2, which is for six rolls of quarters.
+fn begin_six_quarters(day: Day) -> BrowserTab {
+  _ = place_order(day.ann, 2, [lot(6, quarters)])
+  tab = day.di.open_tab("/orders/2")
+  expect tab.texts(css(".times, output")) == ["× 4", "× 4", "$60.00"]
+  tab
+}
+
+test "her choice is still there when she returns to the order" with test_tabs {
+  (way, takes_it_back) = (each(Way.all), each(false, true))
+  play(() => {
+    day = day_with_a_bag()
+    tab = begin_six_quarters(day)
+    tab.click(decline)
+    if takes_it_back { tab.click(accept) }
+    way.leave_and_return(tab, () => {})
+    if takes_it_back {
+      expect_saved(day, tab, [lot(4, dimes), lot(4, quarters)])
+      expect in_stock(day.cal) == [lot(16, dimes)]
+    } else {
+      expect tab.is_visible("Quarters: short by $20.00")
+      expect tab.texts(css(".times, output")) == ["× 4", "$40.00"]
+      expect_saved(day, tab, [lot(4, quarters)])
+      expect in_stock(day.cal) == [lot(20, dimes)]
+    }
+  })
+}
+
+test "she's stopped once if she returns to another list" with test_tabs {
+  (way, declines) = (each(Way.all), each(true, false))
+  play(() => {
+    day = day_with_a_bag()
+    tab = begin_six_quarters(day)
+    if declines { tab.click(decline) }
+    way.leave_and_return(
+      tab,
+      () => day.cal.send(Server.stock.take_delivery([lot(10, quarters)], "")),
+    )
+    expect tab.texts(css(".times")) == ["× 6"]
+    expect_stopped(day, tab)
+    way.leave_and_return(tab, () => {})
+    expect_saved(day, tab, [lot(6, quarters)])
+    expect in_stock(day.cal) == [lot(20, dimes), lot(8, quarters)]
+  })
+}
+
+test "so she is if there was nothing to pack when she left" with test_tabs {
+  way = each(Way.all)
+  play(() => {
+    day = day_with_a_bag()
+    day.cal.send(recount_call(day.cal, dimes, 0, why: "Lent out"))
+    _ = place_order(day.ann, 2, [lot(1, dimes)])
+    tab = day.di.open_tab("/orders/2")
+    way.leave_and_return(tab, () => day.cal.send(Server.stock.take_delivery([lot(1, dimes)], "")))
+    expect_stopped(day, tab)
+    expect_saved(day, tab, [lot(1, dimes)])
+  })
+}
+
+test "her choice isn't another order's, or the next person's" with test_tabs {
+  signs_out = each(true, false)
+  play(() => {
+    day = day_with_a_bag()
+    tab = begin_six_quarters(day)
+    tab.click(decline)
+    tab.visit("/orders/{place_order(day.ann, 1, [lot(6, quarters)])}")
+    expect tab.texts(css(".times, output")) == ["× 4", "× 4", "$60.00"]
+    if signs_out {
+      tab.click("Your account")
+      tab.click("Sign out")
+    } else {
+      end_session(day)
+    }
+
+    sign_in_by_form(tab, "cal", "a-password")
+    tab.visit("/orders/2")
+    expect_saved(day, tab, [lot(4, dimes), lot(4, quarters)])
   })
 }
 
