@@ -208,7 +208,7 @@ fn set_stock(day: Day, held: Rolls) {
 }
 
 // In `chooses_unaware`, the page first hears of the move with the answer to her choice.
-type Step = moves(Move) | chooses | chooses_unaware(Move)
+type Step = moves(Move) | chooses | chooses_unaware(Move) | leaves(Way, meanwhile: Move?)
 
 test "a bag is stopped once if it isn't what she began with and chose, and otherwise never" (
   has_nickels: Bool,
@@ -226,11 +226,16 @@ test "a bag is stopped once if it isn't what she began with and chose, and other
     var held = began, is_declined = false, last_seen = bag_from(began, false), has_changed = false
     for step in steps {
       button = if is_declined { accept } else { decline }
-      is_choice = step is not :moves(_) and tab.is_visible(button)
+      is_choice = (step is :chooses | :chooses_unaware(_)) and tab.is_visible(button)
       if step is :moves(move) | :chooses_unaware(move) {
         if is_choice { stall(tab) }
         held = held.after(move)
         set_stock(day, held)
+      }
+
+      if step is :leaves(way, meanwhile) {
+        if meanwhile is some(move) { held = held.after(move) }
+        way.leave_and_return(tab, () => set_stock(day, held))
       }
 
       if is_choice {
