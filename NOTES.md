@@ -54,6 +54,8 @@
 - The clerk may decline a substitution. The line is then marked short. A change that comes only of
   her own choice doesn't stop her. One does if the stock that she began with would have given
   another bag for that choice.
+- Her choice stays with that order when she returns to it in the same tab, and nobody else inherits
+  it. If she returns to a list that isn't the one that she last saw there, she's stopped once.
 - Not every way of sharing coins between short lines has to be tried. The smallest coin's line
   chooses first, and a line that's left short then gets to try first. A line is only short if what
   remains in stock can't make it up, though another split sometimes covers more.

@@ -2,6 +2,8 @@
 
 Self-checkout attendants order coin rolls and bundles of bills from a supermarket's cash office, and flag machines that have stopped. The office packs those first. When a kind runs out, the app proposes smaller coins of exactly the same value. Someone else then counts the bag, and both figures are kept. They can correct their count once, until it's signed off. Each night a clerk counts the safe and closes a balance sheet, which shows where the cash went and what each machine was given. NOTES.md says who may do what.
 
+If the figures change while someone is packing, recounting, signing off or ordering, their next press saves nothing and says so. A tab remembers a clerk's "Mark short instead", and the list that she last saw, through Back, a reload or a link, until she signs out. **Another tab starts afresh,** so pack a bag in the tab where you began it.
+
 ## Starting it
     ADMIN_EMAIL=you@example.com ADMIN_PASSWORD=… stet run --watch    # http://127.0.0.1:8081
 

@@ -106,8 +106,8 @@ pub fn end_session(day: Day) {
   wait(1m)
 }
 
-pub fn sign_in_again(tab: BrowserTab) {
-  expect tab.is_visible("Your session has ended.")
+// Under --browser, a page that nobody has touched will have reloaded as a visitor's.
+fn sign_in_again(tab: BrowserTab) {
   sign_in_by_form(tab, "di", "a-password")
   wait(1s)
 }
@@ -146,6 +146,7 @@ test "nor does signing in again let a newer flag be cleared unseen" with test_ta
     day = day_with_a_bag()
     day.ann.send(Server.machines.flag_stopped(2, "Out of change"))
     (tab, button) = (day.di.open_tab("/"), "Machine 2 is running again")
+    tab.press("tab")
     end_session(day)
     clear_flag(day.ann.open_tab("/"), 2)
     day.ann.send(Server.machines.flag_stopped(2, "Jammed"))

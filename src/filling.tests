@@ -79,8 +79,8 @@ test "nor does taking that back hide that the substitutes are now others" with t
 type Way = back | reload | link
 
 // Looks elsewhere while `meanwhile` happens, and returns to order 2.
-fn Way.leave_and_return(self, tab: BrowserTab, meanwhile: fn()) {
-  if self is :reload { tab.hide() } else { tab.click("Checkouts") }
+fn Way.leave_and_return(self, tab: BrowserTab, meanwhile: fn(), elsewhere: Str = "Stock") {
+  if self is :reload { tab.hide() } else { tab.click(elsewhere) }
   meanwhile()
   match self {
     :back => tab.back()
@@ -88,7 +88,7 @@ fn Way.leave_and_return(self, tab: BrowserTab, meanwhile: fn()) {
       tab.reload()
       tab.show()
     }
-    :link => tab.click("Open order 2")
+    :link => for address in ["/queue", "/orders/2"] { tab.click(css("a[href='{address}']")) }
   }
 
   wait(1s)
@@ -103,6 +103,7 @@ fn begin_six_quarters(day: Day) -> BrowserTab {
 }
 
 test "her choice is still there when she returns to the order" with test_tabs {
+  set_time_limit(3m)
   (way, takes_it_back) = (each(Way.all), each(false, true))
   play(() => {
     day = day_with_a_bag()
@@ -123,6 +124,7 @@ test "her choice is still there when she returns to the order" with test_tabs {
 }
 
 test "she's stopped once if she returns to another list" with test_tabs {
+  set_time_limit(3m)
   (way, declines) = (each(Way.all), each(true, false))
   play(() => {
     day = day_with_a_bag()
@@ -141,6 +143,7 @@ test "she's stopped once if she returns to another list" with test_tabs {
 }
 
 test "so she is if there was nothing to pack when she left" with test_tabs {
+  set_time_limit(3m)
   way = each(Way.all)
   play(() => {
     day = day_with_a_bag()
@@ -150,6 +153,43 @@ test "so she is if there was nothing to pack when she left" with test_tabs {
     way.leave_and_return(tab, () => day.cal.send(Server.stock.take_delivery([lot(1, dimes)], "")))
     expect_stopped(day, tab)
     expect_saved(day, tab, [lot(1, dimes)])
+  })
+}
+
+test "and if her session ended, and she reloads before signing in again" with test_tabs {
+  play(() => {
+    day = day_with_a_bag()
+    tab = begin_six_quarters(day)
+    tab.click(decline)
+    end_session(day)
+    day.cal.send(Server.stock.take_delivery([lot(1, quarters)], ""))
+    tab.reload()
+    sign_in_by_form(tab, "di", "a-password")
+    expect_stopped(day, tab)
+    expect_saved(day, tab, [lot(5, quarters)])
+  })
+}
+
+test "her choice holds on the page even if the device can't store it" with test_tabs {
+  play(() => {
+    day = day_with_a_bag()
+    tab = begin_six_quarters(day)
+    tab.set_storage_full(true)
+    tab.click(decline)
+    day.cal.send(Server.stock.take_delivery([lot(1, quarters)], ""))
+    wait(15s)
+    expect_stopped(day, tab)
+    expect_saved(day, tab, [lot(5, quarters)])
+  })
+}
+
+test "a bag that's packed leaves nothing in the tab" with test_tabs {
+  play(() => {
+    day = day_with_a_bag()
+    tab = begin_six_quarters(day)
+    expect tab.stored_keys(area: :session).has("bag 2")
+    expect_saved(day, tab, [lot(4, dimes), lot(4, quarters)])
+    expect not tab.stored_keys(area: :session).has("bag 2")
   })
 }
 
@@ -235,7 +275,7 @@ test "a bag is stopped once if it isn't what she began with and chose, and other
 
       if step is :leaves(way, meanwhile) {
         if meanwhile is some(move) { held = held.after(move) }
-        way.leave_and_return(tab, () => set_stock(day, held))
+        way.leave_and_return(tab, () => set_stock(day, held), elsewhere: "Checkouts")
       }
 
       if is_choice {

@@ -4,7 +4,6 @@ import icons { Icon }
 import router
 import widgets/toasts
 import ../../share/bag
-import ../../share/cash { Kind }
 import ../../share/words
 import ../../src/orders { Summary }
 import ../../src/packing { Proposal, Waiting }
@@ -12,14 +11,13 @@ import ./filling { filling }
 import ./order_views { LotList, Shortage }
 
 pub view PackingPanel(number: Int) {
-  var declined = List<Kind>()
-  live latest = Server.packing.proposal(number, @declined)
-  live shown = calls.keep_previous(@latest)
+  live in_hand = filling(number)
+  live shown = calls.keep_previous(@in_hand.latest)
 
   <StoppedAhead number={number}/>
   if @shown.value is some(proposal) {
-    <ProposalCard proposal={proposal} is_stale={@shown.is_stale} on.decline={@declined = value}/>
-  } else if @latest.failure is some(error) {
+    <ProposalCard proposal={proposal} is_stale={@shown.is_stale} in_hand={@in_hand}/>
+  } else if @in_hand.failure is some(error) {
     <p class="alert danger">{error.message}</p>
   }
 }
@@ -45,9 +43,7 @@ fn first_passed(queue: [Waiting], number: Int) -> Summary? {
   queue[..at].first_where(entry => entry.flag is not none and entry.summary.machine != own)?.summary
 }
 
-view ProposalCard(proposal: Proposal, is_stale: Bool, on.decline: List<Kind>) {
-  live bag_in_hand = filling(proposal)
-
+view ProposalCard(proposal: Proposal, is_stale: Bool, in_hand: filling) {
   for line in proposal.lines key line.wanted.kind.key() {
     kind = line.wanted.kind
     <Shortage line={line}>
@@ -56,7 +52,7 @@ view ProposalCard(proposal: Proposal, is_stale: Bool, on.decline: List<Kind>) {
           class="small"
           aria-label="Use smaller coins for {words.full_name(kind)}"
           disabled={is_stale}
-          on.click={on.decline(proposal.declined.filter(other => other != kind))}
+          on.click={in_hand.decline(proposal.declined.filter(other => other != kind))}
         >
           "Use smaller coins"
         </button>
@@ -65,7 +61,7 @@ view ProposalCard(proposal: Proposal, is_stale: Bool, on.decline: List<Kind>) {
           class="small"
           aria-label="Mark short instead: {words.full_name(kind)}"
           disabled={is_stale}
-          on.click={on.decline(proposal.declined + [kind])}
+          on.click={in_hand.decline(proposal.declined + [kind])}
         >
           "Mark short instead"
         </button>
@@ -82,7 +78,7 @@ view ProposalCard(proposal: Proposal, is_stale: Bool, on.decline: List<Kind>) {
     <form
       class="card"
       on.submit={
-        await @bag_in_hand.pack()
+        await in_hand.pack()
         toasts.show(
           "Order {proposal.order} is packed. Someone else has to count it.",
           kind: :success,
