@@ -14,6 +14,18 @@ test "a larger coin is passed over if it leads nowhere" {
   expect find(quarters, 1_000, [lot(1, dimes), lot(5, nickels)]) == some([lot(5, nickels)])
 }
 
+pub const small_dollar_coins = Kind { form: :roll, face: 100, value: 2_000 }
+
+test "the largest coin gives all that it can, whatever its sizes of roll" {
+  (large, small, expected) = each<(Count, Count, List<Lot>)>(
+    (19, 5, [lot(16, dollar_coins), lot(5, small_dollar_coins)]),
+    (19, 4, [lot(19, dollar_coins), lot(1, small_dollar_coins), lot(1, dimes)]),
+    (20, 25, [lot(20, dollar_coins)]),
+  )
+  stock = [lot(10, dimes), lot(small, small_dollar_coins), lot(large, dollar_coins)]
+  expect find(fives, 50_000, stock) == some(expected)
+}
+
 test "nearly the right value won't do" {
   expect find(dimes, 500, [lot(99, nickels), lot(1, pennies)]) is none
   expect find(quarters, 1_000, []) is none
