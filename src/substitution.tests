@@ -68,3 +68,32 @@ test "a substitution is found whenever there is one" (shelves: [Shelf; 4], face:
     expect (find(missing, amount, stock) is not none) == is_payable(amount, usable)
   }
 }
+
+// Every way to take some of each lot.
+fn choices(lots: [Lot]) -> List<List<Lot>> {
+  first = lots.first() else return [[]]
+  choices(lots[1..]).flat_map(rest => {
+    List.filled_by(first.count + 1, count => [lot(count, first.kind)] + rest)
+  })
+}
+
+// The value in each coin from the largest down, and then the number of each roll from the largest.
+fn merit(choice: [Lot]) -> (List<Int>, List<Int>) {
+  by_coin = List.filled_by(3, i => total(choice.filter(it => it.kind.face == 3 - i)))
+  by_roll = choice.sorted_by(it => (-it.kind.face, -it.kind.value)).map(it => Int(it.count))
+  (by_coin, by_roll)
+}
+
+// Five shelves share three coins, so some coin nearly always comes in several sizes.
+test "of all the exact choices, it's the one with most in the largest coins" (shelves: [Shelf; 5]) {
+  stock = cash.combined(shelves.map(shelf => {
+    Shelf { ..shelf, form: :roll, face: shelf.face % 3 + 1 }.lot()
+  }))
+
+  all = choices(stock)
+  for amount in 1..=60 {
+    best = all.filter(choice => total(choice) == amount).max_by(choice => merit(choice))
+    found = find(nickels, amount, stock)
+    expect found.map(lots => cash.combined(lots)) == best.map(lots => cash.combined(lots))
+  }
+}
