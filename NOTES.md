@@ -13,7 +13,8 @@
 | A cash clerk | Also the stock, its log, the packing queue and the balance sheets | Also keep the stock, pack bags, cancel any order that they didn't pack until it's counted, sign off a difference, close the open sheet, and check one that someone else closed |
 | A manager | Also everyone's email address | Also add and remove machines, invite people and give roles |
 
-1. A substitution is worth exactly what's missing from its line. Otherwise the line is marked short.
+1. A substitution is worth exactly what's missing from its line, in the largest smaller coins that
+   can make it up. Otherwise the line is marked short.
 2. A substitution has only coins, each worth less than the coin or bill that's missing.
 3. A bag holds only what was in stock, and packing it takes just that out of the stock.
 4. Stopped machines come first.
@@ -49,8 +50,10 @@
 - Rolls and bundles are never split.
 - Smaller bills never stand in for a bundle. A missing bundle is made up with coin rolls, or else is
   marked short, however many smaller bills are in stock.
-- Each line gets all that there is of its own kind before any substitution is made. A substitution
-  uses the largest coins that it can, and a short line gets no part of one.
+- Each line gets all that there is of its own kind before any substitution is made. A short line gets
+  no part of one.
+- A substitution gives as much of the missing value as it can in the largest coin, whatever its sizes
+  of roll, then in the next, and so on. Among choices that tie, it takes the most of the larger roll.
 - The clerk may decline a substitution. The line is then marked short. A change that comes only of
   her own choice doesn't stop her. One does if the stock that she began with would have given
   another bag for that choice.

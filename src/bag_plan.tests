@@ -87,5 +87,12 @@ fn check_plan(wanted: [Lot], stock: [Lot], declined: [Kind]) {
   for line in lines {
     expect line.given == min(line.wanted.count, cash.count_of(stock, line.wanted.kind))
     expect line.substitutes.is_empty() or not declined.has(line.wanted.kind)
+
+    // Whichever line chose first, none could have had larger coins from what's left.
+    if line.outcome() is :made_up {
+      within_reach = cash.combined(left + line.substitutes)
+      expect substitution.find(line.wanted.kind, line.missing().value(), within_reach)
+        == line.substitutes
+    }
   }
 }

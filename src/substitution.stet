@@ -2,7 +2,7 @@
 import ../share/cash { Cents, Kind, Lot, number_in, total, worth }
 
 // Returns rolls from `stock` that make up `amount` of the `missing` kind, or none if no choice of
-// them does. It uses as many of the largest coins as it can.
+// them does. As much as possible is in the largest coin, then in the next, and so on.
 pub fn find(missing: Kind, amount: Cents, stock: [Lot]) -> List<Lot>? {
   claim if result is some(lots) { worth(lots) == amount }
   claim if result is some(lots) {
@@ -20,11 +20,58 @@ pub fn find(missing: Kind, amount: Cents, stock: [Lot]) -> List<Lot>? {
   }
 
   smaller = stock.filter(lot => lot.count > 0 and lot.kind.can_replace(missing))
-  pay(amount, smaller.sorted_by(lot => (-lot.kind.face, -lot.kind.value)))
+  pay_by_coin(amount, smaller.sorted_by(lot => (-lot.kind.face, -lot.kind.value)))
 }
 
 // Taking as much as fits isn't enough: after one $5 roll of dimes, no number of $2 rolls of nickels
-// finishes $10. So this only takes a count that leaves something which the later lots can pay.
+// finishes $10. So each coin only gives a share that leaves something which the later ones can pay.
+fn pay_by_coin(amount: Cents, supply: [Lot]) -> List<Lot>? {
+  claim if result is some(lots) { worth(lots) == amount }
+  claim if result is some(lots) {
+    every lot in lots {
+      any held in supply { held.kind == lot.kind and 0 < lot.count <= held.count }
+    }
+  }
+
+  claim if result is some(lots) {
+    every kind: Kind { number_in(lots, kind) <= number_in(supply, kind) }
+  }
+
+  if total(supply) < amount { return none }
+  sums = Sums(amount, supply)
+  var lots = List<Lot>(), owed: Int = amount, first = 0
+  while owed > 0 {
+    invariant owed >= 0 and worth(lots) + owed == amount and 0 <= first <= supply.size
+    invariant every kind: Kind { number_in(lots, kind) <= number_in(supply[..first], kind) }
+
+    face = supply[first].kind.face
+    end = first + supply[first..].count(lot => lot.kind.face == face)
+    sizes = supply[first..end]
+    share = try largest_share(owed, sizes, rest => sums.can_pay(end, rest))
+    if share > 0 {
+      lots.extend(pay(share, sizes) else panic("the share was found to be payable"))
+    }
+
+    (owed, first) = (owed - share, end)
+  }
+
+  lots
+}
+
+// Returns the most that one coin's sizes of roll can pay, so that the rest can still be finished.
+fn largest_share(owed: Int, sizes: [Lot], can_finish: fn(Int) -> Bool) -> Int? {
+  claim if result is some(share) { 0 <= share <= owed }
+
+  most = min(owed, total(sizes))
+  sums = Sums(most, sizes)
+  for share in reverse 0..=most by sums.unit {
+    if sums.can_pay(0, share) and can_finish(owed - share) { return share }
+  }
+
+  none
+}
+
+// Takes the most of each lot in turn that leaves something which the later lots can pay.
 fn pay(amount: Cents, supply: [Lot]) -> List<Lot>? {
   claim if result is some(lots) { worth(lots) == amount }
   claim if result is some(lots) {
@@ -60,8 +107,8 @@ fn pay(amount: Cents, supply: [Lot]) -> List<Lot>? {
 // every value, which keeps the rows short: it's 50 cents for the usual rolls.
 type Sums { unit: Int, rows: List<List<Bool>> }
 
-fn Sums.new(amount: Cents, supply: [Lot]) -> Sums {
-  var unit: Int = amount
+fn Sums.new(amount: Int, supply: [Lot]) -> Sums {
+  var unit: Int = supply[0].kind.value
   for lot in supply { unit = unit.gcd(lot.kind.value) }
 
   var rows: List<List<Bool>> = [List.filled_by(amount / unit + 1, units => units == 0)]
@@ -73,7 +120,9 @@ fn Sums.new(amount: Cents, supply: [Lot]) -> Sums {
   Sums { unit, rows }
 }
 
-fn Sums.can_pay(self, first_lot: Int, amount: Int) -> Bool { @rows[first_lot][amount / @unit] }
+fn Sums.can_pay(self, first_lot: Int, amount: Int) -> Bool {
+  amount % @unit == 0 and @rows[first_lot][amount / @unit]
+}
 
 // Returns what becomes payable with up to `count` more rolls, each worth `size` units.
 fn with_rolls(payable: [Bool], size: Int, count: Int) -> List<Bool> {
