@@ -1,10 +1,10 @@
 import tasks
 import test_tabs { css }
 import server/scenarios { becomes_true, wait }
-import ../share/cash { dimes, nickels, ones, pennies, quarters }
+import ../share/cash { Count, dimes, dollar_coins, fives, nickels, ones, pennies, quarters }
 import ./cast { Cast, in_stock, open_store, pack_call, place_order, recount_call }
 import ./main { play }
-import ./substitution { lot }
+import ./substitution { lot, small_dollar_coins }
 import ./stock
 
 with scenarios
@@ -110,6 +110,25 @@ test "a clerk is shown each shortage, can decline a substitution, and packs the 
     expect tab.is_visible("Nothing to pack")
     left: List<Lot> = if accepts { [lot(1, dimes)] } else { [lot(5, nickels), lot(3, dimes)] }
     expect in_stock(cal) == left
+  })
+}
+
+test "a substitution with two sizes of roll for one coin gives each size" with test_tabs {
+  (large, small, sentence) = each<(Count, Count, Str)>(
+    (19, 5, "16 rolls of $1 coins ($25 a roll) + 5 rolls of $1 coins ($20 a roll)"),
+    (
+      19,
+      4,
+      "19 rolls of $1 coins ($25 a roll) + 1 roll of $1 coins ($20 a roll) + 1 roll of dimes",
+    ),
+    (20, 25, "20 rolls of $1 coins"),
+  )
+  play(() => {
+    Cast { ann, cal, .. } = open_store([lot(10, dimes), lot(large, dollar_coins)])
+    cal.send(Server.stock.add_kind(:roll, 1, 20))
+    cal.send(Server.stock.take_delivery([lot(small, small_dollar_coins)], ""))
+    tab = cal.open_tab("/orders/{place_order(ann, 1, [lot(1, fives)])}")
+    expect tab.texts(css(".shortage span")) == ["{sentence} in place of 1 bundle of $5 bills"]
   })
 }
 
