@@ -229,3 +229,19 @@ test "the queue mentions a stopped machine until change is ordered for it" with 
     expect ann.open_tab("/queue").is_visible("That's only for the cash office.")
   })
 }
+
+// The $1 coins and the $1 bills each come in two sizes.
+const twins = [dimes, small_dollar_coins, dollar_coins, Kind { ..ones, value: 2_000 }, ones]
+
+test "the queue never describes two of an order's kinds in the same words" (is_ordered: [Bool; 5])
+    with test_tabs {
+  wanted = List.filled_by(5, i => lot(if is_ordered[i] or i == 0 { 2 } else { 0 }, twins[i]))
+  play(() => {
+    Cast { ann, cal, .. } = open_store()
+    for form in cash.Form.all { cal.send(Server.stock.add_kind(form, 1, 20)) }
+    _ = place_order(ann, 1, wanted)
+    sentence = cal.open_tab("/queue").texts(css(".entry p")).first_where(it => it.contains("dimes"))
+    phrases = (sentence else "").split_text(", ").map(phrase => Text(phrase))
+    expect Set.of(phrases).size == cash.combined(wanted).size and sentence is not none
+  })
+}
