@@ -54,6 +54,7 @@
   no part of one.
 - A substitution gives as much of the missing value as it can in the largest coin, whatever its sizes
   of roll, then in the next, and so on. Among choices that tie, it takes the most of the larger roll.
+- A sentence that lists two sizes of one coin or bill gives each size.
 - The clerk may decline a substitution. The line is then marked short. A change that comes only of
   her own choice doesn't stop her. One does if the stock that she began with would have given
   another bag for that choice.

@@ -42,6 +42,15 @@ pub fn lot(some_cash: Lot) -> Text {
   "{some_cash.count.with_noun(form, "{form}s")} of {name(some_cash.kind).lower_ascii()}"
 }
 
+// Puts each lot into words, with its size if there's another of the same coin or bill.
+pub fn lots(all: [Lot]) -> List<Text> {
+  all.map(it => {
+    has_twin = all.any(other => other.kind != it.kind and name(other.kind) == name(it.kind))
+    size: Text = " ({short_amount(it.kind.value)} a {it.kind.form.name})"
+    if has_twin { lot(it) + size } else { lot(it) }
+  })
+}
+
 expect dollars(123_405) == "$1,234.05" and dollars(-50) == "−$0.50"
 expect full_name(cash.pennies) == "Pennies, 50¢ roll"
 expect full_name(cash.tens) == "$10 bills, $1,000 bundle"

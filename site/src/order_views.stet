@@ -63,7 +63,7 @@ pub view Shortage(line: Line, children: view()) {
         } else {
           <strong>"{words.name(@missing.kind)}: {@value} made up with smaller coins"</strong>
           <span>
-            "{line.substitutes.map(lot => words.lot(lot)).join(" + ")} in place of {words.lot(@missing)}"
+            "{words.lots(line.substitutes).join(" + ")} in place of {words.lot(@missing)}"
           </span>
         }
       </p>

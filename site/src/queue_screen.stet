@@ -52,7 +52,7 @@ view QueueRow(entry: Waiting) {
           </span>
         }
       </div>
-      <p>{entry.wanted.map(lot => words.lot(lot)).join(", ")}</p>
+      <p>{words.lots(entry.wanted).join(", ")}</p>
       <small class="muted">
         "Order {@order.number} · {@order.placed.name} · "
         <RelativeTime at={@order.placed.at} is_past={true}/>
