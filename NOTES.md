@@ -1,9 +1,7 @@
 # Notes
 
 ## Open questions
-- Is the open sheet the right place for a correction to a count that's on a closed sheet? The
-  figures are to go by the corrected count, but rule 17 says that a closed sheet never changes. So
-  that sheet keeps the first count, and the open one takes the change (see Balance sheets).
+None.
 
 ## Rules that always hold
 | Who | May see | May do |
@@ -117,8 +115,8 @@
 - A bag is out from packing until it's counted or canceled, and is worth what was packed. Its count
   and its difference go on the sheet that's open when the count is saved.
 - A correction goes on the sheet that's open when it's saved. It adds the corrected value, less the
-  first, to both its machine's counted and difference figures. So if the count is on an earlier
-  sheet, the open one shows just the change, which may be below zero.
+  first, to both its machine's counted and difference figures. So if the count is on a closed
+  sheet, that keeps the first count, and the open one shows just the change, which may be below zero.
 - A sheet lists each of its recounts that changed a figure, the orders that are still out, and every
   difference that isn't signed off, however old, even one worth $0.
 - To close, one person counts every listed kind, and each starts blank. The form shows what the
@@ -129,8 +127,9 @@
   refused if the list of kinds is different, or the sheet has been closed. Nothing else stops it.
 - A refused close saves nothing and keeps what was typed. The next try goes by the books as they
   were at that refusal. A count is only ever for the sheet that it began on.
-- A count that's left by a link or a reload only comes back into the form if the books haven't
-  changed since it began.
+- A count that's left by a link or a reload only comes back into the form if nothing has come in,
+  gone out or been recounted since it began. Listing a new kind doesn't stop it, and that kind's box
+  is blank.
 - A printout of the open sheet says when it was printed, by the device's clock.
 - A closed sheet is checked at most once, with an optional note. An unchecked one holds nothing up.
 - The list of sheets begins with the open one, and its figures so far.

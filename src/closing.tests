@@ -9,6 +9,7 @@ import ./cast {
   Day, cancel_call, column, in_stock, pack_call, place_order, recount_call, trial_day,
   sign_off_call,
 }
+import ./filling { Way }
 import ./main { play }
 import ./sheets { list_items, machine_rows, order_lists, safe_rows, table_rows }
 import ./substitution { lot }
@@ -295,6 +296,23 @@ test "a count that was left only comes back if nothing has moved since" with tes
     if has_moved { di.send(recount_call(di, dimes, 16)) }
     if is_reloaded { tab.reload() } else { tab.back() }
     expect typed(tab) == if has_moved { ["", ""] } else { ["16", "0"] }
+  })
+}
+
+test "a new kind doesn't stop a count from coming back, and its box is blank" with test_tabs {
+  set_time_limit(2m)
+  play(() => {
+    Day { cal, di, .. } = trial_day()
+    (tab, way) = (begin_to_close(cal), each<Way>(:back, :reload, :link))
+    if way is not :reload { tab.click("Orders") }
+    di.send(Server.stock.add_kind(:roll, 0.05, 2))
+    match way {
+      :back => tab.back()
+      :reload => tab.reload()
+      :link => tab.visit("/sheets/1/close")
+    }
+
+    expect typed(tab) == ["16", "0"] and tab.value("Counted: Nickels, $2 roll") == ""
   })
 }
 

@@ -76,7 +76,7 @@ test "nor does taking that back hide that the substitutes are now others" with t
 
 // ## Leaving the order, and returning to it
 
-type Way = back | reload | link
+pub type Way = back | reload | link
 
 // Looks elsewhere while `meanwhile` happens, and returns to order 2.
 fn Way.leave_and_return(self, tab: BrowserTab, meanwhile: fn(), elsewhere: Str = "Stock") {
