@@ -13,7 +13,7 @@ That account is the first manager. Sign in, add the machines under Checkouts, li
 
 ## What's proved, and what's tested
 The proofs are about the server, and take Stet's store and sign-in on trust. A call that panics saves nothing. They have two gaps throughout:
-- **The page is only tested.** Where a rule goes by what someone entered or saw, the proof goes by what their page sent. REVIEWS.md has cases where a page sends newer figures than the person worked from.
+- **The page is only tested.** Where a rule goes by what someone entered or saw, the proof goes by what their page sent. That it sends the figures that they worked from is only tested.
 - **Most of them say what's never saved.** That a proper request goes through is only tested, unless a line below says otherwise.
 
 **Proved of every change,** including any kind that's added later
@@ -63,7 +63,9 @@ These say nothing of records that an older release saved. Two rules are checked 
 The compiler also checks that only the rules, and the test for the cash office, can open a row of the stock, its log or the sheets.
 
 **Only tested**
-- That a substitution is found whenever a line has one, which is compared with trying every choice, and how an order's lines share the spare coins.
+- That a substitution is found whenever a line has one, and is the one with the most in the largest coins. Both are compared with trying every choice. How an order's lines share the spare coins is tested too.
+- That a bag, recount, sign-off, order or cancellation is stopped once if its figures have changed, and otherwise never, on drawn waits, sign-ins, stalls, outages and other buttons.
+- That the same goes for a bag through drawn choices, reloads and links, which is compared with a plain model of the clerk. That includes the server's check that the stock she began with gives the same bag.
 - That the whole server accepts, refuses and shows what a plain model does, on drawn steps by four people. That includes corrections, a change of role, "running again", closing, checking and every sheet.
 - That a count or a correction has just the kinds that it may.
 - That each entry, bag and correction is on the right sheet and in the right column, what a sheet's lists and totals have, the list of sheets, and which kinds a refused close names.
@@ -85,6 +87,7 @@ The compiler also checks that only the rules, and the test for the cash office, 
 - src/state.stet has the tables and their rules, and src/access.stet says who may do what. An order goes through src/orders.stet, src/packing.stet and src/receiving.stet.
 - src/balancing.stet works out the open sheet from the last closed one, and src/closing.stet saves it whole. src/sheet.stet has its types, and src/sheets.stet its queries.
 - site/src/ is the page. It uses Stet's look, data tables, dialogs, menus and toasts. The lists of rolls in its forms, and of recounts and orders on a sheet, are the look's plain lists, since they have no columns to name, sort or filter.
+- site/src/deciding.stet holds the figures that a form began with, and site/src/filling.stet does that for a bag. The compiler keeps `calls.deciding_on` out of the page, since it forgives some changes.
 
 ## Putting it online
 Stet's pages are experimental, and `stet doc KNOWN.pages` lists their known bugs.

@@ -1,5 +1,8 @@
 # Reviews
 
+Each review describes the commit that it names. Bugs 1, 2, 3, 5 and 6 have since been fixed, and so
+has the gap about a bag's changed list. What bug 4 describes is now a rule in NOTES.md.
+
 ## 2027-01-09, of 335e1a2 (issue 20)
 
 All of this was seen on the built server, with the page in Chromium. Unless a case says otherwise, it
