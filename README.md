@@ -72,7 +72,7 @@ The compiler also checks that only the rules, and the test for the cash office, 
 - That after a year of 365 sheets and 12,000 orders, the server sends the list and any sheet within a second, even once every count has been corrected (test/a_year.mjs). Drawing them was timed by hand in Chromium. It took under 0.2 seconds with 600 differences unsigned, and 0.7 with all 12,000.
 - That a free name is accepted, that a refused invitation sends no mail, and how start-up managers are numbered.
 - That an attendant's writes give nothing away about the stock or the sheets, and that only a manager can tell someone's email address. Timing isn't tested.
-- That no request panics. The two searches for one never get a cancellation, a close or a new password saved. The model tries the first two on drawn steps, and only scenes try the last.
+- That no request panics. The two searches for one never get a close or a new password saved. The model tries the first on drawn steps, and only scenes try the second.
 - The limit on an order's value, the rest of the log's entries, such as their balances, the history, accounts, people acting at once, lost replies, crashes, and all that the page shows.
 
 **Limits of the two-person check.** Every rule about who took a step goes by account.

@@ -57,10 +57,11 @@ fn set_up_open_orders(name: Str) -> Customer {
 // Adding these steps to the set-up above makes that search lose others, such as packing.
 test "no change of role, flag or count breaks a rule, or gets a 500" with scenarios {
   set_time_limit(10m)
-  request_search.run(play, u8(each(0..8)), set_up_second_thoughts)
+  request_search.run(play, u8(each(0..16)), set_up_second_thoughts)
 }
 
-// Changes a role, a flag and a count, and leaves a flag and a count to be changed.
+// Changes a role, a flag, a count and the list of kinds. It leaves a flag and a count to be
+// changed, and a bag to be packed.
 fn set_up_second_thoughts(name: Str) -> Customer {
   ((attendant, id), manager) = (invited(name, :clerk), signed_in("admin"))
   manager.send(Server.people.set_role(id, :attendant))
@@ -72,6 +73,7 @@ fn set_up_second_thoughts(name: Str) -> Customer {
   attendant.send(Server.machines.flag_stopped(machine, ""))
 
   manager.send(Server.stock.add_usual_kinds())
+  manager.send(Server.stock.remove_kind(quarters))
   manager.send(recount_call(manager, dimes, 9, why: "Found them"))
   numbers = List.filled_by(3, _ => place_order(attendant, machine, [lot(2, dimes)]))
   for number in numbers {
@@ -80,6 +82,7 @@ fn set_up_second_thoughts(name: Str) -> Customer {
   }
 
   attendant.send(Server.receiving.correct(numbers[0], [lot(2, dimes)], "Found one"))
+  _ = place_order(attendant, machine, [lot(2, dimes)])
   Customer { people: [manager, attendant] }
 }
 
