@@ -80,6 +80,15 @@ The compiler also checks that only the rules, and the test for the cash office, 
 - Names that merely look alike aren't caught, such as "Ann" and "Ann.", or one with a Cyrillic "А" or an invisible character. Capitals follow Unicode's default rules, so the Turkish "Aydın" and "AYDIN" are two names.
 - Accounts that shared a name before names had to differ still share it.
 
+## Other limits
+- The money is US dollars.
+- One clerk can recount alone, and so write off any amount for a reason that they type.
+- In an office of two, where one packs a bag and the other counts it, a difference waits for a third person.
+- A printout from a device that's offline has the current time on old figures.
+- A disabled manager's invitations still work.
+- A correction can't keep a kind that wasn't packed and has since been taken off the list.
+- A mistyped delivery can only be put right by a recount, which the sheet shows as a loss or a gain.
+
 ## Reading the code
 - share/ has rolls, lots and a bag's lines, which the server and the page both use.
 - src/substitution.stet finds exact change, and src/bag_plan.stet plans a whole bag.
