@@ -219,6 +219,17 @@ test "an order that came and went doesn't stop another" with test_tabs {
   })
 }
 
+test "following a link to another order cancels that one, with one press" with test_tabs {
+  play(() => {
+    day = day_with_a_bag()
+    for machine in [2, 1] { _ = place_order(day.ann, machine, [lot(1, dimes)]) }
+    day.ann.send(Server.machines.flag_stopped(1, ""))
+    tab = day.di.open_tab("/orders/2")
+    for target in ["Pack its bag first.", "Cancel the order", "Cancel it"] { tab.click(target) }
+    expect records(day.cal).1.map(it => it.summary.status) == [:packed, :waiting, :canceled]
+  })
+}
+
 // ## Whatever happens between beginning a job and pressing its button
 
 type Happening =

@@ -5,6 +5,7 @@ import ../share/cash { Count, Lot, dimes, nickels, quarters }
 import ./account { sign_in_by_form }
 import ./cast { Day, day_with_a_bag, in_stock, place_order, recount_call }
 import ./decisions { end_session, stall }
+import ./machines
 import ./main { play }
 import ./orders
 import ./packing { list_has_changed }
@@ -190,6 +191,51 @@ test "a bag that's packed leaves nothing in the tab" with test_tabs {
     expect tab.stored_keys(area: :session).has("bag 2")
     expect_saved(day, tab, [lot(4, dimes), lot(4, quarters)])
     expect not tab.stored_keys(area: :session).has("bag 2")
+  })
+}
+
+test "a clerk's choice outlasts packing a stopped machine's bag first" with test_tabs {
+  play(() => {
+    day = day_with_a_bag()
+    tab = begin_six_quarters(day)
+    tab.click(decline)
+    _ = place_order(day.ann, 1, [lot(2, dimes)])
+    day.ann.send(Server.machines.flag_stopped(1, ""))
+    wait(15s)
+    tab.click("Pack its bag first.")
+    tab.click(save)
+    expect tab.address() == "/queue" and in_stock(day.cal) == [lot(18, dimes), lot(4, quarters)]
+
+    tab.click(css("a[href='/orders/2']"))
+    expect tab.texts(css(".times, output")) == ["× 4", "$40.00"]
+    expect_saved(day, tab, [lot(4, quarters)])
+    expect in_stock(day.cal) == [lot(18, dimes)]
+  })
+}
+
+test "a clerk is stopped again if the list changes after she was stopped" with test_tabs {
+  play(() => {
+    day = day_with_a_bag()
+    tab = begin_six_quarters(day)
+    for _ in 0..2 {
+      day.cal.send(Server.stock.take_delivery([lot(1, quarters)], ""))
+      wait(15s)
+      expect_stopped(day, tab)
+    }
+
+    expect_saved(day, tab, [lot(6, quarters)])
+    expect in_stock(day.cal) == [lot(20, dimes)]
+  })
+}
+
+test "a clerk's choice doesn't follow her to another tab" with test_tabs {
+  play(() => {
+    day = day_with_a_bag()
+    begin_six_quarters(day).click(decline)
+    other = day.di.open_tab("/orders/2")
+    expect other.texts(css(".times, output")) == ["× 4", "× 4", "$60.00"]
+    expect_saved(day, other, [lot(4, dimes), lot(4, quarters)])
+    expect in_stock(day.cal) == [lot(16, dimes)]
   })
 }
 

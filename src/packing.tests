@@ -2,7 +2,9 @@ import tasks
 import test_tabs { css }
 import server/scenarios { becomes_true, wait }
 import ../share/cash { Count, dimes, dollar_coins, fives, nickels, ones, pennies, quarters }
-import ./cast { Cast, in_stock, open_store, pack_call, place_order, recount_call }
+import ./cast {
+  Cast, Day, day_with_a_bag, in_stock, open_store, pack_call, place_order, recount_call,
+}
 import ./main { play }
 import ./substitution { lot, small_dollar_coins }
 import ./stock
@@ -129,6 +131,24 @@ test "a substitution with two sizes of roll for one coin gives each size" with t
     cal.send(Server.stock.take_delivery([lot(small, small_dollar_coins)], ""))
     tab = cal.open_tab("/orders/{place_order(ann, 1, [lot(1, fives)])}")
     expect tab.texts(css(".shortage span")) == ["{sentence} in place of 1 bundle of $5 bills"]
+  })
+}
+
+test "a substitution mixes a coin's sizes of roll before it turns to a smaller coin"
+    with test_tabs {
+  (small, sentence) = each<(Count, Str)>(
+    (5, "1 roll of dimes ($5 a roll) + 5 rolls of dimes ($3 a roll)"),
+    (4, "3 rolls of dimes ($5 a roll) + 1 roll of dimes ($3 a roll) + 1 roll of nickels"),
+  )
+  play(() => {
+    Day { ann, cal, .. } = day_with_a_bag()
+    cal.send(Server.stock.add_kind(:roll, 0.10, 3))
+    cal.send(Server.stock.add_kind(:roll, 0.05, 2))
+    cal.send(recount_call(cal, dimes, 3, why: "Lent out"))
+    delivered = [lot(10, nickels), lot(small, Kind { ..dimes, value: 300 })]
+    cal.send(Server.stock.take_delivery(delivered, ""))
+    tab = cal.open_tab("/orders/{place_order(ann, 2, [lot(6, quarters)])}")
+    expect tab.texts(css(".shortage span")) == ["{sentence} in place of 2 rolls of quarters"]
   })
 }
 

@@ -361,6 +361,24 @@ test "a correction asks again for a kind that was only in the first count" with 
   })
 }
 
+test "a correction has to drop a kind that wasn't packed and is no longer listed" with test_tabs {
+  play(() => {
+    Day { ann, cal, .. } = day_with_a_bag()
+    cal.send(Server.stock.add_kind(:roll, 0.05, 2))
+    ann.send(Server.receiving.confirm(1, [lot(4, quarters), lot(1, nickels)], ""))
+    cal.send(Server.stock.remove_kind(nickels))
+    tab = begin_to_correct(ann)
+    tab.type("Nickels, $2 roll", "1")
+    save_correction(tab, "5", "Bottom of the bag")
+    expect problems(tab) == ["The cash office doesn't list “Nickels, $2 roll”."]
+
+    tab.type("Nickels, $2 roll", "0")
+    tab.click("Save the correction")
+    expect tab.is_visible("Received")
+    expect ann.send(Server.orders.one(1)).corrected == some([lot(5, quarters)])
+  })
+}
+
 test "a correction that a sign-off overtakes is refused, and keeps what was typed" with test_tabs {
   play(() => {
     Day { ann, di, .. } = counted_day(4)

@@ -3,7 +3,8 @@ import server/scenarios { wait }
 import ../share/cash { dimes, quarters }
 import ./account { signed_in }
 import ./cast {
-  Cast, cancel_call, column, in_stock, open_store, pack_call, place_order, recount_call,
+  Cast, Day, cancel_call, column, day_with_a_bag, in_stock, open_store, pack_call, place_order,
+  recount_call,
 }
 import ./main { play }
 import ./substitution { lot }
@@ -209,6 +210,21 @@ test "a clerk is stopped if a bag went out and came back during their count" wit
     tab.type("How many there are", "8")
     tab.click("Save the count")
     expect in_stock(cal) == [lot(8, dimes)]
+  })
+}
+
+test "a recount that was left by a reload starts blank once a bag has gone out" with test_tabs {
+  play(() => {
+    Day { ann, cal, di, .. } = day_with_a_bag()
+    tab = di.open_tab("/stock")
+    tab.click("Recount Dimes, $5 roll")
+    tab.type("How many there are", "19")
+    tab.type("Why (if it differs)", "one lost")
+    tab.reload()
+    cal.send(pack_call(cal, place_order(ann, 2, [lot(5, dimes)])))
+    tab.click("Recount Dimes, $5 roll")
+    expect tab.value("How many there are") == ""
+    expect in_stock(cal) == [lot(15, dimes), lot(4, quarters)]
   })
 }
 
