@@ -19,25 +19,14 @@ pub fn find(missing: Kind, amount: Cents, stock: [Lot]) -> List<Lot>? {
     every kind: Kind { number_in(lots, kind) <= number_in(stock, kind) }
   }
 
-  smaller = stock.filter(lot => lot.count > 0 and lot.kind.can_replace(missing))
-  pay_by_coin(amount, smaller.sorted_by(lot => (-lot.kind.face, -lot.kind.value)))
-}
-
-// Taking as much as fits isn't enough: after one $5 roll of dimes, no number of $2 rolls of nickels
-// finishes $10. So each coin only gives a share that leaves something which the later ones can pay.
-fn pay_by_coin(amount: Cents, supply: [Lot]) -> List<Lot>? {
-  claim if result is some(lots) { worth(lots) == amount }
-  claim if result is some(lots) {
-    every lot in lots {
-      any held in supply { held.kind == lot.kind and 0 < lot.count <= held.count }
-    }
-  }
-
-  claim if result is some(lots) {
-    every kind: Kind { number_in(lots, kind) <= number_in(supply, kind) }
-  }
-
+  supply = stock
+    .filter(lot => lot.count > 0 and lot.kind.can_replace(missing))
+    .sorted_by(lot => (-lot.kind.face, -lot.kind.value))
+  prove every kind: Kind { number_in(supply, kind) <= number_in(stock, kind) }
   if total(supply) < amount { return none }
+
+  // Taking as much as fits isn't enough: after one $5 roll of dimes, no number of $2 rolls of
+  // nickels finishes $10. So each coin in turn only gives a share that the later ones can finish.
   sums = Sums(amount, supply)
   var lots = List<Lot>(), owed: Int = amount, first = 0
   while owed > 0 {
@@ -46,52 +35,40 @@ fn pay_by_coin(amount: Cents, supply: [Lot]) -> List<Lot>? {
 
     face = supply[first].kind.face
     end = first + supply[first..].count(lot => lot.kind.face == face)
-    sizes = supply[first..end]
-    share = try largest_share(owed, sizes, rest => sums.can_pay(end, rest))
-    if share > 0 {
-      lots.extend(pay(share, sizes) else panic("the share was found to be payable"))
-    }
-
-    (owed, first) = (owed - share, end)
+    share = try largest_share(owed, supply[first..end], rest => sums.can_pay(end, rest))
+    lots.extend(share)
+    (owed, first) = (owed - total(share), end)
   }
 
   lots
 }
 
-// Returns the most that one coin's sizes of roll can pay, so that the rest can still be finished.
-fn largest_share(owed: Int, sizes: [Lot], can_finish: fn(Int) -> Bool) -> Int? {
-  claim if result is some(share) { 0 <= share <= owed }
-
+// Returns the rolls of one coin that pay the most, while leaving a rest that can be finished.
+fn largest_share(owed: Int, sizes: [Lot], can_finish: fn(Int) -> Bool) -> List<Lot>? {
   most = min(owed, total(sizes))
   sums = Sums(most, sizes)
   for share in reverse 0..=most by sums.unit {
-    if sums.can_pay(0, share) and can_finish(owed - share) { return share }
+    if sums.can_pay(0, share) and can_finish(owed - share) { return in_rolls(share, sizes, sums) }
   }
 
   none
 }
 
-// Takes the most of each lot in turn that leaves something which the later lots can pay.
-fn pay(amount: Cents, supply: [Lot]) -> List<Lot>? {
-  claim if result is some(lots) { worth(lots) == amount }
-  claim if result is some(lots) {
-    every lot in lots {
-      any held in supply { held.kind == lot.kind and 0 < lot.count <= held.count }
-    }
+// Makes up a share that these sizes of roll can pay, with the most of each size in turn.
+fn in_rolls(share: Int, sizes: [Lot], sums: Sums) -> List<Lot> {
+  require share >= 0
+
+  claim worth(result) <= share
+  claim every lot in result {
+    any held in sizes { held.kind == lot.kind and 0 < lot.count <= held.count }
   }
 
-  claim if result is some(lots) {
-    every kind: Kind { number_in(lots, kind) <= number_in(supply, kind) }
-  }
+  claim every kind: Kind { number_in(result, kind) <= number_in(sizes, kind) }
 
-  if total(supply) < amount { return none }
-  sums = Sums(amount, supply)
-  var lots = List<Lot>(), owed: Int = amount
-  for i, Lot { kind, count: in_stock } in supply {
-    invariant owed >= 0 and worth(lots) + owed == amount
-    invariant every any_kind: Kind {
-      number_in(lots, any_kind) <= number_in(supply[..i], any_kind)
-    }
+  var lots = List<Lot>(), owed = share
+  for i, Lot { kind, count: in_stock } in sizes {
+    invariant owed >= 0 and worth(lots) + owed == share
+    invariant every any_kind: Kind { number_in(lots, any_kind) <= number_in(sizes[..i], any_kind) }
 
     var count: Int = min(in_stock, owed / kind.value)
     while count > 0 and not sums.can_pay(i + 1, owed - count * kind.value) { count -= 1 }
@@ -100,7 +77,7 @@ fn pay(amount: Cents, supply: [Lot]) -> List<Lot>? {
     owed -= count * kind.value
   }
 
-  if owed == 0 { lots } else { none }
+  lots
 }
 
 // `rows[i][n]` says whether the lots from the i-th on can pay exactly n units. The unit divides
