@@ -5,7 +5,7 @@ import server/scenarios { TestClient, anonymous }
 import server/two_worlds
 import ../share/bag { Line }
 import ../share/cash { Count, Lot, dimes, ones, quarters }
-import ./account { joined, signed_in }
+import ./account { signed_in }
 import ./cast { Cast, cancel_call, open_store, pack_call, place_order, recount_call, sign_off_call }
 import ./closing { close_call }
 import ./machine { Place }
@@ -35,7 +35,7 @@ test "no request breaks a rule, or gets a 500" with scenarios {
 // Leaves orders at each step, and so little stock that the next bag runs short.
 fn set_up_open_orders(name: Str) -> Customer {
   (attendant, (clerk, _), manager) =
-    (joined(name), invited("clerk-{name}", :clerk), signed_in("admin"))
+    (invited(name).0, invited("clerk-{name}", :clerk), signed_in("admin"))
   machine = manager.send(Server.machines.list()).size + 1
   manager.send(Server.machines.add(machine, ""))
   clerk.send(Server.stock.add_usual_kinds())
@@ -190,7 +190,7 @@ const only_for_managers = """
 // This is called for each of two users, on one server. If the test can't make an export work, it
 // prints a line to add here, and a release waits for that.
 fn set_up_users(name: Str) -> Customer {
-  (user, signed_out, admin) = (joined(name), joined("old-{name}"), signed_in("admin"))
+  (user, signed_out, admin) = (invited(name).0, invited("old-{name}").0, signed_in("admin"))
   expect signed_out.post("/_calls/sign_out", "").status() == 204
   ((clerk, _), (leaver, leaver_id)) =
     (invited("clerk-{name}", :clerk), invited("left-{name}", :clerk))

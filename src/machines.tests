@@ -1,8 +1,9 @@
 import test_tabs { css }
 import server/scenarios { becomes_true, wait }
-import ./account { joined, signed_in }
+import ./account { signed_in }
 import ./cast { Cast, open_store }
 import ./main { play }
+import ./people { invited }
 
 with scenarios
 
@@ -24,7 +25,7 @@ test "a manager adds machines, and each number is used once" with test_tabs {
 
 test "an attendant can't add a machine" with test_tabs {
   play(() => {
-    ann = joined("ann")
+    ann = invited("ann").0
     expect not ann.open_tab("/").is_visible("Add a machine")
     expect ann.send(Server.machines.add(1, "")) fails e and e.kind is :forbidden
   })

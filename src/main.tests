@@ -3,7 +3,6 @@ import calls { Seen }
 import server/scenarios { TestClient, kill, start }
 import ../share/bag
 import ../share/cash { Count, Kind, Lot }
-import ./account { joined }  // so that stet eval has it
 import ./cast { Cast, cancel_call, in_stock, open_store, recount_call, sign_off_call }
 import ./closing { close_call }
 import ./machines
@@ -16,6 +15,7 @@ import ./sheets { machine_rows, order_lists, safe_rows }
 import ./stamp { Signature }
 import ./stock
 import ./substitution { lot }
+import ./account
 
 // Starts the server and runs a scene.
 pub fn play(scene: fn()) {

@@ -16,8 +16,7 @@ pub NameIndexes is store.Indexes<Text, UserName> {
 
 fn is_free(db: State, name: Str) -> Bool { db.names.count_by(it => it.name, key(name)) == 0 }
 
-// Gives an account a name that's free, or lets it keep the one that it has. Joining calls this too,
-// and can't fail with a `CallError`.
+// Gives an account a name that's free, or lets it keep the one that it has.
 pub fn give(edit db: State, user_id: Str, name: UserName) {
   is_own = db.names.get(user_id) is some(own) and key(own) == key(name)
   if not is_own and not is_free(db, name) {
