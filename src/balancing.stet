@@ -8,6 +8,8 @@ import ./safe { Movement }
 import ./sheet { BagFigures, KindRow, MachineRow, OrderAmount, SafeFigures, Sheet }
 import ./state { State }
 
+pub fn open_number(db: State) -> Int { db.sheets.size() + 1 }
+
 pub fn open_sheet(db: State, user: User) -> Sheet {
   sheet_after(db, user, access.closed_sheet(db, user, db.sheets.size())?.sheet else Sheet {})
 }

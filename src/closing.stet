@@ -20,7 +20,7 @@ pub data SafeBooks { sheet: Int, lots: List<Lot>, last_entry: Int }
 
 export query books(user: User, db: State) -> SafeBooks {
   lots = safe.contents(db, access.office(user))
-  SafeBooks { sheet: db.sheets.size() + 1, lots, last_entry: db.stock_log.size() }
+  SafeBooks { sheet: balancing.open_number(db), lots, last_entry: db.stock_log.size() }
 }
 
 pub data Tally { count: Count, reason: Note }

@@ -70,7 +70,7 @@ export mutation correct(
 
 // Each kind that was packed needs a count, even of zero. Others may have got in by mistake.
 fn check_count(db: State, packed: [Lot], counted: [Lot]) {
-  if cash.has_repeats(counted) { fail calls.invalid("Enter each kind only once.") }
+  stock.check_each_kind_once(counted)
   (expected, entered) = (cash.kinds_in(packed), cash.kinds_in(counted))
   if expected.first_where(kind => not entered.has(kind)) is some(skipped) {
     fail calls.invalid("Count the {words.name(skipped).lower_ascii()} too, even if there are none.")

@@ -44,7 +44,7 @@ export query one(user: User, db: State, number: Int) -> Details {
   }
 
   saved = access.closed_sheet(db, user, number)
-  if saved is none and number != db.sheets.size() + 1 {
+  if saved is none and number != balancing.open_number(db) {
     fail calls.not_found("There's no sheet {number}.")
   }
 
@@ -103,7 +103,7 @@ pub Summary is fields.Fields
 // Has the newest first, which is the open one.
 export query list(user: User, db: State, query: Query) -> ServerPage<Summary> {
   _ = access.office(user)
-  total = db.sheets.size() + 1
+  total = balancing.open_number(db)
   newest = total - query.offset()
   var rows = List<Summary>()
   for number in reverse max(1, newest - query.limit() + 1)..=newest {

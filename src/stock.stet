@@ -75,11 +75,15 @@ export mutation take_delivery(
 
 // Returns the lots that aren't empty, from a form that has a field for each listed kind.
 pub fn entered_lots(db: State, lots: [Lot]) -> List<Lot> {
-  if cash.has_repeats(lots) { fail calls.invalid("Enter each kind only once.") }
+  check_each_kind_once(lots)
   entered = cash.combined(lots)
   if entered.is_empty() { fail calls.invalid("Enter at least one roll or bundle.") }
   for lot in entered { check_listed(db, lot.kind) }
   entered
+}
+
+pub fn check_each_kind_once(lots: [Lot]) {
+  if cash.has_repeats(lots) { fail calls.invalid("Enter each kind only once.") }
 }
 
 // What the books say as a recount begins. A figure can change and change back, as when a bag is

@@ -44,7 +44,7 @@ pub view KindLabel(kind: Kind) {
 // A row for each kind, to choose how many. `lots` has those that are above zero.
 pub view LotsPicker(kinds: [Kind], edit lots: List<Lot>) {
   // A kind that's taken off the list after it was chosen keeps its row, so that it can be cleared.
-  live shown = cash.kinds_in(kinds.map(kind => Lot { kind, count: 0 }) + @lots)
+  live shown = cash.in_till_order(kinds + @lots.map(lot => lot.kind))
 
   fn set(kind: Kind, count: Count) {
     @lots = cash.combined(@lots.filter(lot => lot.kind != kind) + [Lot { kind, count }])

@@ -3,12 +3,13 @@ import locale
 import ../../share/bag
 import ../../share/words
 import ../../src/orders { Details, Event }
-import ./closing_forms { CancelButton, SignOffForm }
+import ./cancel_button { CancelButton }
 import ./comparison { Comparison }
 import ./count_form { Correction, CountForm }
 import ./layout { Shell }
 import ./order_views { LotList, Shortage, StatusBadge }
 import ./packing_panel { PackingPanel }
+import ./sign_off_form { SignOffForm }
 import ./stop_notice { StopNotice }
 
 view OrderScreen(number: Int) at "/orders/{number}" in Shell {

@@ -1,6 +1,5 @@
-// The two ways to close an order that didn't go to plan.
+// Cancels an order, once the person has confirmed it.
 import ../../src/orders { Summary }
-import ../../src/receiving
 import ./deciding { working_from }
 import ./form_parts { DialogButtons, Field, FormDialog }
 
@@ -32,20 +31,3 @@ pub view CancelButton(order: Summary) {
   }
 }
 
-pub view SignOffForm(number: Int, is_corrected: Bool) {
-  live decision = working_from(is_corrected)
-
-  <form
-    class="card"
-    on.submit={await Server.receiving.sign_off(number, @decision.seen, form) catch refusal {
-      @decision.tell(refusal)
-    }}
-  >
-    <hgroup>
-      <h2>"Look into the difference"</h2>
-      <p>"Every figure is kept. If the rolls turn up in the office, recount the stock too."</p>
-    </hgroup>
-    <Field label="What you found" name="note" required/>
-    <footer><button class="primary">"Sign off"</button></footer>
-  </form>
-}
