@@ -10,7 +10,7 @@ import ./cast { Cast, cancel_call, open_store, pack_call, place_order, recount_c
 import ./closing { close_call }
 import ./machine { Place }
 import ./main { play }
-import ./packing { Proposal }
+import ./packing { Filling }
 import ./people { invited }
 import ./substitution { lot }
 import ./machines
@@ -158,11 +158,11 @@ fn try_to_tell(outsider: TestClient, attendant: TestClient) {
 
   books = stock.Books { lot: lot(1, dimes), last_entry: 1 }
   _ = outsider.post_call(Server.stock.recount(Seen.of(books), 1, ""))
-  _ = outsider.post_call(Server.packing.pack(Seen.of(Proposal {
+  _ = outsider.post_call(Server.packing.pack(Seen.of(Filling {
     order: number,
     declined: [],
     lines,
-    last_entry: 1,
+    last_entry_at_start: 1,
   })))
 
   _ = outsider.post_call(Server.stock.take_delivery([lot(9_500, dimes)], ""))

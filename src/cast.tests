@@ -6,7 +6,7 @@ import ../share/cash { Count, Kind, Lot, dimes, quarters }
 import ./account { signed_in }
 import ./machines
 import ./orders
-import ./packing
+import ./packing { Filling, Proposal }
 import ./people { invited }
 import ./receiving
 import ./stamp { Note }
@@ -40,8 +40,10 @@ pub fn place_order(person: TestClient, machine: Int, lots: [Lot]) -> Int {
 }
 
 // The call that packs an order as it's now proposed.
-pub fn pack_call(clerk: TestClient, number: Int) -> ExportCall<()> {
-  Server.packing.pack(Seen.of(clerk.send(Server.packing.proposal(number, []))))
+pub fn pack_call(clerk: TestClient, number: Int, declined: [Kind] = []) -> ExportCall<()> {
+  Proposal { lines, last_entry, .. } = clerk.send(Server.packing.proposal(number, declined))
+  filling = Filling { order: number, declined, lines, last_entry_at_start: last_entry }
+  Server.packing.pack(Seen.of(filling))
 }
 
 pub fn cancel_call(person: TestClient, number: Int, why: Note = "") -> ExportCall<()> {

@@ -184,6 +184,22 @@ test "her choice holds on the page even if the device can't store it" with test_
   })
 }
 
+// As the release that first stored it wrote it, when the log had three entries.
+const stored_progress = `{"declined":[QUARTERS],"seen":{"order":2,"declined":[QUARTERS],"lines":[{"wanted":{"kind":QUARTERS,"count":6},"given":4,"substitutes":[]}],"last_entry":3},"has_changed":true}`
+
+test "what an earlier release stored in the tab is still read" with test_tabs {
+  play(() => {
+    day = day_with_a_bag()
+    tab = begin_six_quarters(day)
+    tab.click("Checkouts")
+    kind = `{"form":"roll","face":25,"value":1000}`
+    tab.store(:session, "bag 2", stored_progress.replace("QUARTERS", kind))
+    tab.visit("/orders/2")
+    expect_stopped(day, tab)
+    expect_saved(day, tab, [lot(4, quarters)])
+  })
+}
+
 test "a bag that's packed leaves nothing in the tab" with test_tabs {
   play(() => {
     day = day_with_a_bag()

@@ -3,7 +3,7 @@ import calls { Seen }
 import server/scenarios { TestClient, kill, start }
 import ../share/bag
 import ../share/cash { Count, Kind, Lot }
-import ./cast { Cast, cancel_call, in_stock, open_store, recount_call, sign_off_call }
+import ./cast { Cast, cancel_call, in_stock, open_store, pack_call, recount_call, sign_off_call }
 import ./closing { close_call }
 import ./machines
 import ./order { Status }
@@ -301,9 +301,7 @@ fn is_accepted(
     }
     :pack(number, declines) => {
       declined: List<Kind> = if declines { [cash.quarters] } else { [] }
-      client.post_call(
-        Server.packing.pack(Seen.of(clerk.send(Server.packing.proposal(number, declined))))
-      )
+      client.post_call(pack_call(clerk, number, declined: declined))
     }
     :count(number, extra_dimes) => {
       counted = model.orders[number - 1].count_with(extra_dimes)

@@ -1,5 +1,6 @@
 // The cash office's queue, and packing a bag.
 import calls { Seen }
+import json { Json }
 import server/backend { Tx, User }
 import server/private_rows { Reader }
 import ../share/bag { Line, Outcome }
@@ -7,7 +8,7 @@ import ../share/cash { Kind, Lot }
 import ./access
 import ./bag_plan
 import ./machines { Flag }
-import ./order { Bag }
+import ./order { Bag, Order }
 import ./orders { Summary }
 import ./safe
 import ./stamp { Stamp }
@@ -66,8 +67,8 @@ fn most_urgent_first(waiting: [Waiting]) -> List<Waiting> {
   waiting.sorted_by(entry => (entry.flag is none, entry.summary.number))
 }
 
-// `declined` has the kinds for which the clerk doesn't want substitutes. `last_entry` is the
-// number of the log's last entry, and the page sends back the one from when she began.
+// What to pack, going by the stock as it is now, when `last_entry` is the last in its log.
+// `declined` has the kinds for which the clerk doesn't want substitutes.
 pub data Proposal { order: Int, declined: List<Kind>, lines: List<Line>, last_entry: Int }
 
 export query proposal(user: User, db: State, number: Int, declined: List<Kind>) -> Proposal {
@@ -92,33 +93,52 @@ pub spec fn is_planned_from(db: State, reader: Reader, lines: [Line], declined: 
 
 pub const list_has_changed = "The stock has just changed. Check the bag against the new list."
 
-// The lines that the browser sends are only compared. What's saved is planned afresh.
-export mutation pack(user: User, edit db: State, edit tx: Tx, seen: Seen<Proposal>) {
+// What the clerk filled a bag from: her choice, the list that she last saw, and how far the log had
+// got when she began.
+pub data Filling { order: Int, declined: List<Kind>, lines: List<Line>, last_entry_at_start: Int }
+
+// Tabs that were opened before a deploy have stored it, and send it, under this name.
+pub Filling is Json { last_entry_at_start as "last_entry" }
+
+// The lines that the browser sends are only compared. What's saved is planned afresh. Only the page
+// can tell that its list changed under her, since the list may have changed back, so it says so in
+// `has_changed`.
+export mutation pack(
+  user: User,
+  edit db: State,
+  edit tx: Tx,
+  seen: Seen<Filling>,
+  has_changed: Bool = false,
+) {
   // What's saved is the bag that the clerk was shown.
   claim if succeeds {
     db.orders.row(seen.value.order)?.bag is some(packed)
       and packed.lines == seen.value.lines
+      and not has_changed
       and is_planned_from(old db, access.office(user), packed.lines, seen.value.declined)
   }
 
-  (reader, number) = (access.office(user), seen.value.order)
-  var order = access.order_for(db, user, number, :pack)
-  planned = proposal(user, db, number, seen.value.declined)
-  began_at = seen.value.last_entry
-  seen.check_unchanged(Proposal { ..planned, last_entry: began_at }, message: list_has_changed)
-
-  // Her own choice brings a new list, which may have someone else's change in it too. So the stock
-  // that she began with has to give the same bag.
-  if began_at != planned.last_entry {
-    at_start = safe.contents_at(db, reader, began_at)
-    lines = bag_plan.plan(order.request.lots, at_start, declined: planned.declined)
-    seen.check_unchanged(Proposal { ..seen.value, lines }, message: list_has_changed)
+  (reader, filling) = (access.office(user), seen.value)
+  var order = access.order_for(db, user, filling.order, :pack)
+  planned = proposal(user, db, filling.order, filling.declined)
+  if has_changed
+      or filling.lines != planned.lines
+      or differed_at_start(db, reader, order, filling) {
+    fail calls.invalid(list_has_changed).with_code("changed_elsewhere")
   }
 
   contents = bag.contents(planned.lines)
   if contents.is_empty() { fail calls.invalid("There's nothing to put in this bag.") }
-  safe.move_lots(edit db, reader, contents, :packed(number), Stamp(tx))
+  safe.move_lots(edit db, reader, contents, :packed(filling.order), Stamp(tx))
 
   order.bag = Bag { lines: planned.lines, stamp: Stamp(tx) }
-  db.orders.put(number, order)
+  db.orders.put(filling.order, order)
+}
+
+// Her own choice brings a new list, which may have someone else's change in it too. So the stock
+// that she began with has to give the same bag.
+fn differed_at_start(db: State, reader: Reader, order: Order, filling: Filling) -> Bool {
+  if filling.last_entry_at_start == db.stock_log.size() { return false }
+  at_start = safe.contents_at(db, reader, filling.last_entry_at_start)
+  bag_plan.plan(order.request.lots, at_start, declined: filling.declined) != filling.lines
 }

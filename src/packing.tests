@@ -172,7 +172,8 @@ test "an attendant can't pack, and a clerk can't pack a bag of their own making"
     _ = place_order(ann, 1, [lot(2, dimes)])
     expect ann.send(pack_call(cal, 1)) fails e and e.kind is :forbidden
     lines = [Line { wanted: lot(2, dimes), given: 2 }]
-    forged = Proposal { order: 1, declined: [], lines, last_entry: each(-1, 0, 1, Int.max_value()) }
+    last_entry_at_start = each(-1, 0, 1, Int.max_value())
+    forged = Filling { order: 1, declined: [], lines, last_entry_at_start }
     expect cal.send(Server.packing.pack(Seen.of(forged))) fails e and e.code == "changed_elsewhere"
   })
 }

@@ -30,4 +30,3 @@ pub view CancelButton(order: Summary) {
     </FormDialog>
   }
 }
-

@@ -1,20 +1,25 @@
-// What a tab remembers of a bag that the clerk is filling.
+// What a tab remembers of a bag that the clerk is filling. deciding.stet says how this differs from
+// the other forms.
 import calls { Seen }
 import json { Json }
 import storage
 import ../../share/bag
 import ../../share/cash { Kind }
-import ../../src/packing { Proposal }
+import ../../src/packing { Filling, Proposal }
 import ./deciding
 
-// `seen` has the list that she last saw, and the log's last entry from when she began or was last
-// stopped. If the list `has_changed` since then, other than by her own choice, nobody knows which
-// one she filled the bag from, even if it has changed back.
-data Progress { declined: List<Kind> = [], seen: Proposal? = none, has_changed: Bool = false }
+// `declined` is her choice, which is ahead of `seen` until its list has come. If the list
+// `has_changed` since she began or was last stopped, other than by her own choice, nobody knows
+// which one she filled the bag from, even if it has changed back.
+data Progress { declined: List<Kind> = [], seen: Filling? = none, has_changed: Bool = false }
 
 Progress is Json
 
-fn Progress.from(shown: Proposal) -> Progress { Progress { declined: shown.declined, seen: shown } }
+// She begins, or begins again, from this list.
+fn Progress.from(shown: Proposal) -> Progress {
+  Proposal { order, declined, lines, last_entry } = shown
+  Progress { declined, seen: Filling { order, declined, lines, last_entry_at_start: last_entry } }
+}
 
 // `has_stayed` is false for the first list after she returns to the order.
 fn Progress.after(self, shown: Proposal, has_stayed: Bool) -> Progress {
@@ -28,18 +33,13 @@ fn Progress.after(self, shown: Proposal, has_stayed: Bool) -> Progress {
   is_own_choice = shown.declined != earlier.declined
   Progress {
     declined: shown.declined,
-    seen: Proposal { ..shown, last_entry: earlier.last_entry },
+    seen: Filling { ..earlier, declined: shown.declined, lines: shown.lines },
     has_changed: @has_changed or (shown.lines != earlier.lines and not is_own_choice),
   }
 }
 
-fn has_nothing_to_pack(proposal: Proposal) -> Bool {
-  proposal.declined.is_empty() and bag.contents(proposal.lines).is_empty()
-}
-
-// No order's bag is without lines, so the server refuses that one, and says that it has changed.
-fn Progress.worked_from(self) -> Proposal? {
-  if @has_changed { Proposal { ..try @seen, lines: [] } } else { @seen }
+fn has_nothing_to_pack(seen: Filling) -> Bool {
+  seen.declined.is_empty() and bag.contents(seen.lines).is_empty()
 }
 
 // Gives the order's list for her choice, and packs it. The area `:session` belongs to one account
@@ -69,10 +69,11 @@ pub helper filling(number: Int) {
 
   pub fn pack() {
     note_list()  // in case the task hasn't yet
-    proposal = @progress.value.worked_from() else panic("the button is only drawn with a list")
+    Progress { seen, has_changed, .. } = @progress.value
+    filled = seen else panic("the button is only drawn with a list")
 
-    // allow(unchecked-edit): If a refresh has changed the list, this is one that's refused.
-    await Server.packing.pack(Seen.of(proposal)) catch refusal {
+    // allow(unchecked-edit): If a refresh has changed the list, `has_changed` gets it refused.
+    await Server.packing.pack(Seen.of(filled), has_changed: has_changed) catch refusal {
       if deciding.is_about_a_change(refusal) and @latest is some(shown) {
         @progress.set(Progress.from(shown))
       }
