@@ -156,7 +156,7 @@ fn try_to_tell(outsider: TestClient, attendant: TestClient) {
   )
   _ = outsider.post_call(Server.closing.mark_checked(1, ""))
 
-  books = stock.Books { lot: lot(1, dimes), last_entry: 1 }
+  books = stock.Books { lot: lot(1, dimes), last_entry_of_kind: 1 }
   _ = outsider.post_call(Server.stock.recount(Seen.of(books), 1, ""))
   _ = outsider.post_call(Server.packing.pack(Seen.of(Filling {
     order: number,

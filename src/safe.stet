@@ -66,7 +66,7 @@ pub fn contents(db: State, reader: Reader) -> List<Lot> {
 }
 
 // Returns the number of the kind's newest entry in the log, or 0 if it has none.
-pub fn last_entry(db: State, reader: Reader, kind: Kind) -> Int {
+pub fn last_entry_of_kind(db: State, reader: Reader, kind: Kind) -> Int {
   claim is_unmoved_since(db, reader, kind, result)
 
   for id in reverse 1..=db.stock_log.size() {

@@ -1,5 +1,6 @@
 // The cash office's list of rolls and bundles, and how many it has of each.
 import calls { Seen }
+import json { Json }
 import server/backend { Tx, User }
 import ../share/cash { Cents, Count, Form, Kind, Lot }
 import ../share/words
@@ -88,16 +89,19 @@ pub fn check_each_kind_once(lots: [Lot]) {
 
 // What the books say as a recount begins. A figure can change and change back, as when a bag is
 // packed and put back, so this also has the number of the kind's last entry in the log.
-pub data Books { lot: Lot, last_entry: Int }
+pub data Books { lot: Lot, last_entry_of_kind: Int }
+
+// Tabs that were opened before a deploy send it under this name.
+pub Books is Json { last_entry_of_kind as "last_entry" }
 
 export query books_for(user: User, db: State, kind: Kind) -> Books {
   // A number past the log's end would let a recount ignore the entries that come next.
-  claim if succeeds { result.last_entry <= db.stock_log.size() }
+  claim if succeeds { result.last_entry_of_kind <= db.stock_log.size() }
 
   reader = access.office(user)
   Books {
     lot: Lot { kind, count: safe.on_hand(db, reader, kind) },
-    last_entry: safe.last_entry(db, reader, kind),
+    last_entry_of_kind: safe.last_entry_of_kind(db, reader, kind),
   }
 }
 
@@ -116,7 +120,12 @@ export mutation recount(
   }
 
   claim if succeeds {
-    safe.is_unmoved_since(old db, access.office(user), seen.value.lot.kind, seen.value.last_entry)
+    safe.is_unmoved_since(
+      old db,
+      access.office(user),
+      seen.value.lot.kind,
+      seen.value.last_entry_of_kind,
+    )
   }
 
   // The log's newest entry is a recount, with the reason that was given.

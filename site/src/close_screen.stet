@@ -5,11 +5,12 @@ import ../../share/cash { Kind }
 import ../../share/words
 import ../../src/closing { SafeBooks, Tally }
 import ./cash_views { KindLabel }
+import ./deciding { working_from }
 import ./layout { Shell }
 
 view CloseScreen(number: Int) at "/sheets/{number}/close" in Shell {
   live books = await Server.closing.books()
-  var at_start = @books
+  var was_open = @books.sheet == number
 
   <title>"Close sheet {number}"</title>
   <div class="stack one-column">
@@ -26,30 +27,31 @@ view CloseScreen(number: Int) at "/sheets/{number}/close" in Shell {
       </p>
     }
     // If someone else closes the sheet, the form stays, with what was typed.
-    if @at_start.sheet == number { <CloseForm at_start={@at_start}/> }
+    if @was_open { <CloseForm number={number} books={@books}/> }
   </div>
 }
 
-view CloseForm(at_start: SafeBooks) {
-  // This doesn't follow the live books, or a change would slip by without being named to the clerk.
-  var began = at_start
+view CloseForm(number: Int, books: SafeBooks) {
+  live decision = working_from(books)
+  live began = @decision.seen.value
+
+  // After Back or a reload, this keeps a count from coming back if the stock has moved since. It
+  // doesn't follow `began`, since a new key would clear what a refusal has to keep.
+  var typing_key = books.last_entry
 
   action close(tallies: List<Tally>) {
     skip if running
 
-    // A refusal names all that has changed up to this reading, so the next try can begin from it.
     latest = await Server.closing.books()
     await Server.closing.close(@began, tallies) catch refusal {
-      if refusal.code == "books_changed" { @began = latest }
-      fail refusal
+      @decision.tell_up_to(latest, refusal)
     }
 
-    toasts.show("Sheet {@began.sheet} is closed.", kind: :success)
-    router.push("/sheets/{@began.sheet}")
+    toasts.show("Sheet {number} is closed.", kind: :success)
+    router.push("/sheets/{number}")
   }
 
-  // After Back or a reload, the key keeps a count from coming back if the stock has moved since.
-  <form class="card" key={at_start.last_entry} on.submit={close(form)}>
+  <form class="card" key={@typing_key} on.submit={close(form)}>
     if @began.lots.is_empty() {
       <p class="muted">"No kinds are listed, so there's nothing to count."</p>
     }
@@ -82,7 +84,7 @@ view CloseForm(at_start: SafeBooks) {
     </ul>
     <footer>
       <button class="primary">"Save the count and close"</button>
-      <button type="button" on.click={router.push("/sheets/{at_start.sheet}")}>"Cancel"</button>
+      <button type="button" on.click={router.push("/sheets/{number}")}>"Cancel"</button>
     </footer>
   </form>
 }
