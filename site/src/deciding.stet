@@ -35,7 +35,8 @@ pub helper working_from<T: Owned + Copy + Equal>(shown: T) {
   }
 
   // The same, for a refusal that names what has changed. The person checks just that, so they go on
-  // from `figures`, which were read before the press, and not from later ones that it may not cover.
+  // from `figures`, which were read before the press, and not from later ones that it may not
+  // cover.
   pub fn tell_up_to(figures: T, refusal: CallError) -> never {
     if is_about_a_change(refusal) { @began = figures }
     fail refusal
