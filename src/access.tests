@@ -5,18 +5,21 @@ import server/scenarios { TestClient, anonymous }
 import server/two_worlds
 import ../share/bag { Line }
 import ../share/cash { Count, Lot, dimes, ones, quarters }
-import ./account { signed_in }
-import ./cast { Cast, cancel_call, open_store, pack_call, place_order, recount_call, sign_off_call }
-import ./closing { close_call }
+import ./closing
+import ./helpers/accounts { invited, signed_in }
+import ./helpers/cast { Cast, open_store }
+import ./helpers/lots { lot }
+import ./helpers/sending {
+  cancel_call, close_call, pack_call, place_order, recount_call, sign_off_call,
+}
 import ./machine { Place }
-import ./main { play }
-import ./packing { Filling }
-import ./people { invited }
-import ./substitution { lot }
 import ./machines
-import ./stock
-import ./receiving
+import ./main { play }
 import ./orders
+import ./packing { Filling }
+import ./people
+import ./receiving
+import ./stock
 
 // This finds each export by itself, and fails if it lets in a visitor, someone who has left, or a
 // role that may not use it. Everyone works in the same store, so the rows themselves are shared.

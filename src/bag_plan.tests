@@ -1,5 +1,6 @@
 import ../share/cash { dimes, dollar_coins, nickels, ones, pennies, quarters }
-import ./substitution { lot }
+import ./helpers/lots { lot }
+import ./substitution
 
 test "what's in stock is packed, and only the rest is made up" {
   lines = plan([lot(4, quarters)], [lot(9, dimes), lot(3, quarters)])

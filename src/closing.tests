@@ -1,34 +1,25 @@
 import calls { ExportCall }
 import tasks
 import test_tabs { BrowserTab, css }
-import extra/data_table { Query }
 import server/scenarios { TestClient, kill, move_clock, start, wait }
 import ../share/cash { dimes, quarters }
-import ./account { signed_in }
-import ./cast {
-  Day, cancel_call, column, in_stock, pack_call, place_order, recount_call, trial_day,
-  sign_off_call,
+import ./helpers/accounts { signed_in }
+import ./helpers/browsing { Way }
+import ./helpers/cast { Day, trial_day }
+import ./helpers/lots { lot }
+import ./helpers/reading {
+  column, in_stock, list_items, log_size, machine_rows, order_lists, safe_rows, table_rows,
 }
-import ./filling { Way }
-import ./main { play }
-import ./sheets { list_items, machine_rows, order_lists, safe_rows, table_rows }
-import ./substitution { lot }
-import ./history
+import ./helpers/sending {
+  cancel_call, close_call, pack_call, place_order, recount_call, sign_off_call,
+}
 import ./machines
+import ./main { play }
 import ./receiving
+import ./sheets
 import ./stock
 
 with scenarios
-
-// The call that saves a count of the safe which the clerk begins now.
-pub fn close_call(clerk: TestClient, counts: [Count], why: Note = "") -> ExportCall<()> {
-  Server.closing.close(
-    clerk.send(Server.closing.books()),
-    counts.map(count => Tally { count, reason: why }),
-  )
-}
-
-fn log_size(clerk: TestClient) -> Int { clerk.send(Server.history.of_stock(Query {})).total }
 
 test "what's saved after a close goes on the next sheet, whatever the clock says" {
   play(() => {

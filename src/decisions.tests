@@ -3,16 +3,18 @@ import test_tabs { BrowserTab, css }
 import extra/data_table { Query }
 import server/scenarios { TestClient, becomes_true, wait }
 import ../share/cash { dimes, quarters }
-import ./account { sign_in_by_form }
-import ./cast { Day, cancel_call, day_with_a_bag, in_stock, pack_call, place_order }
+import ./helpers/accounts { end_session, invited, sign_in_by_form }
+import ./helpers/browsing { go_offline, stall }
+import ./helpers/cast { Day, day_with_a_bag }
+import ./helpers/lots { lot }
+import ./helpers/reading { in_stock, log_size }
+import ./helpers/sending { cancel_call, correct_call, pack_call, place_order }
 import ./history
 import ./machines
 import ./main { play }
 import ./orders { Details }
-import ./people { id_of, invited }
-import ./receiving { correct_call }
+import ./receiving
 import ./stock
-import ./substitution { lot }
 
 with scenarios
 
@@ -73,12 +75,12 @@ fn Job.expect_stopped(self, day: Day, tab: BrowserTab) {
 fn Job.expect_saved(self, day: Day, tab: BrowserTab, is_overtaken: Bool) {
   if self is :recount and is_overtaken { tab.type("How many there are", "14") }
   tab.click(@button)
-  (log_size, saved) = records(day.cal)
+  (entries, saved) = records(day.cal)
   left = in_stock(day.cal).map(it => Int(it.count))
   match self {
     :recount => {
       expect left == if is_overtaken { [14, 4] } else { [19, 4] }
-      expect log_size == if is_overtaken { 5 } else { 4 }
+      expect entries == if is_overtaken { 5 } else { 4 }
     }
     :sign_off => {
       expect saved[0].summary.status is :signed_off
@@ -94,30 +96,13 @@ fn Job.expect_saved(self, day: Day, tab: BrowserTab, is_overtaken: Bool) {
 fn records(clerk: TestClient) -> (Int, List<Details>) {
   count = clerk.send(Server.history.of_orders(Query {})).total
   saved = List.filled_by(count, i => clerk.send(Server.orders.one(i + 1)))
-  (clerk.send(Server.history.of_stock(Query {})).total, saved)
-}
-
-pub fn end_session(day: Day) {
-  id = id_of(day.manager, "di")
-  for is_disabled in [true, false] {
-    day.manager.send(Server.people.set_disabled(id, is_disabled))
-  }
-
-  wait(1m)
+  (log_size(clerk), saved)
 }
 
 // Under --browser, a page that nobody has touched will have reloaded as a visitor's.
 fn sign_in_again(tab: BrowserTab) {
   sign_in_by_form(tab, "di", "a-password")
   wait(1s)
-}
-
-// Hiding the tab ends the request for news that it had already sent. Its next one is held, and
-// the page has no news until it asks in another way, some two seconds later.
-pub fn stall(tab: BrowserTab) {
-  tab.hide()
-  tab.set_network(:late_request(1m), only: "/_calls/live", optional: true)
-  tab.show()
 }
 
 fn clear_flag(tab: BrowserTab, machine: Int) {
@@ -133,7 +118,7 @@ test "signing in again doesn't count as having seen a change" with test_tabs {
   play(() => {
     day = day_with_a_bag()
     tab = job.begin(day, day.di)
-    end_session(day)
+    end_session(day.manager, "di")
     if is_overtaken { job.overtake(day) }
     sign_in_again(tab)
     if is_overtaken { job.expect_stopped(day, tab) }
@@ -147,7 +132,7 @@ test "nor does signing in again let a newer flag be cleared unseen" with test_ta
     day.ann.send(Server.machines.flag_stopped(2, "Out of change"))
     (tab, button) = (day.di.open_tab("/"), "Machine 2 is running again")
     tab.press("tab")
-    end_session(day)
+    end_session(day.manager, "di")
     clear_flag(day.ann.open_tab("/"), 2)
     day.ann.send(Server.machines.flag_stopped(2, "Jammed"))
     sign_in_again(tab)
@@ -261,7 +246,7 @@ test "a press is stopped just once if the figures have changed, and otherwise ne
         }
         :long_wait => wait(11m)
         :session_ends => {
-          end_session(day)
+          end_session(day.manager, "di")
           is_signed_out = true
         }
         :signs_in if is_signed_out => {
@@ -290,10 +275,4 @@ test "a press is stopped just once if the figures have changed, and otherwise ne
     job.expect_saved(day, tab, is_overtaken)
     wait(1m)  // for any request that's held
   })
-}
-
-fn go_offline(tab: BrowserTab) {
-  tab.set_network(:offline, optional: true)
-  wait(1m)
-  tab.set_network(:ok)
 }

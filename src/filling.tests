@@ -1,17 +1,19 @@
 // A bag is saved as the clerk filled it, whatever she chooses and wherever she looks meanwhile.
 import test_tabs { BrowserTab, css }
 import server/scenarios { wait }
+import ../share/bag
 import ../share/cash { Count, Lot, dimes, nickels, quarters }
-import ./account { sign_in_by_form }
-import ./cast { Day, day_with_a_bag, in_stock, place_order, recount_call }
-import ./decisions { end_session, stall }
+import ./helpers/accounts { end_session, sign_in_by_form }
+import ./helpers/browsing { Way, stall }
+import ./helpers/cast { Day, day_with_a_bag }
+import ./helpers/lots { lot }
+import ./helpers/reading { in_stock }
+import ./helpers/sending { place_order, recount_call }
 import ./machines
 import ./main { play }
 import ./orders
 import ./packing { list_has_changed }
 import ./stock
-import ./substitution { lot }
-import ../share/bag
 
 with scenarios
 
@@ -76,24 +78,6 @@ test "nor does taking that back hide that the substitutes are now others" with t
 }
 
 // ## Leaving the order, and returning to it
-
-pub type Way = back | reload | link
-
-// Looks elsewhere while `meanwhile` happens, and returns to order 2.
-fn Way.leave_and_return(self, tab: BrowserTab, meanwhile: fn(), elsewhere: Str = "Stock") {
-  if self is :reload { tab.hide() } else { tab.click(elsewhere) }
-  meanwhile()
-  match self {
-    :back => tab.back()
-    :reload => {
-      tab.reload()
-      tab.show()
-    }
-    :link => for address in ["/queue", "/orders/2"] { tab.click(css("a[href='{address}']")) }
-  }
-
-  wait(1s)
-}
 
 // Di has opened order 2, which is for six rolls of quarters.
 fn begin_six_quarters(day: Day) -> BrowserTab {
@@ -162,7 +146,7 @@ test "and if her session ended, and she reloads before signing in again" with te
     day = day_with_a_bag()
     tab = begin_six_quarters(day)
     tab.click(decline)
-    end_session(day)
+    end_session(day.manager, "di")
     day.cal.send(Server.stock.take_delivery([lot(1, quarters)], ""))
     tab.reload()
     sign_in_by_form(tab, "di", "a-password")
@@ -267,7 +251,7 @@ test "her choice isn't another order's, or the next person's" with test_tabs {
       tab.click("Your account")
       tab.click("Sign out")
     } else {
-      end_session(day)
+      end_session(day.manager, "di")
     }
 
     sign_in_by_form(tab, "cal", "a-password")

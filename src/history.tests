@@ -1,10 +1,12 @@
 import test_tabs { BrowserTab, css }
 import server/scenarios
 import ../share/cash { dimes, quarters }
-import ./cast { Cast, column, open_store, pack_call, place_order, recount_call, store_with_a_bag }
-import ./main { play }
-import ./substitution { lot }
+import ./helpers/cast { Cast, open_store, store_with_a_bag }
+import ./helpers/lots { lot }
+import ./helpers/reading { column }
+import ./helpers/sending { pack_call, place_order, recount_call }
 import ./machines
+import ./main { play }
 import ./receiving
 import ./stock
 

@@ -1,9 +1,8 @@
 import test_tabs { css }
 import server/scenarios { becomes_true, wait }
-import ./account { signed_in }
-import ./cast { Cast, open_store }
+import ./helpers/accounts { invited, signed_in }
+import ./helpers/cast { Cast, open_store }
 import ./main { play }
-import ./people { invited }
 
 with scenarios
 

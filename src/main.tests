@@ -3,19 +3,22 @@ import calls { Seen }
 import server/scenarios { TestClient, kill, start }
 import ../share/bag
 import ../share/cash { Count, Kind, Lot }
-import ./cast { Cast, cancel_call, in_stock, open_store, pack_call, recount_call, sign_off_call }
-import ./closing { close_call }
+import ./account
+import ./closing
+import ./helpers/accounts { invited }
+import ./helpers/cast { Cast, open_store }
+import ./helpers/lots { lot }
+import ./helpers/reading { in_stock, machine_rows, order_lists, safe_rows }
+import ./helpers/sending { cancel_call, close_call, pack_call, recount_call, sign_off_call }
 import ./machines
 import ./order { Status }
 import ./orders
 import ./packing
-import ./people { invited }
+import ./people
 import ./receiving
-import ./sheets { machine_rows, order_lists, safe_rows }
+import ./sheets
 import ./stamp { Signature }
 import ./stock
-import ./substitution { lot }
-import ./account
 
 // Starts the server and runs a scene.
 pub fn play(scene: fn()) {

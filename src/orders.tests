@@ -2,10 +2,13 @@ import tasks
 import test_tabs { css }
 import server/scenarios { TestClient, wait }
 import ../share/cash { dimes, pennies, quarters, tens }
-import ./cast { Cast, cancel_call, in_stock, open_store, pack_call, place_order, store_with_a_bag }
+import ./helpers/accounts { invited }
+import ./helpers/cast { Cast, open_store, store_with_a_bag }
+import ./helpers/lots { lot }
+import ./helpers/reading { in_stock }
+import ./helpers/sending { cancel_call, pack_call, place_order }
 import ./main { play }
-import ./people { invited }
-import ./substitution { lot }
+import ./people
 import ./receiving
 
 with scenarios

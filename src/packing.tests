@@ -2,11 +2,11 @@ import tasks
 import test_tabs { css }
 import server/scenarios { becomes_true, wait }
 import ../share/cash { Count, dimes, dollar_coins, fives, nickels, ones, pennies, quarters }
-import ./cast {
-  Cast, Day, day_with_a_bag, in_stock, open_store, pack_call, place_order, recount_call,
-}
+import ./helpers/cast { Cast, Day, day_with_a_bag, open_store }
+import ./helpers/lots { lot, small_dollar_coins }
+import ./helpers/reading { in_stock }
+import ./helpers/sending { pack_call, place_order, recount_call }
 import ./main { play }
-import ./substitution { lot, small_dollar_coins }
 import ./stock
 
 with scenarios

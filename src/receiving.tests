@@ -4,15 +4,13 @@ import test_tabs { BrowserTab, css }
 import extra/data_table { Query }
 import server/scenarios { TestClient, kill, start, wait }
 import ../share/cash { dimes, nickels, quarters }
-import ./cast {
-  Cast, Day, column, day_with_a_bag, in_stock, pack_call, place_order, store_with_a_bag,
-  sign_off_call,
-}
-import ./main { play }
-import ./people { invited }
-import ./sheets { list_items, machine_rows, order_lists, table_rows }
-import ./substitution { lot }
+import ./helpers/accounts { invited }
+import ./helpers/cast { Cast, Day, counted_day, day_with_a_bag, store_with_a_bag }
+import ./helpers/lots { lot }
+import ./helpers/reading { column, in_stock, list_items, machine_rows, order_lists, table_rows }
+import ./helpers/sending { correct_call, pack_call, place_order, recount_call, sign_off_call }
 import ./history
+import ./main { play }
 import ./orders
 
 with scenarios
@@ -157,16 +155,6 @@ test "a row that was added by mistake can be left at zero, even if its kind is t
 
 // ## Correcting a count
 
-pub fn counted_day(rolls_of_quarters: cash.Count) -> Day {
-  day = day_with_a_bag()
-  day.ann.send(Server.receiving.confirm(1, [lot(rolls_of_quarters, quarters)], ""))
-  day
-}
-
-pub fn correct_call(rolls_of_quarters: cash.Count) -> ExportCall<()> {
-  Server.receiving.correct(1, [lot(rolls_of_quarters, quarters)], "Bottom of the bag")
-}
-
 test "only whoever counted a bag corrects the count, whoever ordered it" with test_tabs {
   play(() => {
     (Day { ann, cal, di, manager }, (bo, _)) = (day_with_a_bag(), invited("bo"))
@@ -214,7 +202,7 @@ test "a correction can take back a kind that wasn't packed, and keep one that's 
   play(() => {
     Day { ann, cal, .. } = day_with_a_bag()
     ann.send(Server.receiving.confirm(1, [lot(5, quarters), lot(1, dimes)], ""))
-    cal.send(cast.recount_call(cal, quarters, 0, why: "Sent to the bank"))
+    cal.send(recount_call(cal, quarters, 0, why: "Sent to the bank"))
     cal.send(Server.stock.remove_kind(quarters))
     ann.send(correct_call(5))
     expect ann.send(Server.orders.one(1)).summary.status is :received

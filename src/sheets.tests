@@ -2,46 +2,19 @@ import tasks
 import test_tabs { BrowserTab, css }
 import server/scenarios { TestClient, kill, move_clock, start, wait }
 import ../share/cash { dimes, ones, quarters }
-import ./account { signed_in }
-import ./cast { Cast, Day, column, open_store, pack_call, place_order, recount_call, trial_day }
-import ./closing { close_call }
-import ./main { play }
-import ./substitution { lot }
+import ./closing
+import ./helpers/accounts { signed_in }
+import ./helpers/cast { Cast, Day, counted_day, open_store, trial_day }
+import ./helpers/lots { lot }
+import ./helpers/reading { column, list_items, machine_rows, order_lists, safe_rows, table_rows }
+import ./helpers/sending { close_call, correct_call, pack_call, place_order, recount_call }
 import ./machines
-import ./receiving { correct_call, counted_day }
-import ./stock
+import ./main { play }
 import ./orders
+import ./receiving
+import ./stock
 
 with scenarios
-
-// Each kind's row, and then the total in cents.
-pub fn safe_rows(clerk: TestClient, number: Int) -> List<List<Int>> {
-  shown = clerk.send(Server.sheets.one(number)).figures
-  (shown.kinds.map(row => row.figures) + [shown.safe_total]).map(it => [
-    it.opening,
-    it.delivered,
-    it.packed,
-    it.put_back,
-    it.recounted,
-    it.closing,
-  ])
-}
-
-// Each machine's number, and then its figures in whole dollars.
-pub fn machine_rows(clerk: TestClient, number: Int) -> List<List<Int>> {
-  clerk.send(Server.sheets.one(number)).figures.machines
-    .map((MachineRow { machine, figures: it }) => {
-      cents = [it.opening, it.packed, it.put_back, it.counted, it.difference, it.still_out]
-      expect cents.all(amount => amount % 100 == 0)
-      [machine] + cents.map(amount => amount / 100)
-    })
-}
-
-// The orders that are out, and those that aren't signed off.
-pub fn order_lists(clerk: TestClient, number: Int) -> List<List<Int>> {
-  shown = clerk.send(Server.sheets.one(number)).figures
-  [shown.out.map(it => it.order), shown.unsigned.map(it => it.order)]
-}
 
 test "sheet 1 opens at zero, and shows the figures so far" {
   play(() => {
@@ -147,18 +120,6 @@ test "a correction that comes with a close doesn't stop it, and is on just one s
 }
 
 // ## Through the page
-
-// Reads across each row of the table that has this label.
-pub fn table_rows(tab: BrowserTab, label: Str) -> List<Text> {
-  width = tab.count(css("[aria-label='{label}'] thead th"))
-  tab.texts(css("[aria-label='{label}'] tbody tr > *"))
-    .chunks(width)
-    .map(cells => cells.join(" | "))
-}
-
-pub fn list_items(tab: BrowserTab, label: Str) -> List<Text> {
-  tab.texts(css("ul[aria-label='{label}'] li"))
-}
 
 test "the page shows the sheet's rows, totals and lists" with test_tabs {
   play(() => {

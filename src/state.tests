@@ -2,10 +2,10 @@
 // rule were weakened or removed.
 import ../share/bag { Line }
 import ../share/cash { dimes, ones }
+import ./helpers/lots { lot }
 import ./order { Bag, Receipt, Remark, Request }
 import ./sheet { BagFigures, KindRow, MachineRow, OrderAmount, SafeFigures, Sheet }
 import ./stamp { Stamp }
-import ./substitution { lot }
 
 // Ann has placed three orders. Cal has packed the second and the third, and Ann has counted the
 // third.

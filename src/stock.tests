@@ -1,13 +1,12 @@
 import test_tabs { css }
 import server/scenarios { wait }
 import ../share/cash { dimes, quarters }
-import ./account { signed_in }
-import ./cast {
-  Cast, Day, cancel_call, column, day_with_a_bag, in_stock, open_store, pack_call, place_order,
-  recount_call,
-}
+import ./helpers/accounts { signed_in }
+import ./helpers/cast { Cast, Day, day_with_a_bag, open_store }
+import ./helpers/lots { lot }
+import ./helpers/reading { column, in_stock }
+import ./helpers/sending { cancel_call, pack_call, place_order, recount_call }
 import ./main { play }
-import ./substitution { lot }
 import ./orders
 import ./receiving
 

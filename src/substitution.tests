@@ -1,8 +1,7 @@
 import ../share/cash {
   Count, Form, dimes, dollar_coins, fives, nickels, ones, pennies, quarters, tens,
 }
-
-pub fn lot(count: Count, kind: Kind) -> Lot { Lot { kind, count } }
+import ./helpers/lots { lot, small_dollar_coins }
 
 test "the largest coins are used first" {
   stock = [lot(99, pennies), lot(99, nickels), lot(3, dimes)]
@@ -13,8 +12,6 @@ test "the largest coins are used first" {
 test "a larger coin is passed over if it leads nowhere" {
   expect find(quarters, 1_000, [lot(1, dimes), lot(5, nickels)]) == some([lot(5, nickels)])
 }
-
-pub const small_dollar_coins = Kind { form: :roll, face: 100, value: 2_000 }
 
 test "the largest coin gives all that it can, whatever its sizes of roll" {
   (large, small, expected) = each<(Count, Count, List<Lot>)>(

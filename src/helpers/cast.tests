@@ -1,17 +1,12 @@
 // The people and the store that the scenes begin with.
-import calls { ExportCall, Seen }
-import test_tabs { BrowserTab, css }
 import server/scenarios { TestClient }
-import ../share/cash { Count, Kind, Lot, dimes, quarters }
-import ./account { signed_in }
-import ./machines
-import ./orders
-import ./packing { Filling, Proposal }
-import ./people { invited }
-import ./receiving
-import ./stamp { Note }
-import ./stock
-import ./substitution { lot }
+import ../../share/cash { Count, Lot, dimes, quarters }
+import ../machines
+import ../receiving
+import ../stock
+import ./accounts { invited, signed_in }
+import ./lots { lot }
+import ./sending { cancel_call, pack_call, place_order }
 
 // Ann is an attendant, and Cal is a cash clerk.
 pub data Cast { manager: TestClient, ann: TestClient, cal: TestClient }
@@ -23,42 +18,6 @@ pub fn open_store(delivered: [Lot] = []) -> Cast {
   manager.send(Server.stock.add_usual_kinds())
   if not delivered.is_empty() { manager.send(Server.stock.take_delivery(delivered, "")) }
   Cast { manager, ann: invited("ann").0, cal: invited("cal", :clerk).0 }
-}
-
-pub fn in_stock(clerk: TestClient) -> List<Lot> {
-  clerk.send(Server.stock.list()).filter(it => it.count > 0)
-}
-
-// Reads down one column of the table that has this label. The first column is 1.
-pub fn column(tab: BrowserTab, label: Str, number: Int) -> List<Text> {
-  tab.texts(css("[aria-label='{label}'] tbody tr > :nth-child({number})"))
-}
-
-pub fn place_order(person: TestClient, machine: Int, lots: [Lot]) -> Int {
-  on_order = person.send(Server.orders.form_for(machine)).machine.orders.map(it => it.number)
-  person.send(Server.orders.place(machine, Seen.of(on_order), lots, ""))
-}
-
-// The call that packs an order as it's now proposed.
-pub fn pack_call(clerk: TestClient, number: Int, declined: [Kind] = []) -> ExportCall<()> {
-  Proposal { lines, last_entry, .. } = clerk.send(Server.packing.proposal(number, declined))
-  filling = Filling { order: number, declined, lines, last_entry_at_start: last_entry }
-  Server.packing.pack(Seen.of(filling))
-}
-
-pub fn cancel_call(person: TestClient, number: Int, why: Note = "") -> ExportCall<()> {
-  Server.orders.cancel(Seen.of(person.send(Server.orders.one(number)).summary), why)
-}
-
-// The call that signs off the count as it now stands.
-pub fn sign_off_call(person: TestClient, number: Int) -> ExportCall<()> {
-  is_corrected = person.send(Server.orders.one(number)).corrected is not none
-  Server.receiving.sign_off(number, Seen.of(is_corrected), "Found it")
-}
-
-// The call that saves a recount which the clerk begins now.
-pub fn recount_call(clerk: TestClient, kind: Kind, count: Count, why: Note = "") -> ExportCall<()> {
-  Server.stock.recount(Seen.of(clerk.send(Server.stock.books_for(kind))), count, why)
 }
 
 // Ann has ordered three rolls of quarters. Cal has packed one, with four of his ten rolls of dimes.
@@ -82,6 +41,13 @@ pub fn day_with_a_bag() -> Day {
   cal.send(Server.stock.take_delivery([lot(20, dimes), lot(9, quarters)], ""))
   cal.send(pack_call(cal, place_order(ann, 1, [lot(5, quarters)])))
   Day { manager, ann, cal, di }
+}
+
+// Ann has then counted this many rolls of quarters in that bag.
+pub fn counted_day(rolls_of_quarters: Count) -> Day {
+  day = day_with_a_bag()
+  day.ann.send(Server.receiving.confirm(1, [lot(rolls_of_quarters, quarters)], ""))
+  day
 }
 
 // The day that the balance sheets' scenes begin with. Order 1 was counted a roll short, order 2 is
