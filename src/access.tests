@@ -104,7 +104,7 @@ fn close_and_check(clerk: TestClient, manager: TestClient) {
 test "only a manager can tell what a member's email address is" with scenarios {
   set_time_limit(5m)
   two_worlds.run(play, worlds => {
-    Cast { manager: admin, ann: attendant, cal } = open_store([lot(1, dimes)])
+    Cast { manager: admin, ann: attendant, cal, .. } = open_store([lot(1, dimes)])
     _ = worlds.secretly_either(
       owner: admin,
       outsiders: [copy attendant, copy cal, anonymous()],

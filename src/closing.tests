@@ -5,7 +5,7 @@ import server/scenarios { TestClient, kill, move_clock, start, wait }
 import ../share/cash { dimes, quarters }
 import ./helpers/accounts { signed_in }
 import ./helpers/browsing { Way }
-import ./helpers/cast { Day, trial_day }
+import ./helpers/cast { Cast, store_after_a_day }
 import ./helpers/lots { lot }
 import ./helpers/reading {
   column, in_stock, list_items, log_size, machine_rows, order_lists, safe_rows, table_rows,
@@ -23,7 +23,7 @@ with scenarios
 
 test "what's saved after a close goes on the next sheet, whatever the clock says" {
   play(() => {
-    Day { ann, cal, di, .. } = trial_day()
+    Cast { ann, cal, di, .. } = store_after_a_day()
     (before, entries) = (cal.send(Server.sheets.one(1)), log_size(cal))
     cal.send(close_call(cal, [16, 0], why: each<Note>("", "Agrees")))
     expect log_size(cal) == entries
@@ -41,7 +41,7 @@ test "what's saved after a close goes on the next sheet, whatever the clock says
 
 test "a closed sheet keeps the rows of what's removed, and both read the same after a restart" {
   play(() => {
-    Day { cal, di, manager, .. } = trial_day()
+    Cast { cal, di, manager, .. } = store_after_a_day()
     cal.send(close_call(cal, [16, 0]))
     first = cal.send(Server.sheets.one(1))
     manager.send(Server.machines.remove(1))
@@ -64,7 +64,7 @@ test "a closed sheet keeps the rows of what's removed, and both read the same af
 
 test "a close needs a figure for each kind, and a reason for each that differs" {
   play(() => {
-    cal = trial_day().cal
+    cal = store_after_a_day().cal
     (before, entries) = (cal.send(Server.sheets.one(1)), log_size(cal))
     for counts in [List<Count>(), [16], [16, 0, 0]] {
       expect cal.send(close_call(cal, counts)) fails e and e.message.contains("for every kind")
@@ -81,7 +81,7 @@ const moved = "Came in, went out or was recounted"
 
 test "a refusal names just the kinds that have moved, and how the list has changed" {
   play(() => {
-    Day { cal, di, .. } = trial_day()
+    Cast { cal, di, .. } = store_after_a_day()
     closing = close_call(cal, [16, 0])
     changes = match each(0..4) {
       0 => {
@@ -115,7 +115,7 @@ test "a refusal names just the kinds that have moved, and how the list has chang
 
 test "orders, counts and sign-offs don't stop a close, and are on the sheet that it closes" {
   play(() => {
-    Day { ann, cal, di, .. } = trial_day()
+    Cast { ann, cal, di, .. } = store_after_a_day()
     closing = close_call(cal, [16, 0])
     _ = place_order(ann, 1, [lot(1, dimes)])
     ann.send(Server.receiving.confirm(2, [lot(4, quarters), lot(4, dimes)], ""))
@@ -127,7 +127,7 @@ test "orders, counts and sign-offs don't stop a close, and are on the sheet that
 
 test "of two who close at once one is refused, and a bag that's packed then is on just one sheet" {
   play(() => {
-    Day { cal, di, manager, .. } = trial_day()
+    Cast { cal, di, manager, .. } = store_after_a_day()
     people = [copy cal, copy di, copy manager]
     steps = [close_call(cal, [16, 0]), close_call(di, [16, 0]), pack_call(manager, 4)]
     first = each(0..3)
@@ -170,7 +170,7 @@ fn open_number(clerk: TestClient) -> Int { clerk.send(Server.closing.books()).sh
 
 test "each box for a figure has a label that shows, on a phone too" with test_tabs {
   play(() => {
-    tab = begin_to_close(trial_day().cal)
+    tab = begin_to_close(store_after_a_day().cal)
     tab.resize(360, 800)
     expect tab.texts(css("label:has(input.count)")) == ["Counted", "Counted"]
     expect not tab.overflows_horizontally(css("html"))
@@ -179,7 +179,7 @@ test "each box for a figure has a label that shows, on a phone too" with test_ta
 
 test "each kind that differs becomes a recount, once it has a reason" with test_tabs {
   play(() => {
-    cal = trial_day().cal
+    cal = store_after_a_day().cal
     (tab, entries) = (begin_to_close(cal), log_size(cal))
     tab.type(quarters_field, "")
     tab.click(save)
@@ -220,7 +220,7 @@ test "each kind that differs becomes a recount, once it has a reason" with test_
 
 test "a clerk is told which kinds went out and came back, and can save again" with test_tabs {
   play(() => {
-    Day { ann, cal, di, manager } = trial_day()
+    Cast { ann, cal, di, manager } = store_after_a_day()
     tab = begin_to_close(cal)
     tab.set_network(each(:ok, :offline), optional: true)
     di.send(pack_call(di, 4))
@@ -240,7 +240,7 @@ test "a clerk is told which kinds went out and came back, and can save again" wi
 
 test "after a refusal the form has the new list, and a later change is refused too" with test_tabs {
   play(() => {
-    Day { cal, di, .. } = trial_day()
+    Cast { cal, di, .. } = store_after_a_day()
     tab = begin_to_close(cal)
     di.send(Server.stock.add_kind(:roll, 0.05, 2))
     tab.click(save)
@@ -262,7 +262,7 @@ test "after a refusal the form has the new list, and a later change is refused t
 
 test "a count that began on a sheet which has been closed never closes the next" with test_tabs {
   play(() => {
-    Day { cal, di, .. } = trial_day()
+    Cast { cal, di, .. } = store_after_a_day()
     (first, second) = (begin_to_close(cal), begin_to_close(di))
     first.click(save)
     for _ in 0..2 {
@@ -281,7 +281,7 @@ test "a count that began on a sheet which has been closed never closes the next"
 
 test "a count that was left only comes back if nothing has moved since" with test_tabs {
   play(() => {
-    Day { cal, di, .. } = trial_day()
+    Cast { cal, di, .. } = store_after_a_day()
     (tab, is_reloaded, has_moved) = (begin_to_close(cal), each(true, false), each(true, false))
     if not is_reloaded { tab.click("Orders") }
     if has_moved { di.send(recount_call(di, dimes, 16)) }
@@ -293,7 +293,7 @@ test "a count that was left only comes back if nothing has moved since" with tes
 test "a new kind doesn't stop a count from coming back, and its box is blank" with test_tabs {
   set_time_limit(2m)
   play(() => {
-    Day { cal, di, .. } = trial_day()
+    Cast { cal, di, .. } = store_after_a_day()
     (tab, way) = (begin_to_close(cal), each<Way>(:back, :reload, :link))
     if way is not :reload { tab.click("Orders") }
     di.send(Server.stock.add_kind(:roll, 0.05, 2))
@@ -322,7 +322,7 @@ test "a close whose reply is lost closes one sheet, even with no kinds listed" w
 
 test "someone other than the closer checks a closed sheet, once" with test_tabs {
   play(() => {
-    Day { cal, di, manager, .. } = trial_day()
+    Cast { cal, di, manager, .. } = store_after_a_day()
     (checking, tab) = (Server.closing.mark_checked(1, ""), di.open_tab("/sheets/1"))
     expect not tab.is_visible("Mark as checked")
     expect di.send(checking) fails e and e.message == "Only a closed sheet can be checked."
@@ -345,7 +345,7 @@ test "someone other than the closer checks a closed sheet, once" with test_tabs 
 
 test "of two who check a sheet at once, only one is saved" {
   play(() => {
-    Day { cal, di, manager, .. } = trial_day()
+    Cast { cal, di, manager, .. } = store_after_a_day()
     cal.send(close_call(cal, [16, 0]))
     checkers = [di, manager]
     replies = tasks.map_index(2, i => checkers[i].post_call(Server.closing.mark_checked(1, "")))

@@ -5,7 +5,7 @@ import server/scenarios { TestClient, becomes_true, wait }
 import ../share/cash { dimes, quarters }
 import ./helpers/accounts { end_session, invited, sign_in_by_form }
 import ./helpers/browsing { go_offline, stall }
-import ./helpers/cast { Day, day_with_a_bag }
+import ./helpers/cast { Cast, store_with_a_full_bag }
 import ./helpers/lots { lot }
 import ./helpers/reading { in_stock, log_size }
 import ./helpers/sending { cancel_call, correct_call, pack_call, place_order }
@@ -38,12 +38,12 @@ fn Job.entries(self) -> List<(Text, Text)> {
 }
 
 // Returns a tab in which the person has done all but press the button.
-fn Job.begin(self, day: Day, person: TestClient) -> BrowserTab {
+fn Job.begin(self, cast: Cast, person: TestClient) -> BrowserTab {
   if self is :sign_off {
-    day.ann.send(Server.receiving.confirm(1, [lot(4, quarters)], ""))
+    cast.ann.send(Server.receiving.confirm(1, [lot(4, quarters)], ""))
   }
 
-  if self is :bag | :cancel { _ = place_order(day.ann, 2, [lot(5, quarters)]) }
+  if self is :bag | :cancel { _ = place_order(cast.ann, 2, [lot(5, quarters)]) }
   tab = person.open_tab(@address)
   if self is :recount { tab.click("Recount Dimes, $5 roll") }
   if self is :cancel { tab.click("Cancel the order") }
@@ -52,31 +52,31 @@ fn Job.begin(self, day: Day, person: TestClient) -> BrowserTab {
 }
 
 // Someone else changes what the job depends on.
-fn Job.overtake(self, day: Day) {
+fn Job.overtake(self, cast: Cast) {
   match self {
-    :recount => day.cal.send(pack_call(day.cal, place_order(day.ann, 2, [lot(5, dimes)])))
-    :sign_off => day.ann.send(correct_call(3))
-    :bag => day.cal.send(Server.stock.take_delivery([lot(10, quarters)], ""))
-    :order => _ = place_order(day.ann, 2, [lot(2, dimes)])
-    :cancel => day.cal.send(pack_call(day.cal, 2))
+    :recount => cast.cal.send(pack_call(cast.cal, place_order(cast.ann, 2, [lot(5, dimes)])))
+    :sign_off => cast.ann.send(correct_call(3))
+    :bag => cast.cal.send(Server.stock.take_delivery([lot(10, quarters)], ""))
+    :order => _ = place_order(cast.ann, 2, [lot(2, dimes)])
+    :cancel => cast.cal.send(pack_call(cast.cal, 2))
   }
 }
 
 // Presses the button, which has to save nothing, say why, and keep what was typed.
-fn Job.expect_stopped(self, day: Day, tab: BrowserTab) {
-  before = records(day.cal)
+fn Job.expect_stopped(self, cast: Cast, tab: BrowserTab) {
+  before = records(cast.cal)
   tab.click(@button)
-  expect records(day.cal) == before
+  expect records(cast.cal) == before
   expect tab.has_text(css(".form-error"), @refusal)
   for (field, text) in @entries() { expect tab.value(field) == text }
 }
 
 // Presses the button, which has to save the job against the figures as they now are.
-fn Job.expect_saved(self, day: Day, tab: BrowserTab, is_overtaken: Bool) {
+fn Job.expect_saved(self, cast: Cast, tab: BrowserTab, is_overtaken: Bool) {
   if self is :recount and is_overtaken { tab.type("How many there are", "14") }
   tab.click(@button)
-  (entries, saved) = records(day.cal)
-  left = in_stock(day.cal).map(it => Int(it.count))
+  (entries, saved) = records(cast.cal)
+  left = in_stock(cast.cal).map(it => Int(it.count))
   match self {
     :recount => {
       expect left == if is_overtaken { [14, 4] } else { [19, 4] }
@@ -116,25 +116,25 @@ test "signing in again doesn't count as having seen a change" with test_tabs {
   set_time_limit(3m)
   (job, is_overtaken) = (each(Job.all), each(true, false))
   play(() => {
-    day = day_with_a_bag()
-    tab = job.begin(day, day.di)
-    end_session(day.manager, "di")
-    if is_overtaken { job.overtake(day) }
+    cast = store_with_a_full_bag()
+    tab = job.begin(cast, cast.di)
+    end_session(cast.manager, "di")
+    if is_overtaken { job.overtake(cast) }
     sign_in_again(tab)
-    if is_overtaken { job.expect_stopped(day, tab) }
-    job.expect_saved(day, tab, is_overtaken)
+    if is_overtaken { job.expect_stopped(cast, tab) }
+    job.expect_saved(cast, tab, is_overtaken)
   })
 }
 
 test "nor does signing in again let a newer flag be cleared unseen" with test_tabs {
   play(() => {
-    day = day_with_a_bag()
-    day.ann.send(Server.machines.flag_stopped(2, "Out of change"))
-    (tab, button) = (day.di.open_tab("/"), "Machine 2 is running again")
+    cast = store_with_a_full_bag()
+    cast.ann.send(Server.machines.flag_stopped(2, "Out of change"))
+    (tab, button) = (cast.di.open_tab("/"), "Machine 2 is running again")
     tab.press("tab")
-    end_session(day.manager, "di")
-    clear_flag(day.ann.open_tab("/"), 2)
-    day.ann.send(Server.machines.flag_stopped(2, "Jammed"))
+    end_session(cast.manager, "di")
+    clear_flag(cast.ann.open_tab("/"), 2)
+    cast.ann.send(Server.machines.flag_stopped(2, "Jammed"))
     sign_in_again(tab)
     tab.click(button)
     expect tab.is_visible("Stopped: Jammed")
@@ -147,14 +147,14 @@ test "pressing “Running again” long after a change doesn't count as having s
   set_time_limit(3m)
   job = each<Job>(:sign_off, :bag, :order)
   play(() => {
-    day = day_with_a_bag()
-    day.ann.send(Server.machines.flag_stopped(job.machine, ""))
-    tab = job.begin(day, day.di)
-    job.overtake(day)
+    cast = store_with_a_full_bag()
+    cast.ann.send(Server.machines.flag_stopped(job.machine, ""))
+    tab = job.begin(cast, cast.di)
+    job.overtake(cast)
     wait(11m)
     clear_flag(tab, job.machine)
-    job.expect_stopped(day, tab)
-    job.expect_saved(day, tab, true)
+    job.expect_stopped(cast, tab)
+    job.expect_saved(cast, tab, true)
   })
 }
 
@@ -162,17 +162,17 @@ test "nor does pressing it while live updates have stalled" with test_tabs {
   set_time_limit(3m)
   (job, is_overtaken) = (each<Job>(:sign_off, :bag, :order), each(true, false))
   play(() => {
-    day = day_with_a_bag()
-    day.ann.send(Server.machines.flag_stopped(job.machine, ""))
-    tab = job.begin(day, if job is :order { invited("bo").0 } else { copy day.di })
+    cast = store_with_a_full_bag()
+    cast.ann.send(Server.machines.flag_stopped(job.machine, ""))
+    tab = job.begin(cast, if job is :order { invited("bo").0 } else { copy cast.di })
     stall(tab)
     shown = tab.texts(css(".list, .stats, .order-link"))
-    if is_overtaken { job.overtake(day) }
+    if is_overtaken { job.overtake(cast) }
     wait(1s)
     expect tab.texts(css(".list, .stats, .order-link")) == shown
     clear_flag(tab, job.machine)
-    if is_overtaken { job.expect_stopped(day, tab) }
-    job.expect_saved(day, tab, is_overtaken)
+    if is_overtaken { job.expect_stopped(cast, tab) }
+    job.expect_saved(cast, tab, is_overtaken)
     wait(1m)  // for the request that's held
   })
 }
@@ -181,23 +181,23 @@ test "a change that the page only hears of with the refusal stops just one press
   set_time_limit(3m)
   job = each(Job.all)
   play(() => {
-    day = day_with_a_bag()
-    tab = job.begin(day, day.di)
+    cast = store_with_a_full_bag()
+    tab = job.begin(cast, cast.di)
     stall(tab)
-    job.overtake(day)
-    job.expect_stopped(day, tab)
-    job.expect_saved(day, tab, true)
+    job.overtake(cast)
+    job.expect_stopped(cast, tab)
+    job.expect_saved(cast, tab, true)
     wait(1m)  // for the request that's held
   })
 }
 
 test "an order that came and went doesn't stop another" with test_tabs {
   play(() => {
-    day = day_with_a_bag()
-    tab = Job.order.begin(day, day.di)
-    Job.order.overtake(day)
+    cast = store_with_a_full_bag()
+    tab = Job.order.begin(cast, cast.di)
+    Job.order.overtake(cast)
     expect becomes_true(15s, () => tab.is_visible("Open order 2"))
-    day.ann.send(cancel_call(day.ann, 2))
+    cast.ann.send(cancel_call(cast.ann, 2))
     wait(15s)
     tab.click("Send the order")
     expect tab.is_visible("Open order 3")
@@ -206,12 +206,12 @@ test "an order that came and went doesn't stop another" with test_tabs {
 
 test "following a link to another order cancels that one, with one press" with test_tabs {
   play(() => {
-    day = day_with_a_bag()
-    for machine in [2, 1] { _ = place_order(day.ann, machine, [lot(1, dimes)]) }
-    day.ann.send(Server.machines.flag_stopped(1, ""))
-    tab = day.di.open_tab("/orders/2")
+    cast = store_with_a_full_bag()
+    for machine in [2, 1] { _ = place_order(cast.ann, machine, [lot(1, dimes)]) }
+    cast.ann.send(Server.machines.flag_stopped(1, ""))
+    tab = cast.di.open_tab("/orders/2")
     for target in ["Pack its bag first.", "Cancel the order", "Cancel it"] { tab.click(target) }
-    expect records(day.cal).1.map(it => it.summary.status) == [:packed, :waiting, :canceled]
+    expect records(cast.cal).1.map(it => it.summary.status) == [:packed, :waiting, :canceled]
   })
 }
 
@@ -233,20 +233,20 @@ test "a press is stopped just once if the figures have changed, and otherwise ne
 ) with test_tabs {
   set_time_limit(5m)
   play(() => {
-    day = day_with_a_bag()
-    day.ann.send(Server.machines.flag_stopped(job.machine, ""))
-    tab = job.begin(day, day.di)
+    cast = store_with_a_full_bag()
+    cast.ann.send(Server.machines.flag_stopped(job.machine, ""))
+    tab = job.begin(cast, cast.di)
     var is_overtaken = false, is_signed_out = false
     var has_other_button = job is :sign_off | :bag | :order  // The others are in dialogs.
     for happening in happenings {
       match happening {
         :change if not is_overtaken => {
-          job.overtake(day)
+          job.overtake(cast)
           is_overtaken = true
         }
         :long_wait => wait(11m)
         :session_ends => {
-          end_session(day.manager, "di")
+          end_session(cast.manager, "di")
           is_signed_out = true
         }
         :signs_in if is_signed_out => {
@@ -271,8 +271,8 @@ test "a press is stopped just once if the figures have changed, and otherwise ne
     }
 
     if is_signed_out { sign_in_again(tab) }
-    if is_overtaken { job.expect_stopped(day, tab) }
-    job.expect_saved(day, tab, is_overtaken)
+    if is_overtaken { job.expect_stopped(cast, tab) }
+    job.expect_saved(cast, tab, is_overtaken)
     wait(1m)  // for any request that's held
   })
 }

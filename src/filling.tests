@@ -5,7 +5,7 @@ import ../share/bag
 import ../share/cash { Count, Lot, dimes, nickels, quarters }
 import ./helpers/accounts { end_session, sign_in_by_form }
 import ./helpers/browsing { Way, stall }
-import ./helpers/cast { Day, day_with_a_bag }
+import ./helpers/cast { Cast, store_with_a_full_bag }
 import ./helpers/lots { lot }
 import ./helpers/reading { in_stock }
 import ./helpers/sending { place_order, recount_call }
@@ -22,38 +22,38 @@ const accept = "Use smaller coins for Quarters, $10 roll"
 const save = "The bag is packed"
 
 // What's saved as order 2's bag.
-fn packed(day: Day) -> List<Lot>? { bag.contents(try day.cal.send(Server.orders.one(2)).lines) }
+fn packed(cast: Cast) -> List<Lot>? { bag.contents(try cast.cal.send(Server.orders.one(2)).lines) }
 
-fn expect_stopped(day: Day, tab: BrowserTab) {
+fn expect_stopped(cast: Cast, tab: BrowserTab) {
   tab.click(save)
-  expect packed(day) is none and tab.is_visible(list_has_changed)
+  expect packed(cast) is none and tab.is_visible(list_has_changed)
 }
 
-fn expect_saved(day: Day, tab: BrowserTab, lots: List<Lot>) {
+fn expect_saved(cast: Cast, tab: BrowserTab, lots: List<Lot>) {
   tab.click(save)
-  expect packed(day) == lots
+  expect packed(cast) == lots
 }
 
 test "declining one line's substitutes doesn't hide a change to another" with test_tabs {
   (is_delivered, is_stalled) = (each(true, false), each(true, false))
   play(() => {
-    day = day_with_a_bag()
-    day.cal.send(Server.stock.add_kind(:roll, 0.05, 2))
-    _ = place_order(day.ann, 2, [lot(2, nickels), lot(5, quarters)])
-    tab = day.di.open_tab("/orders/2")
+    cast = store_with_a_full_bag()
+    cast.cal.send(Server.stock.add_kind(:roll, 0.05, 2))
+    _ = place_order(cast.ann, 2, [lot(2, nickels), lot(5, quarters)])
+    tab = cast.di.open_tab("/orders/2")
     expect tab.texts(css(".times")) == ["× 2", "× 4"]
     if is_stalled { stall(tab) }
     if is_delivered {
-      day.cal.send(Server.stock.take_delivery([lot(2, nickels)], ""))
+      cast.cal.send(Server.stock.take_delivery([lot(2, nickels)], ""))
     }
 
     wait(1s)
     tab.click(decline)
     if is_delivered {
-      expect_stopped(day, tab)
-      expect_saved(day, tab, [lot(2, nickels), lot(4, quarters)])
+      expect_stopped(cast, tab)
+      expect_saved(cast, tab, [lot(2, nickels), lot(4, quarters)])
     } else {
-      expect_saved(day, tab, [lot(4, quarters)])
+      expect_saved(cast, tab, [lot(4, quarters)])
     }
 
     wait(1m)  // for any request that's held
@@ -62,27 +62,27 @@ test "declining one line's substitutes doesn't hide a change to another" with te
 
 test "nor does taking that back hide that the substitutes are now others" with test_tabs {
   play(() => {
-    day = day_with_a_bag()
-    day.cal.send(Server.stock.add_kind(:roll, 0.05, 2))
-    day.cal.send(Server.stock.take_delivery([lot(5, nickels)], ""))
-    _ = place_order(day.ann, 2, [lot(5, quarters)])
-    tab = day.di.open_tab("/orders/2")
+    cast = store_with_a_full_bag()
+    cast.cal.send(Server.stock.add_kind(:roll, 0.05, 2))
+    cast.cal.send(Server.stock.take_delivery([lot(5, nickels)], ""))
+    _ = place_order(cast.ann, 2, [lot(5, quarters)])
+    tab = cast.di.open_tab("/orders/2")
     tab.click(decline)
-    day.cal.send(recount_call(day.cal, dimes, 0, why: "Lent out"))
-    day.cal.send(Server.stock.remove_kind(dimes))
+    cast.cal.send(recount_call(cast.cal, dimes, 0, why: "Lent out"))
+    cast.cal.send(Server.stock.remove_kind(dimes))
     wait(15s)
     tab.click(accept)
-    expect_stopped(day, tab)
-    expect_saved(day, tab, [lot(5, nickels), lot(4, quarters)])
+    expect_stopped(cast, tab)
+    expect_saved(cast, tab, [lot(5, nickels), lot(4, quarters)])
   })
 }
 
 // ## Leaving the order, and returning to it
 
 // Di has opened order 2, which is for six rolls of quarters.
-fn begin_six_quarters(day: Day) -> BrowserTab {
-  _ = place_order(day.ann, 2, [lot(6, quarters)])
-  tab = day.di.open_tab("/orders/2")
+fn begin_six_quarters(cast: Cast) -> BrowserTab {
+  _ = place_order(cast.ann, 2, [lot(6, quarters)])
+  tab = cast.di.open_tab("/orders/2")
   expect tab.texts(css(".times, output")) == ["× 4", "× 4", "$60.00"]
   tab
 }
@@ -91,19 +91,19 @@ test "her choice is still there when she returns to the order" with test_tabs {
   set_time_limit(3m)
   (way, takes_it_back) = (each(Way.all), each(false, true))
   play(() => {
-    day = day_with_a_bag()
-    tab = begin_six_quarters(day)
+    cast = store_with_a_full_bag()
+    tab = begin_six_quarters(cast)
     tab.click(decline)
     if takes_it_back { tab.click(accept) }
     way.leave_and_return(tab, () => {})
     if takes_it_back {
-      expect_saved(day, tab, [lot(4, dimes), lot(4, quarters)])
-      expect in_stock(day.cal) == [lot(16, dimes)]
+      expect_saved(cast, tab, [lot(4, dimes), lot(4, quarters)])
+      expect in_stock(cast.cal) == [lot(16, dimes)]
     } else {
       expect tab.is_visible("Quarters: short by $20.00")
       expect tab.texts(css(".times, output")) == ["× 4", "$40.00"]
-      expect_saved(day, tab, [lot(4, quarters)])
-      expect in_stock(day.cal) == [lot(20, dimes)]
+      expect_saved(cast, tab, [lot(4, quarters)])
+      expect in_stock(cast.cal) == [lot(20, dimes)]
     }
   })
 }
@@ -112,18 +112,18 @@ test "she's stopped once if she returns to another list" with test_tabs {
   set_time_limit(3m)
   (way, declines) = (each(Way.all), each(true, false))
   play(() => {
-    day = day_with_a_bag()
-    tab = begin_six_quarters(day)
+    cast = store_with_a_full_bag()
+    tab = begin_six_quarters(cast)
     if declines { tab.click(decline) }
     way.leave_and_return(
       tab,
-      () => day.cal.send(Server.stock.take_delivery([lot(10, quarters)], "")),
+      () => cast.cal.send(Server.stock.take_delivery([lot(10, quarters)], "")),
     )
     expect tab.texts(css(".times")) == ["× 6"]
-    expect_stopped(day, tab)
+    expect_stopped(cast, tab)
     way.leave_and_return(tab, () => {})
-    expect_saved(day, tab, [lot(6, quarters)])
-    expect in_stock(day.cal) == [lot(20, dimes), lot(8, quarters)]
+    expect_saved(cast, tab, [lot(6, quarters)])
+    expect in_stock(cast.cal) == [lot(20, dimes), lot(8, quarters)]
   })
 }
 
@@ -131,40 +131,40 @@ test "so she is if there was nothing to pack when she left" with test_tabs {
   set_time_limit(3m)
   way = each(Way.all)
   play(() => {
-    day = day_with_a_bag()
-    day.cal.send(recount_call(day.cal, dimes, 0, why: "Lent out"))
-    _ = place_order(day.ann, 2, [lot(1, dimes)])
-    tab = day.di.open_tab("/orders/2")
-    way.leave_and_return(tab, () => day.cal.send(Server.stock.take_delivery([lot(1, dimes)], "")))
-    expect_stopped(day, tab)
-    expect_saved(day, tab, [lot(1, dimes)])
+    cast = store_with_a_full_bag()
+    cast.cal.send(recount_call(cast.cal, dimes, 0, why: "Lent out"))
+    _ = place_order(cast.ann, 2, [lot(1, dimes)])
+    tab = cast.di.open_tab("/orders/2")
+    way.leave_and_return(tab, () => cast.cal.send(Server.stock.take_delivery([lot(1, dimes)], "")))
+    expect_stopped(cast, tab)
+    expect_saved(cast, tab, [lot(1, dimes)])
   })
 }
 
 test "and if her session ended, and she reloads before signing in again" with test_tabs {
   play(() => {
-    day = day_with_a_bag()
-    tab = begin_six_quarters(day)
+    cast = store_with_a_full_bag()
+    tab = begin_six_quarters(cast)
     tab.click(decline)
-    end_session(day.manager, "di")
-    day.cal.send(Server.stock.take_delivery([lot(1, quarters)], ""))
+    end_session(cast.manager, "di")
+    cast.cal.send(Server.stock.take_delivery([lot(1, quarters)], ""))
     tab.reload()
     sign_in_by_form(tab, "di", "a-password")
-    expect_stopped(day, tab)
-    expect_saved(day, tab, [lot(5, quarters)])
+    expect_stopped(cast, tab)
+    expect_saved(cast, tab, [lot(5, quarters)])
   })
 }
 
 test "her choice holds on the page even if the device can't store it" with test_tabs {
   play(() => {
-    day = day_with_a_bag()
-    tab = begin_six_quarters(day)
+    cast = store_with_a_full_bag()
+    tab = begin_six_quarters(cast)
     tab.set_storage_full(true)
     tab.click(decline)
-    day.cal.send(Server.stock.take_delivery([lot(1, quarters)], ""))
+    cast.cal.send(Server.stock.take_delivery([lot(1, quarters)], ""))
     wait(15s)
-    expect_stopped(day, tab)
-    expect_saved(day, tab, [lot(5, quarters)])
+    expect_stopped(cast, tab)
+    expect_saved(cast, tab, [lot(5, quarters)])
   })
 }
 
@@ -173,90 +173,90 @@ const stored_progress = `{"declined":[QUARTERS],"seen":{"order":2,"declined":[QU
 
 test "what an earlier release stored in the tab is still read" with test_tabs {
   play(() => {
-    day = day_with_a_bag()
-    tab = begin_six_quarters(day)
+    cast = store_with_a_full_bag()
+    tab = begin_six_quarters(cast)
     tab.click("Checkouts")
     kind = `{"form":"roll","face":25,"value":1000}`
     tab.store(:session, "bag 2", stored_progress.replace("QUARTERS", kind))
     tab.visit("/orders/2")
-    expect_stopped(day, tab)
-    expect_saved(day, tab, [lot(4, quarters)])
+    expect_stopped(cast, tab)
+    expect_saved(cast, tab, [lot(4, quarters)])
   })
 }
 
 test "a bag that's packed leaves nothing in the tab" with test_tabs {
   play(() => {
-    day = day_with_a_bag()
-    tab = begin_six_quarters(day)
+    cast = store_with_a_full_bag()
+    tab = begin_six_quarters(cast)
     expect tab.stored_keys(area: :session).has("bag 2")
-    expect_saved(day, tab, [lot(4, dimes), lot(4, quarters)])
+    expect_saved(cast, tab, [lot(4, dimes), lot(4, quarters)])
     expect not tab.stored_keys(area: :session).has("bag 2")
   })
 }
 
 test "a clerk's choice outlasts packing a stopped machine's bag first" with test_tabs {
   play(() => {
-    day = day_with_a_bag()
-    tab = begin_six_quarters(day)
+    cast = store_with_a_full_bag()
+    tab = begin_six_quarters(cast)
     tab.click(decline)
-    _ = place_order(day.ann, 1, [lot(2, dimes)])
-    day.ann.send(Server.machines.flag_stopped(1, ""))
+    _ = place_order(cast.ann, 1, [lot(2, dimes)])
+    cast.ann.send(Server.machines.flag_stopped(1, ""))
     wait(15s)
     tab.click("Pack its bag first.")
     tab.click(save)
-    expect tab.address() == "/queue" and in_stock(day.cal) == [lot(18, dimes), lot(4, quarters)]
+    expect tab.address() == "/queue" and in_stock(cast.cal) == [lot(18, dimes), lot(4, quarters)]
 
     tab.click(css("a[href='/orders/2']"))
     expect tab.texts(css(".times, output")) == ["× 4", "$40.00"]
-    expect_saved(day, tab, [lot(4, quarters)])
-    expect in_stock(day.cal) == [lot(18, dimes)]
+    expect_saved(cast, tab, [lot(4, quarters)])
+    expect in_stock(cast.cal) == [lot(18, dimes)]
   })
 }
 
 test "a clerk is stopped again if the list changes after she was stopped" with test_tabs {
   play(() => {
-    day = day_with_a_bag()
-    tab = begin_six_quarters(day)
+    cast = store_with_a_full_bag()
+    tab = begin_six_quarters(cast)
     for _ in 0..2 {
-      day.cal.send(Server.stock.take_delivery([lot(1, quarters)], ""))
+      cast.cal.send(Server.stock.take_delivery([lot(1, quarters)], ""))
       wait(15s)
-      expect_stopped(day, tab)
+      expect_stopped(cast, tab)
     }
 
-    expect_saved(day, tab, [lot(6, quarters)])
-    expect in_stock(day.cal) == [lot(20, dimes)]
+    expect_saved(cast, tab, [lot(6, quarters)])
+    expect in_stock(cast.cal) == [lot(20, dimes)]
   })
 }
 
 test "a clerk's choice doesn't follow her to another tab" with test_tabs {
   play(() => {
-    day = day_with_a_bag()
-    begin_six_quarters(day).click(decline)
-    other = day.di.open_tab("/orders/2")
+    cast = store_with_a_full_bag()
+    begin_six_quarters(cast).click(decline)
+    other = cast.di.open_tab("/orders/2")
     expect other.texts(css(".times, output")) == ["× 4", "× 4", "$60.00"]
-    expect_saved(day, other, [lot(4, dimes), lot(4, quarters)])
-    expect in_stock(day.cal) == [lot(16, dimes)]
+    expect_saved(cast, other, [lot(4, dimes), lot(4, quarters)])
+    expect in_stock(cast.cal) == [lot(16, dimes)]
   })
 }
 
 test "her choice isn't another order's, or the next person's" with test_tabs {
   signs_out = each(true, false)
   play(() => {
-    day = day_with_a_bag()
-    tab = begin_six_quarters(day)
+    cast = store_with_a_full_bag()
+    tab = begin_six_quarters(cast)
     tab.click(decline)
-    tab.visit("/orders/{place_order(day.ann, 1, [lot(6, quarters)])}")
+    tab.visit("/orders/{place_order(cast.ann, 1, [lot(6, quarters)])}")
     expect tab.texts(css(".times, output")) == ["× 4", "× 4", "$60.00"]
     if signs_out {
       tab.click("Your account")
       tab.click("Sign out")
     } else {
-      end_session(day.manager, "di")
+      end_session(cast.manager, "di")
     }
 
     sign_in_by_form(tab, "cal", "a-password")
     tab.visit("/orders/2")
-    expect_saved(day, tab, [lot(4, dimes), lot(4, quarters)])
+    expect_saved(cast, tab, [lot(4, dimes), lot(4, quarters)])
   })
 }
 
@@ -287,9 +287,9 @@ fn Rolls.after(self, move: Move) -> Rolls {
   }
 }
 
-fn set_stock(day: Day, held: Rolls) {
+fn set_stock(cast: Cast, held: Rolls) {
   for Lot { kind, count } in lots_of(held) {
-    day.cal.send(recount_call(day.cal, kind, count, why: "Drawn"))
+    cast.cal.send(recount_call(cast.cal, kind, count, why: "Drawn"))
   }
 }
 
@@ -302,12 +302,12 @@ test "a bag is stopped once if it isn't what she began with and chose, and other
 ) with test_tabs {
   set_time_limit(5m)
   play(() => {
-    day = day_with_a_bag()
-    day.cal.send(Server.stock.add_kind(:roll, 0.05, 2))
+    cast = store_with_a_full_bag()
+    cast.cal.send(Server.stock.add_kind(:roll, 0.05, 2))
     began = Rolls { nickels: if has_nickels { 7 } else { 0 }, dimes: 20, quarters: 4 }
-    set_stock(day, began)
-    _ = place_order(day.ann, 2, [lot(2, nickels), lot(5, quarters)])
-    tab = day.di.open_tab("/orders/2")
+    set_stock(cast, began)
+    _ = place_order(cast.ann, 2, [lot(2, nickels), lot(5, quarters)])
+    tab = cast.di.open_tab("/orders/2")
 
     var held = began, is_declined = false, last_seen = bag_from(began, false), has_changed = false
     for step in steps {
@@ -316,12 +316,12 @@ test "a bag is stopped once if it isn't what she began with and chose, and other
       if step is :moves(move) | :chooses_unaware(move) {
         if is_choice { stall(tab) }
         held = held.after(move)
-        set_stock(day, held)
+        set_stock(cast, held)
       }
 
       if step is :leaves(way, meanwhile) {
         if meanwhile is some(move) { held = held.after(move) }
-        way.leave_and_return(tab, () => set_stock(day, held), elsewhere: "Checkouts")
+        way.leave_and_return(tab, () => set_stock(cast, held), elsewhere: "Checkouts")
       }
 
       if is_choice {
@@ -336,7 +336,7 @@ test "a bag is stopped once if it isn't what she began with and chose, and other
       last_seen = listed
     }
 
-    if has_changed or last_seen != bag_from(began, is_declined) { expect_stopped(day, tab) }
-    expect_saved(day, tab, cash.combined(lots_of(last_seen)))
+    if has_changed or last_seen != bag_from(began, is_declined) { expect_stopped(cast, tab) }
+    expect_saved(cast, tab, cash.combined(lots_of(last_seen)))
   })
 }

@@ -1,7 +1,7 @@
 import test_tabs { BrowserTab, css }
 import server/scenarios
 import ../share/cash { dimes, quarters }
-import ./helpers/cast { Cast, open_store, store_with_a_bag }
+import ./helpers/cast { Cast, open_store, store_with_a_made_up_bag }
 import ./helpers/lots { lot }
 import ./helpers/reading { column }
 import ./helpers/sending { pack_call, place_order, recount_call }
@@ -14,7 +14,7 @@ with scenarios
 
 test "the history says how each order went, and can be narrowed" with test_tabs {
   play(() => {
-    Cast { ann, cal, .. } = store_with_a_bag()
+    Cast { ann, cal, .. } = store_with_a_made_up_bag()
     ann.send(Server.receiving.confirm(1, [lot(3, dimes), lot(1, quarters)], ""))
     cal.send(pack_call(cal, place_order(ann, 2, [lot(8, dimes)])))
     ann.send(Server.receiving.confirm(2, [lot(6, dimes)], ""))
@@ -43,7 +43,7 @@ test "the history says how each order went, and can be narrowed" with test_tabs 
 
 test "the stock's log has each change, for the cash office alone" with test_tabs {
   play(() => {
-    Cast { ann, cal, .. } = store_with_a_bag()
+    Cast { ann, cal, .. } = store_with_a_made_up_bag()
     tab = cal.open_tab("/stock")
     expect column(tab, "Log", 2) == ["−1", "−4", "+1", "+10"]
     expect column(tab, "Log", 3) == ["0", "6", "1", "10"]
@@ -68,7 +68,7 @@ test "whatever is removed from the lists, the log and the orders are shown as be
     with test_tabs {
   set_time_limit(2m)
   play(() => {
-    Cast { ann, cal, manager } = store_with_a_bag()
+    Cast { ann, cal, manager, .. } = store_with_a_made_up_bag()
     ann.send(Server.receiving.confirm(1, [lot(4, dimes), lot(1, quarters)], ""))
     cal.send(recount_call(cal, dimes, 0, why: "Not found"))
     tab = manager.open_tab("/")

@@ -373,7 +373,7 @@ test "the server accepts, refuses and shows just what a plain model does" (
 ) with scenarios {
   set_time_limit(5m)
   play(() => {
-    Cast { ann, cal, manager } = open_store()
+    Cast { ann, cal, manager, .. } = open_store()
     (bo, bo_id) = invited("bo")
     clients = [ann, copy bo, copy cal, manager]
     var model = Model {}

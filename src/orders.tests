@@ -2,8 +2,8 @@ import tasks
 import test_tabs { css }
 import server/scenarios { TestClient, wait }
 import ../share/cash { dimes, pennies, quarters, tens }
-import ./helpers/accounts { invited }
-import ./helpers/cast { Cast, open_store, store_with_a_bag }
+import ./helpers/accounts { id_of }
+import ./helpers/cast { Cast, open_store, store_with_a_made_up_bag }
 import ./helpers/lots { lot }
 import ./helpers/reading { in_stock }
 import ./helpers/sending { cancel_call, pack_call, place_order }
@@ -59,7 +59,7 @@ test "an order needs a machine that exists, and a value that fits in a bag" {
 
 test "an attendant can cancel only their own order, and only until it's packed" {
   play(() => {
-    Cast { ann, cal, .. } = store_with_a_bag()
+    Cast { ann, cal, .. } = store_with_a_made_up_bag()
     (own, other) = (place_order(ann, 2, [lot(1, dimes)]), place_order(cal, 3, [lot(1, dimes)]))
     for number in [1, other] {
       expect ann.send(cancel_call(ann, number)) fails e and e.kind is :forbidden
@@ -89,9 +89,9 @@ test "the packer can't cancel a bag, so a count that goes against them is saved"
 
 test "another clerk may cancel a packed bag, and has to say why" with test_tabs {
   play(() => {
-    Cast { ann, cal, .. } = open_store([lot(9, quarters)])
+    Cast { ann, cal, di, .. } = open_store([lot(9, quarters)])
     cal.send(pack_call(cal, place_order(ann, 1, [lot(5, quarters)])))
-    tab = invited("di", :clerk).0.open_tab("/orders/1")
+    tab = di.open_tab("/orders/1")
     tab.click("Cancel the order")
     for blank in ["", "   "] {
       tab.type(css("dialog [name=note]"), blank)
@@ -113,7 +113,7 @@ test "another clerk may cancel a packed bag, and has to say why" with test_tabs 
 test "a manager can't cancel a bag that they ordered and packed, but a waiting order needs no reason"
     with test_tabs {
   play(() => {
-    Cast { ann, cal, manager } = open_store([lot(9, quarters)])
+    Cast { ann, cal, manager, .. } = open_store([lot(9, quarters)])
     manager.send(pack_call(manager, place_order(manager, 1, [lot(2, quarters)])))
     expect manager.send(cancel_call(manager, 1, why: "Not needed")) fails e
       and e.message == packed_it
@@ -129,17 +129,16 @@ test "a manager can't cancel a bag that they ordered and packed, but a waiting o
 
 test "a packer who has since been made an attendant is told why they can't cancel" {
   play(() => {
-    Cast { manager, .. } = open_store([lot(9, quarters)])
-    (di, di_id) = invited("di", :clerk)
+    Cast { manager, di, .. } = open_store([lot(9, quarters)])
     di.send(pack_call(di, place_order(di, 1, [lot(2, quarters)])))
-    manager.send(Server.people.set_role(di_id, :attendant))
+    manager.send(Server.people.set_role(id_of(manager, "di"), :attendant))
     expect di.send(cancel_call(di, 1, why: "Not needed")) fails e and e.message == packed_it
   })
 }
 
 test "canceling a packed order puts its bag back in the stock, once" with test_tabs {
   play(() => {
-    Cast { ann, cal, manager } = store_with_a_bag()
+    Cast { ann, cal, manager, .. } = store_with_a_made_up_bag()
     cal.send(Server.stock.remove_kind(quarters))
     tab = manager.open_tab("/orders/1")
     tab.click("Cancel the order")
@@ -155,7 +154,7 @@ test "canceling a packed order puts its bag back in the stock, once" with test_t
 
 test "a bag that the stock has no room for stays packed, and none of it is put back" {
   play(() => {
-    Cast { ann, cal, manager } = store_with_a_bag()
+    Cast { ann, cal, manager, .. } = store_with_a_made_up_bag()
     cal.send(Server.stock.take_delivery([lot(9_999, quarters)], ""))
     expect manager.send(cancel_call(manager, 1, why: "Not needed")) fails e
       and e.message == "The stock of quarters has to stay between 0 and 9,999."
@@ -166,7 +165,7 @@ test "a bag that the stock has no room for stays packed, and none of it is put b
 
 test "an order can't be canceled from a screen that's behind, or once it's counted" {
   play(() => {
-    Cast { ann, cal, manager } = open_store([lot(1, dimes)])
+    Cast { ann, cal, manager, .. } = open_store([lot(1, dimes)])
     while_waiting = cancel_call(manager, place_order(ann, 1, [lot(1, dimes)]))
     cal.send(pack_call(cal, 1))
     expect manager.send(while_waiting) fails e and e.code == "changed_elsewhere"
@@ -178,7 +177,7 @@ test "an order can't be canceled from a screen that's behind, or once it's count
 
 test "a bag that's counted and canceled at once is either delivered or put back" {
   play(() => {
-    Cast { ann, cal, manager } = store_with_a_bag()
+    Cast { ann, cal, manager, .. } = store_with_a_made_up_bag()
     (people, steps) = (
       [copy ann, copy manager],
       [

@@ -2,7 +2,7 @@ import tasks
 import test_tabs { css }
 import server/scenarios { becomes_true, wait }
 import ../share/cash { Count, dimes, dollar_coins, fives, nickels, ones, pennies, quarters }
-import ./helpers/cast { Cast, Day, day_with_a_bag, open_store }
+import ./helpers/cast { Cast, open_store, store_with_a_full_bag }
 import ./helpers/lots { lot, small_dollar_coins }
 import ./helpers/reading { in_stock }
 import ./helpers/sending { pack_call, place_order, recount_call }
@@ -141,7 +141,7 @@ test "a substitution mixes a coin's sizes of roll before it turns to a smaller c
     (4, "3 rolls of dimes ($5 a roll) + 1 roll of dimes ($3 a roll) + 1 roll of nickels"),
   )
   play(() => {
-    Day { ann, cal, .. } = day_with_a_bag()
+    Cast { ann, cal, .. } = store_with_a_full_bag()
     cal.send(Server.stock.add_kind(:roll, 0.10, 3))
     cal.send(Server.stock.add_kind(:roll, 0.05, 2))
     cal.send(recount_call(cal, dimes, 3, why: "Lent out"))
@@ -154,7 +154,7 @@ test "a substitution mixes a coin's sizes of roll before it turns to a smaller c
 
 test "two clerks can't both pack one order, or the same last rolls" {
   play(() => {
-    Cast { ann, cal, manager } = open_store([lot(9, dimes), lot(2, quarters)])
+    Cast { ann, cal, manager, .. } = open_store([lot(9, dimes), lot(2, quarters)])
     for machine in [1, 2] { _ = place_order(ann, machine, [lot(2, quarters)]) }
     (second, reason) = each((1, "has already been packed"), (2, "The stock has just changed."))
     packs = [pack_call(cal, 1), pack_call(manager, second)]
@@ -193,7 +193,7 @@ test "a bag leaves the stock once, even if the server crashes or its disk fails"
 
 test "a clerk is stopped once if the list changes while they fill the bag" with test_tabs {
   play(() => {
-    Cast { ann, cal, manager } = open_store([lot(9, dimes)])
+    Cast { ann, cal, manager, .. } = open_store([lot(9, dimes)])
     _ = place_order(ann, 1, [lot(1, quarters)])
     tab = cal.open_tab("/orders/1")
     expect tab.texts(css(".tally, .times")) == ["1", "× 2"]
@@ -208,7 +208,7 @@ test "a clerk is stopped once if the list changes while they fill the bag" with 
 
 test "so they are if it has changed back, since they may have packed from either" with test_tabs {
   play(() => {
-    Cast { ann, cal, manager } = open_store([lot(9, dimes)])
+    Cast { ann, cal, manager, .. } = open_store([lot(9, dimes)])
     _ = place_order(ann, 1, [lot(1, quarters)])
     tab = cal.open_tab("/orders/1")
     for (count, shown) in [(1, "× 1"), (0, "× 2")] {
@@ -228,7 +228,7 @@ test "so they are if it has changed back, since they may have packed from either
 test "a clerk who had nothing to pack isn't stopped by the delivery they waited for"
     with test_tabs {
   play(() => {
-    Cast { ann, cal, manager } = open_store()
+    Cast { ann, cal, manager, .. } = open_store()
     _ = place_order(ann, 1, [lot(1, quarters)])
     tab = cal.open_tab("/orders/1")
     manager.send(Server.stock.take_delivery([lot(3, quarters)], ""))

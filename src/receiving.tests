@@ -5,7 +5,7 @@ import extra/data_table { Query }
 import server/scenarios { TestClient, kill, start, wait }
 import ../share/cash { dimes, nickels, quarters }
 import ./helpers/accounts { invited }
-import ./helpers/cast { Cast, Day, counted_day, day_with_a_bag, store_with_a_bag }
+import ./helpers/cast { Cast, store_with_a_count, store_with_a_full_bag, store_with_a_made_up_bag }
 import ./helpers/lots { lot }
 import ./helpers/reading { column, in_stock, list_items, machine_rows, order_lists, table_rows }
 import ./helpers/sending { correct_call, pack_call, place_order, recount_call, sign_off_call }
@@ -17,7 +17,7 @@ with scenarios
 
 test "a count that matches closes the order" with test_tabs {
   play(() => {
-    tab = store_with_a_bag().ann.open_tab("/")
+    tab = store_with_a_made_up_bag().ann.open_tab("/")
     expect tab.is_visible("Ready to count")
     tab.click("Open order 1")
     expect tab.is_visible("4 rolls of dimes in place of 2 rolls of quarters")
@@ -35,7 +35,7 @@ test "a count that matches closes the order" with test_tabs {
 
 test "a count that differs is kept beside the packed amount, through a restart" with test_tabs {
   play(() => {
-    Cast { ann, cal, .. } = store_with_a_bag()
+    Cast { ann, cal, .. } = store_with_a_made_up_bag()
     tab = ann.open_tab("/orders/1")
     tab.type("Dimes, $5 roll", "3")
     tab.type("Quarters, $10 roll", "1")
@@ -61,7 +61,7 @@ test "a count that differs is kept beside the packed amount, through a restart" 
 
 test "a count with the right value in the wrong rolls still differs" {
   play(() => {
-    ann = store_with_a_bag().ann
+    ann = store_with_a_made_up_bag().ann
     ann.send(Server.receiving.confirm(1, [lot(6, dimes), lot(0, quarters)], ""))
     expect ann.send(Server.orders.one(1)).summary.status is :differs
   })
@@ -69,7 +69,7 @@ test "a count with the right value in the wrong rolls still differs" {
 
 test "the person who packed a bag can't confirm it" with test_tabs {
   play(() => {
-    cal = store_with_a_bag().cal
+    cal = store_with_a_made_up_bag().cal
     reason = "You packed this bag, so someone else has to count it."
     tab = cal.open_tab("/orders/1")
     expect tab.is_visible(reason) and not tab.is_visible("Confirm my count")
@@ -80,7 +80,7 @@ test "the person who packed a bag can't confirm it" with test_tabs {
 
 test "of two people who count a bag at once, only one is saved" {
   play(() => {
-    Cast { ann, manager, .. } = store_with_a_bag()
+    Cast { ann, manager, .. } = store_with_a_made_up_bag()
     counters = [copy ann, manager]
     replies = tasks.map_index(2, i => {
       counters[i].post_call(Server.receiving.confirm(1, [lot(3 + i, dimes), lot(1, quarters)], ""))
@@ -94,7 +94,7 @@ test "of two people who count a bag at once, only one is saved" {
 
 test "a count has to cover the whole of a bag that's been packed" {
   play(() => {
-    ann = store_with_a_bag().ann
+    ann = store_with_a_made_up_bag().ann
     expect ann.send(Server.receiving.confirm(1, [lot(4, dimes)], "")) fails e
       and e.message == "Count the quarters too, even if there are none."
     waiting = place_order(ann, 2, [lot(1, nickels)])
@@ -105,8 +105,7 @@ test "a count has to cover the whole of a bag that's been packed" {
 
 test "a difference is signed off by a third person, and both figures stay" with test_tabs {
   play(() => {
-    Cast { ann, cal, manager } = store_with_a_bag()
-    (di, _) = invited("di", :clerk)
+    Cast { ann, cal, di, manager } = store_with_a_made_up_bag()
     signing = sign_off_call(manager, 1)
     expect manager.send(signing) fails e and e.message == "There's no difference to sign off."
     di.send(Server.receiving.confirm(1, [lot(5, dimes), lot(1, quarters)], ""))
@@ -126,7 +125,7 @@ test "a difference is signed off by a third person, and both figures stay" with 
 
 test "a short bag is counted against what was packed, and not what was ordered" with test_tabs {
   play(() => {
-    Cast { ann, cal, .. } = store_with_a_bag()
+    Cast { ann, cal, .. } = store_with_a_made_up_bag()
     cal.send(pack_call(cal, place_order(ann, 2, [lot(8, dimes)])))
     tab = ann.open_tab("/orders/2")
     expect tab.is_visible("Missing 2 rolls of dimes, of 8 ordered") and tab.is_visible("6 packed")
@@ -140,7 +139,7 @@ test "a short bag is counted against what was packed, and not what was ordered" 
 test "a row that was added by mistake can be left at zero, even if its kind is then removed"
     with test_tabs {
   play(() => {
-    Cast { ann, cal, .. } = store_with_a_bag()
+    Cast { ann, cal, .. } = store_with_a_made_up_bag()
     tab = ann.open_tab("/orders/1")
     tab.type("Dimes, $5 roll", "4")
     tab.type("Quarters, $10 roll", "1")
@@ -157,7 +156,7 @@ test "a row that was added by mistake can be left at zero, even if its kind is t
 
 test "only whoever counted a bag corrects the count, whoever ordered it" with test_tabs {
   play(() => {
-    (Day { ann, cal, di, manager }, (bo, _)) = (day_with_a_bag(), invited("bo"))
+    (Cast { ann, cal, di, manager }, (bo, _)) = (store_with_a_full_bag(), invited("bo"))
     others: List<TestClient> = [ann, cal, di, manager]
     for person in others + [copy bo] {
       expect person.send(correct_call(5)) fails e
@@ -180,7 +179,7 @@ test "only whoever counted a bag corrects the count, whoever ordered it" with te
 
 test "a correction follows a count's rules about kinds, and has to change one and say why" {
   play(() => {
-    ann = counted_day(4).ann
+    ann = store_with_a_count(4).ann
     before = ann.send(Server.orders.one(1))
     (counted, why, problem) = each<(List<Lot>, Note, Str)>(
       ([], "Empty", "Count the quarters too"),
@@ -200,7 +199,7 @@ test "a correction follows a count's rules about kinds, and has to change one an
 
 test "a correction can take back a kind that wasn't packed, and keep one that's now unlisted" {
   play(() => {
-    Day { ann, cal, .. } = day_with_a_bag()
+    Cast { ann, cal, .. } = store_with_a_full_bag()
     ann.send(Server.receiving.confirm(1, [lot(5, quarters), lot(1, dimes)], ""))
     cal.send(recount_call(cal, quarters, 0, why: "Sent to the bank"))
     cal.send(Server.stock.remove_kind(quarters))
@@ -211,7 +210,7 @@ test "a correction can take back a kind that wasn't packed, and keep one that's 
 
 test "of two corrections that are sent at once, only one is saved" {
   play(() => {
-    ann = counted_day(4).ann
+    ann = store_with_a_count(4).ann
     replies = tasks.map_index(2, i => ann.post_call(correct_call(5 + i)))
     first = replies.find_where(reply => reply.status() == 200) else never
     expect replies[1 - first].contains("This count has already been corrected.")
@@ -246,7 +245,7 @@ fn problems(tab: BrowserTab) -> List<Text> { tab.texts(css(".form-error, .field-
 test "a count that's corrected to match is received, and its page shows both" with test_tabs {
   set_time_limit(2m)
   play(() => {
-    Day { ann, cal, di, .. } = day_with_a_bag()
+    Cast { ann, cal, di, .. } = store_with_a_full_bag()
     log = cal.send(Server.history.of_stock(Query {}))
     tab = ann.open_tab("/orders/1")
     tab.type(quarters_field, "4")
@@ -283,7 +282,7 @@ test "a count that's corrected to match is received, and its page shows both" wi
 test "a count that matched can be corrected, and then differs everywhere" with test_tabs {
   set_time_limit(2m)
   play(() => {
-    Day { ann, cal, di, .. } = counted_day(5)
+    Cast { ann, cal, di, .. } = store_with_a_count(5)
     tab = begin_to_correct(ann)
     add_dimes(tab, "1")
     save_correction(tab, "4", "One was dimes")
@@ -314,7 +313,7 @@ test "a refused correction says why and keeps what was typed, and only one is sa
     with test_tabs {
   set_time_limit(2m)
   play(() => {
-    ann = counted_day(4).ann
+    ann = store_with_a_count(4).ann
     (tab, before) = (begin_to_correct(ann), ann.send(Server.orders.one(1)))
     add_dimes(tab, "0")
     for (rolls, why, problem) in [
@@ -338,7 +337,7 @@ test "a refused correction says why and keeps what was typed, and only one is sa
 
 test "a correction asks again for a kind that was only in the first count" with test_tabs {
   play(() => {
-    ann = day_with_a_bag().ann
+    ann = store_with_a_full_bag().ann
     ann.send(Server.receiving.confirm(1, [lot(4, quarters), lot(1, dimes)], ""))
     tab = begin_to_correct(ann)
     save_correction(tab, "5", "Bottom of the bag")
@@ -351,7 +350,7 @@ test "a correction asks again for a kind that was only in the first count" with 
 
 test "a correction has to drop a kind that wasn't packed and is no longer listed" with test_tabs {
   play(() => {
-    Day { ann, cal, .. } = day_with_a_bag()
+    Cast { ann, cal, .. } = store_with_a_full_bag()
     cal.send(Server.stock.add_kind(:roll, 0.05, 2))
     ann.send(Server.receiving.confirm(1, [lot(4, quarters), lot(1, nickels)], ""))
     cal.send(Server.stock.remove_kind(nickels))
@@ -369,7 +368,7 @@ test "a correction has to drop a kind that wasn't packed and is no longer listed
 
 test "a correction that a sign-off overtakes is refused, and keeps what was typed" with test_tabs {
   play(() => {
-    Day { ann, di, .. } = counted_day(4)
+    Cast { ann, di, .. } = store_with_a_count(4)
     tab = begin_to_correct(ann)
     di.send(sign_off_call(di, 1))
     wait(each(0s, 1m))
@@ -385,7 +384,7 @@ test "a correction that a sign-off overtakes is refused, and keeps what was type
 
 test "a corrected count's figures fit a phone, a tablet and a desk" with test_tabs {
   play(() => {
-    ann = counted_day(4).ann
+    ann = store_with_a_count(4).ann
     ann.send(correct_call(3))
     tab = ann.open_tab("/orders/1")
     for width in [360, 768, 920, 1_120, 1_280] {
@@ -404,7 +403,7 @@ test "a sign-off of the first count is refused, whatever the correction is worth
     ([lot(5, quarters)], "The count has been corrected, and now there's no difference"),
   )
   play(() => {
-    Day { ann, di, .. } = counted_day(4)
+    Cast { ann, di, .. } = store_with_a_count(4)
     signing = sign_off_call(di, 1)
     ann.send(Server.receiving.correct(1, corrected, "Counted again"))
     before = di.send(Server.orders.one(1))
@@ -415,7 +414,7 @@ test "a sign-off of the first count is refused, whatever the correction is worth
 
 test "of a correction and a sign-off that are sent at once, only one is saved" {
   play(() => {
-    Day { ann, di, .. } = counted_day(4)
+    Cast { ann, di, .. } = store_with_a_count(4)
     (people, steps, first) = ([ann, copy di], [correct_call(3), sign_off_call(di, 1)], each(0, 1))
     replies = tasks.map_index(2, i => people[(first + i) % 2].post_call(steps[(first + i) % 2]))
     expect replies.count(reply => reply.status() == 200) == 1
@@ -433,7 +432,7 @@ fn begin_to_sign_off(clerk: TestClient) -> BrowserTab {
 test "a signer is told of a correction that comes as they type, or as they send" with test_tabs {
   set_time_limit(2m)
   play(() => {
-    Day { ann, di, .. } = counted_day(4)
+    Cast { ann, di, .. } = store_with_a_count(4)
     tab = begin_to_sign_off(di)
     if each(true, false) {
       ann.send(correct_call(3))
@@ -458,7 +457,7 @@ test "a signer is told of a correction that comes as they type, or as they send"
 
 test "a sign-off that a matching correction overtakes is refused, and says so" with test_tabs {
   play(() => {
-    Day { ann, di, .. } = counted_day(4)
+    Cast { ann, di, .. } = store_with_a_count(4)
     tab = begin_to_sign_off(di)
     tab.set_network(:late_request(5s), only: "/_calls/receiving/sign_off")
     tab.click("Sign off")

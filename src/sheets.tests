@@ -4,7 +4,7 @@ import server/scenarios { TestClient, kill, move_clock, start, wait }
 import ../share/cash { dimes, ones, quarters }
 import ./closing
 import ./helpers/accounts { signed_in }
-import ./helpers/cast { Cast, Day, counted_day, open_store, trial_day }
+import ./helpers/cast { Cast, open_store, store_after_a_day, store_with_a_count }
 import ./helpers/lots { lot }
 import ./helpers/reading { column, list_items, machine_rows, order_lists, safe_rows, table_rows }
 import ./helpers/sending { close_call, correct_call, pack_call, place_order, recount_call }
@@ -18,7 +18,7 @@ with scenarios
 
 test "sheet 1 opens at zero, and shows the figures so far" {
   play(() => {
-    cal = trial_day().cal
+    cal = store_after_a_day().cal
     expect safe_rows(cal, 1)
       == [[0, 20, 6, 2, 0, 16], [0, 9, 9, 0, 0, 0], [0, 190_00, 120_00, 10_00, 0, 80_00]]
     expect machine_rows(cal, 1) == [[1, 0, 60, 10, 40, -10, 0], [2, 0, 60, 0, 0, 0, 60]]
@@ -29,7 +29,7 @@ test "sheet 1 opens at zero, and shows the figures so far" {
 
 test "a kind has a row if it's listed or has a figure, and a recount if it changed one" {
   play(() => {
-    Day { cal, di, .. } = trial_day()
+    Cast { cal, di, .. } = store_after_a_day()
     cal.send(Server.stock.add_usual_kinds())
     cal.send(recount_call(cal, dimes, 16, why: "Agrees"))
     cal.send(recount_call(cal, ones, 2, why: "Found"))
@@ -47,7 +47,7 @@ test "a kind has a row if it's listed or has a figure, and a recount if it chang
 
 test "a difference that's worth nothing is listed, and a removed machine keeps its row" {
   play(() => {
-    Day { ann, cal, manager, .. } = trial_day()
+    Cast { ann, cal, manager, .. } = store_after_a_day()
     ann.send(Server.receiving.confirm(2, [lot(2, dimes), lot(5, quarters)], ""))
     manager.send(Server.machines.remove(1))
     expect machine_rows(cal, 1) == [[1, 0, 60, 10, 40, -10, 0], [2, 0, 60, 0, 60, 0, 0]]
@@ -62,7 +62,7 @@ test "a difference that's worth nothing is listed, and a removed machine keeps i
 
 test "a correction that's worth what was packed, in other kinds, waits to be signed off" {
   play(() => {
-    Day { ann, cal, .. } = counted_day(4)
+    Cast { ann, cal, .. } = store_with_a_count(4)
     ann.send(Server.receiving.correct(1, [lot(4, quarters), lot(2, dimes)], "Two were dimes"))
     order = ann.send(Server.orders.one(1)).summary
     expect order.status is :differs and order.difference == 0
@@ -72,7 +72,7 @@ test "a correction that's worth what was packed, in other kinds, waits to be sig
 
 test "a count can be corrected after a restart, and after its machine is removed" {
   play(() => {
-    Day { ann, cal, manager, .. } = counted_day(4)
+    Cast { ann, cal, manager, .. } = store_with_a_count(4)
     kill()
     start([])
     manager.send(Server.machines.remove(1))
@@ -86,7 +86,7 @@ test "a correction leaves a closed sheet alone, and goes on the open one, whatev
   (first, corrected, change, unsigned) =
     each<(cash.Count, cash.Count, Int, List<Int>)>((4, 5, 10, []), (5, 3, -20, [1]))
   play(() => {
-    Day { ann, cal, manager, .. } = counted_day(first)
+    Cast { ann, cal, manager, .. } = store_with_a_count(first)
     for _ in 0..2 { cal.send(close_call(cal, [20, 4])) }
     closed = [1, 2].map(number => cal.send(Server.sheets.one(number)))
     manager.send(Server.machines.remove(1))
@@ -106,7 +106,7 @@ test "a correction leaves a closed sheet alone, and goes on the open one, whatev
 
 test "a correction that comes with a close doesn't stop it, and is on just one sheet" {
   play(() => {
-    Day { ann, cal, .. } = counted_day(4)
+    Cast { ann, cal, .. } = store_with_a_count(4)
     (people, steps, first) =
       ([ann, copy cal], [correct_call(5), close_call(cal, [20, 4])], each(0, 1))
     _ = tasks.map_index(2, i => people[(first + i) % 2].send(steps[(first + i) % 2]))
@@ -123,7 +123,7 @@ test "a correction that comes with a close doesn't stop it, and is on just one s
 
 test "the page shows the sheet's rows, totals and lists" with test_tabs {
   play(() => {
-    tab = trial_day().cal.open_tab("/sheets/1")
+    tab = store_after_a_day().cal.open_tab("/sheets/1")
     expect table_rows(tab, "The safe") == [
       "Dimes, $5 roll | 0 | 20 | 6 | 2 | 0 | 16",
       "Quarters, $10 roll | 0 | 9 | 9 | 0 | 0 | 0",
@@ -159,7 +159,7 @@ test "a sheet can be read before anything has happened" with test_tabs {
 
 test "the list has each sheet's close and totals, with the newest first" with test_tabs {
   play(() => {
-    Day { cal, di, .. } = trial_day()
+    Cast { cal, di, .. } = store_after_a_day()
     cal.send(close_call(cal, [16, 0]))
     di.send(Server.closing.mark_checked(1, "Agreed"))
     di.send(close_call(di, [15, 2], why: "Miscounted"))
@@ -182,7 +182,7 @@ test "the list has each sheet's close and totals, with the newest first" with te
 
 test "an attendant isn't offered the sheets, and can't tell which there are" with test_tabs {
   play(() => {
-    Day { ann, cal, .. } = trial_day()
+    Cast { ann, cal, .. } = store_after_a_day()
     cal.send(close_call(cal, [16, 0]))
     (words, books) = ("That's only for the cash office.", cal.send(Server.closing.books()))
     tallies = books.lots.map(it => closing.Tally { count: it.count, reason: "" })
@@ -209,7 +209,7 @@ test "an attendant isn't offered the sheets, and can't tell which there are" wit
 
 test "a sheet fits a phone, and prints without menus or buttons" with test_tabs {
   play(() => {
-    Day { cal, manager, .. } = trial_day()
+    Cast { cal, manager, .. } = store_after_a_day()
     cal.send(close_call(cal, [15, 0], why: "W".repeat(200)))
     (address, button) =
       each(("/sheets/1", "Mark as checked"), ("/sheets/2", "Count the safe and close"))
@@ -232,7 +232,7 @@ test "a printout of the open sheet says when it was made, and not when it was op
     with test_tabs {
   set_time_limit(2m)
   play(() => {
-    tab = trial_day().cal.open_tab("/sheets/1")
+    tab = store_after_a_day().cal.open_tab("/sheets/1")
     for time in ["9:05 AM", "9:10 AM"] {
       expect not tab.screen().contains("Printed")
       wait(5m)
@@ -262,7 +262,7 @@ test "a list that's drawn in parts has every order, on paper too" with test_tabs
 test "each of many machines can be scrolled to on a phone, and is printed" with test_tabs {
   set_time_limit(2m)
   play(() => {
-    Cast { ann, cal, manager } = open_store([lot(40, dimes)])
+    Cast { ann, cal, manager, .. } = open_store([lot(40, dimes)])
     for number in reverse 1..=40 {
       if number > 3 { manager.send(Server.machines.add(number, "")) }
       cal.send(pack_call(cal, place_order(ann, number, [lot(1, dimes)])))

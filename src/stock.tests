@@ -2,7 +2,7 @@ import test_tabs { css }
 import server/scenarios { wait }
 import ../share/cash { dimes, quarters }
 import ./helpers/accounts { signed_in }
-import ./helpers/cast { Cast, Day, day_with_a_bag, open_store }
+import ./helpers/cast { Cast, open_store, store_with_a_full_bag }
 import ./helpers/lots { lot }
 import ./helpers/reading { column, in_stock }
 import ./helpers/sending { cancel_call, pack_call, place_order, recount_call }
@@ -189,7 +189,7 @@ test "a recount that changes the figure has to say why, and the log shows that" 
 
 test "a clerk is stopped if a bag went out and came back during their count" with test_tabs {
   play(() => {
-    Cast { ann, cal, manager } = open_store([lot(9, dimes)])
+    Cast { ann, cal, manager, .. } = open_store([lot(9, dimes)])
     tab = cal.open_tab("/stock")
     tab.click("Recount Dimes, $5 roll")
 
@@ -214,7 +214,7 @@ test "a clerk is stopped if a bag went out and came back during their count" wit
 
 test "a recount that was left by a reload starts blank once a bag has gone out" with test_tabs {
   play(() => {
-    Day { ann, cal, di, .. } = day_with_a_bag()
+    Cast { ann, cal, di, .. } = store_with_a_full_bag()
     tab = di.open_tab("/stock")
     tab.click("Recount Dimes, $5 roll")
     tab.type("How many there are", "19")
