@@ -9,9 +9,7 @@ import ./closing
 import ./helpers/accounts { invited, signed_in }
 import ./helpers/cast { Cast, open_store }
 import ./helpers/lots { lot }
-import ./helpers/sending {
-  cancel_call, close_call, pack_call, place_order, recount_call, sign_off_call,
-}
+import ./helpers/sending { cancel_call, close_call, pack_call, place_order, recount_call, sign_off_call }
 import ./machine { Place }
 import ./machines
 import ./main { play }

@@ -1,5 +1,4 @@
 import calls { ExportCall }
-import tasks
 import test_tabs { BrowserTab, css }
 import server/scenarios { TestClient, kill, move_clock, start, wait }
 import ../share/cash { dimes, quarters }
@@ -11,7 +10,8 @@ import ./helpers/reading {
   column, in_stock, list_items, log_size, machine_rows, order_lists, safe_rows, table_rows,
 }
 import ./helpers/sending {
-  cancel_call, close_call, pack_call, place_order, recount_call, sign_off_call,
+  at_once, cancel_call, close_call, only_one_saved, pack_call, place_order, recount_call,
+  sign_off_call,
 }
 import ./machines
 import ./main { play }
@@ -128,12 +128,11 @@ test "orders, counts and sign-offs don't stop a close, and are on the sheet that
 test "of two who close at once one is refused, and a bag that's packed then is on just one sheet" {
   play(() => {
     Cast { cal, di, manager, .. } = store_after_a_day()
-    people = [copy cal, copy di, copy manager]
-    steps = [close_call(cal, [16, 0]), close_call(di, [16, 0]), pack_call(manager, 4)]
-    first = each(0..3)
-    statuses = tasks
-      .map_index(3, i => people[(first + i) % 3].post_call(steps[(first + i) % 3]))
-      .map(reply => reply.status())
+    statuses = at_once([
+      (cal, close_call(cal, [16, 0])),
+      (di, close_call(di, [16, 0])),
+      (manager, pack_call(manager, 4)),
+    ]).map(reply => reply.status())
     expect in_stock(cal) == [lot(15, dimes)]
     if cal.send(Server.closing.books()).sheet == 1 {
       expect statuses.sorted() == [200, 400, 400] and safe_rows(cal, 1)[0] == [0, 20, 7, 2, 0, 15]
@@ -282,10 +281,12 @@ test "a count that began on a sheet which has been closed never closes the next"
 test "a count that was left only comes back if nothing has moved since" with test_tabs {
   play(() => {
     Cast { cal, di, .. } = store_after_a_day()
-    (tab, is_reloaded, has_moved) = (begin_to_close(cal), each(true, false), each(true, false))
-    if not is_reloaded { tab.click("Orders") }
-    if has_moved { di.send(recount_call(di, dimes, 16)) }
-    if is_reloaded { tab.reload() } else { tab.back() }
+    (tab, way, has_moved) = (begin_to_close(cal), each<Way>(:back, :reload), each(true, false))
+    way.leave_and_return(
+      tab,
+      () => if has_moved { di.send(recount_call(di, dimes, 16)) },
+      elsewhere: "Orders",
+    )
     expect typed(tab) == if has_moved { ["", ""] } else { ["16", "0"] }
   })
 }
@@ -294,15 +295,9 @@ test "a new kind doesn't stop a count from coming back, and its box is blank" wi
   set_time_limit(2m)
   play(() => {
     Cast { cal, di, .. } = store_after_a_day()
-    (tab, way) = (begin_to_close(cal), each<Way>(:back, :reload, :link))
-    if way is not :reload { tab.click("Orders") }
-    di.send(Server.stock.add_kind(:roll, 0.05, 2))
-    match way {
-      :back => tab.back()
-      :reload => tab.reload()
-      :link => tab.visit("/sheets/1/close")
-    }
-
+    (tab, way) = (begin_to_close(cal), each<Way>(:back, :reload, :address))
+    adding = Server.stock.add_kind(:roll, 0.05, 2)
+    way.leave_and_return(tab, () => di.send(adding), elsewhere: "Orders")
     expect typed(tab) == ["16", "0"] and tab.value("Counted: Nickels, $2 roll") == ""
   })
 }
@@ -347,9 +342,9 @@ test "of two who check a sheet at once, only one is saved" {
   play(() => {
     Cast { cal, di, manager, .. } = store_after_a_day()
     cal.send(close_call(cal, [16, 0]))
-    checkers = [di, manager]
-    replies = tasks.map_index(2, i => checkers[i].post_call(Server.closing.mark_checked(1, "")))
-    first = replies.find_where(reply => reply.status() == 200) else never
+    checking = Server.closing.mark_checked(1, "")
+    replies = at_once([(di, checking), (manager, checking)])
+    first = only_one_saved(replies)
     expect replies[1 - first].contains("already been checked")
     expect cal.send(Server.sheets.one(1)).check?.by.name == ["di", "Manager"][first]
   })

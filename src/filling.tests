@@ -129,7 +129,7 @@ test "she's stopped once if she returns to another list" with test_tabs {
 
 test "so she is if there was nothing to pack when she left" with test_tabs {
   set_time_limit(3m)
-  way = each(Way.all)
+  way = each<Way>(:back, :link, :address, :hidden_reload)  // In a `reload` she sees it come.
   play(() => {
     cast = store_with_a_full_bag()
     cast.cal.send(recount_call(cast.cal, dimes, 0, why: "Lent out"))

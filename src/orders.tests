@@ -1,4 +1,3 @@
-import tasks
 import test_tabs { css }
 import server/scenarios { TestClient, wait }
 import ../share/cash { dimes, pennies, quarters, tens }
@@ -6,7 +5,7 @@ import ./helpers/accounts { id_of }
 import ./helpers/cast { Cast, open_store, store_with_a_made_up_bag }
 import ./helpers/lots { lot }
 import ./helpers/reading { in_stock }
-import ./helpers/sending { cancel_call, pack_call, place_order }
+import ./helpers/sending { at_once, cancel_call, only_one_saved, pack_call, place_order }
 import ./main { play }
 import ./people
 import ./receiving
@@ -35,11 +34,9 @@ test "an attendant's order is placed once, whatever the network does" with test_
 test "of two people who order for one machine at once, the second has to look again" {
   play(() => {
     Cast { ann, cal, .. } = open_store()
-    (both, order) =
-      ([copy ann, cal], Server.orders.place(1, Seen.of(List<Int>()), [lot(1, dimes)], ""))
-    replies = tasks.map_index(2, i => both[i].post_call(order))
-    expect replies.count(reply => reply.status() == 200) == 1
-    expect replies.any(reply => reply.contains("Check that yours is still needed."))
+    order = Server.orders.place(1, Seen.of(List<Int>()), [lot(1, dimes)], "")
+    replies = at_once([(ann, order), (cal, order)])
+    expect replies[1 - only_one_saved(replies)].contains("Check that yours is still needed.")
     expect place_order(ann, 1, [lot(1, dimes)]) == 2
   })
 }
@@ -178,17 +175,12 @@ test "an order can't be canceled from a screen that's behind, or once it's count
 test "a bag that's counted and canceled at once is either delivered or put back" {
   play(() => {
     Cast { ann, cal, manager, .. } = store_with_a_made_up_bag()
-    (people, steps) = (
-      [copy ann, copy manager],
-      [
-        Server.receiving.confirm(1, [lot(4, dimes), lot(1, quarters)], ""),
-        cancel_call(manager, 1, why: "Not needed"),
-      ],
-    )
-    first = each(0, 1)
-    replies = tasks.map_index(2, i => people[(first + i) % 2].post_call(steps[(first + i) % 2]))
+    replies = at_once([
+      (ann, Server.receiving.confirm(1, [lot(4, dimes), lot(1, quarters)], "")),
+      (manager, cancel_call(manager, 1, why: "Not needed")),
+    ])
     expect replies.map(reply => reply.status()).sorted() == [200, 403]
-    is_delivered = replies[first].status() == 200
+    is_delivered = replies[0].status() == 200
     expect ann.send(Server.orders.one(1)).summary.status
       == if is_delivered { :received } else { :canceled }
     left: List<Lot> = if is_delivered {

@@ -1,11 +1,10 @@
-import tasks
 import test_tabs { css }
 import server/scenarios { becomes_true, wait }
 import ../share/cash { Count, dimes, dollar_coins, fives, nickels, ones, pennies, quarters }
 import ./helpers/cast { Cast, open_store, store_with_a_full_bag }
 import ./helpers/lots { lot, small_dollar_coins }
 import ./helpers/reading { in_stock }
-import ./helpers/sending { pack_call, place_order, recount_call }
+import ./helpers/sending { at_once, only_one_saved, pack_call, place_order, recount_call }
 import ./main { play }
 import ./stock
 
@@ -157,11 +156,8 @@ test "two clerks can't both pack one order, or the same last rolls" {
     Cast { ann, cal, manager, .. } = open_store([lot(9, dimes), lot(2, quarters)])
     for machine in [1, 2] { _ = place_order(ann, machine, [lot(2, quarters)]) }
     (second, reason) = each((1, "has already been packed"), (2, "The stock has just changed."))
-    packs = [pack_call(cal, 1), pack_call(manager, second)]
-    clerks = [copy cal, manager]
-    replies = tasks.map_index(2, i => clerks[i].post_call(packs[i]))
-    expect replies.count(reply => reply.status() == 200) == 1
-    expect replies.any(reply => reply.contains(reason))
+    replies = at_once([(cal, pack_call(cal, 1)), (manager, pack_call(manager, second))])
+    expect replies[1 - only_one_saved(replies)].contains(reason)
     expect in_stock(cal) == [lot(9, dimes)]
   })
 }

@@ -1,8 +1,8 @@
-import tasks
 import test_tabs { css, open_tab }
 import server/scenarios { TestClient, anonymous, checkpoint, start, wait }
 import ./account
 import ./helpers/accounts { id_of, invited, mailed_code, signed_in }
+import ./helpers/sending { at_once, only_one_saved }
 import ./main { play }
 import ./people
 import ./reset
@@ -126,14 +126,13 @@ test "a manager who's added at start-up gets the first free name" with scenarios
 
 test "of two managers who invite someone under one name at once, one is refused" with scenarios {
   play(() => {
-    managers = [signed_in("admin"), invited("max", :manager).0]
-    replies = tasks.map_index(2, i => {
-      managers[i].post_call(Server.people.invite("Eve", "eve{i}@example.com", :attendant))
-    })
-
-    expect replies.count(reply => reply.status() == 200) == 1
-    expect replies.any(reply => reply.contains(name_is_taken))
-    expect names_listed(managers[0]) == ["Eve", "Manager", "max"]
+    (admin, (other, _)) = (signed_in("admin"), invited("max", :manager))
+    replies = at_once([
+      (admin, Server.people.invite("Eve", "eve0@example.com", :attendant)),
+      (other, Server.people.invite("Eve", "eve1@example.com", :attendant)),
+    ])
+    expect replies[1 - only_one_saved(replies)].contains(name_is_taken)
+    expect names_listed(admin) == ["Eve", "Manager", "max"]
   })
 }
 

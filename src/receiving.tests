@@ -1,5 +1,4 @@
 import calls { ExportCall }
-import tasks
 import test_tabs { BrowserTab, css }
 import extra/data_table { Query }
 import server/scenarios { TestClient, kill, start, wait }
@@ -8,7 +7,9 @@ import ./helpers/accounts { invited }
 import ./helpers/cast { Cast, store_with_a_count, store_with_a_full_bag, store_with_a_made_up_bag }
 import ./helpers/lots { lot }
 import ./helpers/reading { column, in_stock, list_items, machine_rows, order_lists, table_rows }
-import ./helpers/sending { correct_call, pack_call, place_order, recount_call, sign_off_call }
+import ./helpers/sending {
+  at_once, correct_call, only_one_saved, pack_call, place_order, recount_call, sign_off_call,
+}
 import ./history
 import ./main { play }
 import ./orders
@@ -81,12 +82,11 @@ test "the person who packed a bag can't confirm it" with test_tabs {
 test "of two people who count a bag at once, only one is saved" {
   play(() => {
     Cast { ann, manager, .. } = store_with_a_made_up_bag()
-    counters = [copy ann, manager]
-    replies = tasks.map_index(2, i => {
-      counters[i].post_call(Server.receiving.confirm(1, [lot(3 + i, dimes), lot(1, quarters)], ""))
-    })
-
-    first = replies.find_where(reply => reply.status() == 200) else never
+    replies = at_once([
+      (ann, Server.receiving.confirm(1, [lot(3, dimes), lot(1, quarters)], "")),
+      (manager, Server.receiving.confirm(1, [lot(4, dimes), lot(1, quarters)], "")),
+    ])
+    first = only_one_saved(replies)
     expect replies[1 - first].contains("This bag has already been counted.")
     expect ann.send(Server.orders.one(1)).counted == some([lot(3 + first, dimes), lot(1, quarters)])
   })
@@ -211,8 +211,8 @@ test "a correction can take back a kind that wasn't packed, and keep one that's 
 test "of two corrections that are sent at once, only one is saved" {
   play(() => {
     ann = store_with_a_count(4).ann
-    replies = tasks.map_index(2, i => ann.post_call(correct_call(5 + i)))
-    first = replies.find_where(reply => reply.status() == 200) else never
+    replies = at_once([(ann, correct_call(5)), (ann, correct_call(6))])
+    first = only_one_saved(replies)
     expect replies[1 - first].contains("This count has already been corrected.")
     expect ann.send(Server.orders.one(1)).corrected == some([lot(5 + first, quarters)])
   })
@@ -415,9 +415,7 @@ test "a sign-off of the first count is refused, whatever the correction is worth
 test "of a correction and a sign-off that are sent at once, only one is saved" {
   play(() => {
     Cast { ann, di, .. } = store_with_a_count(4)
-    (people, steps, first) = ([ann, copy di], [correct_call(3), sign_off_call(di, 1)], each(0, 1))
-    replies = tasks.map_index(2, i => people[(first + i) % 2].post_call(steps[(first + i) % 2]))
-    expect replies.count(reply => reply.status() == 200) == 1
+    _ = only_one_saved(at_once([(ann, correct_call(3)), (di, sign_off_call(di, 1))]))
     order = di.send(Server.orders.one(1)).summary
     expect order.difference == if order.status is :signed_off { -10_00 } else { -20_00 }
   })

@@ -1,4 +1,3 @@
-import tasks
 import test_tabs { BrowserTab, css }
 import server/scenarios { TestClient, kill, move_clock, start, wait }
 import ../share/cash { dimes, ones, quarters }
@@ -7,7 +6,7 @@ import ./helpers/accounts { signed_in }
 import ./helpers/cast { Cast, open_store, store_after_a_day, store_with_a_count }
 import ./helpers/lots { lot }
 import ./helpers/reading { column, list_items, machine_rows, order_lists, safe_rows, table_rows }
-import ./helpers/sending { close_call, correct_call, pack_call, place_order, recount_call }
+import ./helpers/sending { at_once, close_call, correct_call, pack_call, place_order, recount_call }
 import ./machines
 import ./main { play }
 import ./orders
@@ -107,9 +106,8 @@ test "a correction leaves a closed sheet alone, and goes on the open one, whatev
 test "a correction that comes with a close doesn't stop it, and is on just one sheet" {
   play(() => {
     Cast { ann, cal, .. } = store_with_a_count(4)
-    (people, steps, first) =
-      ([ann, copy cal], [correct_call(5), close_call(cal, [20, 4])], each(0, 1))
-    _ = tasks.map_index(2, i => people[(first + i) % 2].send(steps[(first + i) % 2]))
+    replies = at_once([(ann, correct_call(5)), (cal, close_call(cal, [20, 4]))])
+    expect replies.all(reply => reply.status() == 200)
     expect machine_rows(cal, 1) + machine_rows(cal, 2)
       == if order_lists(cal, 1)[1].is_empty() {
         [[1, 0, 50, 0, 50, 0, 0]]

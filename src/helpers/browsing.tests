@@ -16,19 +16,29 @@ pub fn go_offline(tab: BrowserTab) {
   tab.set_network(:ok)
 }
 
-pub type Way = back | reload | link
+// The ways to leave a page and return. A `link` is the one on To pack, so it only suits an order.
+// Before a `reload` the page hears of what happens, and before a `hidden_reload` it doesn't.
+pub type Way = back | link | address | reload | hidden_reload
 
-// Looks elsewhere while `meanwhile` happens, and returns to order 2.
+// Looks elsewhere while `meanwhile` happens, and returns to the same page.
 pub fn Way.leave_and_return(self, tab: BrowserTab, meanwhile: fn(), elsewhere: Str = "Stock") {
-  if self is :reload { tab.hide() } else { tab.click(elsewhere) }
+  address = tab.address()
+  match self {
+    :back | :link | :address => tab.click(elsewhere)
+    :reload => {}
+    :hidden_reload => tab.hide()
+  }
+
   meanwhile()
   match self {
     :back => tab.back()
-    :reload => {
+    :link => for href in ["/queue", address] { tab.click(css("a[href='{href}']")) }
+    :address => tab.visit(address)
+    :reload => tab.reload()
+    :hidden_reload => {
       tab.reload()
       tab.show()
     }
-    :link => for address in ["/queue", "/orders/2"] { tab.click(css("a[href='{address}']")) }
   }
 
   wait(1s)

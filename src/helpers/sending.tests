@@ -1,7 +1,8 @@
 // The calls that a page would make. A client's `send` sends one and returns its result, or fails as
 // it would on the page. `post_call` returns the whole reply.
 import calls { ExportCall, Seen }
-import server/scenarios { TestClient }
+import tasks
+import server/scenarios { Reply, TestClient }
 import ../../share/cash { Count, Kind, Lot, quarters }
 import ../closing { Tally }
 import ../orders
@@ -49,4 +50,24 @@ pub fn close_call(clerk: TestClient, counts: [Count], why: Note = "") -> ExportC
     clerk.send(Server.closing.books()),
     counts.map(count => Tally { count, reason: why }),
   )
+}
+
+// ## Acting at the same time
+
+// Has each person send their call at once, and returns the replies in the same order. The test is
+// run with each of the calls setting off first.
+pub fn at_once<T: Owned>(sent: [(TestClient, ExportCall<T>)]) -> List<Reply> {
+  (count, first) = (sent.size, each(0..sent.size))
+  replies = tasks.map_index(count, turn => {
+    (person, call) = sent[(first + turn) % count]
+    person.post_call(call)
+  })
+
+  replies[count - first..] + replies[..count - first]
+}
+
+// Returns the position of the call that was saved, of which there has to be just one.
+pub fn only_one_saved(replies: [Reply]) -> Int {
+  expect replies.count(reply => reply.status() == 200) == 1
+  replies.find_where(reply => reply.status() == 200) else never
 }
