@@ -9,7 +9,9 @@ import ./closing
 import ./helpers/accounts { invited, signed_in }
 import ./helpers/cast { Cast, open_store }
 import ./helpers/lots { lot }
-import ./helpers/sending { cancel_call, close_call, pack_call, place_order, recount_call, sign_off_call }
+import ./helpers/sending {
+  cancel_call, close_call, pack_call, place_order, recount_call, sign_off_call,
+}
 import ./machine { Place }
 import ./machines
 import ./main { play }
@@ -58,12 +60,12 @@ fn set_up_open_orders(name: Str) -> Customer {
 // Adding these steps to the set-up above makes that search lose others, such as packing.
 test "no change of role, flag or count breaks a rule, or gets a 500" with scenarios {
   set_time_limit(10m)
-  request_search.run(play, u8(each(0..16)), set_up_second_thoughts)
+  request_search.run(play, u8(each(0..16)), set_up_changed_role_flag_and_count)
 }
 
 // Changes a role, a flag, a count and the list of kinds. It leaves a flag and a count to be
 // changed, and a bag to be packed.
-fn set_up_second_thoughts(name: Str) -> Customer {
+fn set_up_changed_role_flag_and_count(name: Str) -> Customer {
   ((attendant, id), manager) = (invited(name, :clerk), signed_in("admin"))
   manager.send(Server.people.set_role(id, :attendant))
   machine = manager.send(Server.machines.list()).size + 1

@@ -61,7 +61,7 @@ const odd_kinds = [
   dimes,
 ]
 
-test "so it does when coins tie, and neither list is sorted" (
+test "a bag fits the stock, and is only short if it has to be, with tied coins and unsorted lists" (
   ordered: [Few; 5],
   held: [Many; 5],
   declined: Few,

@@ -126,7 +126,7 @@ test "signing in again doesn't count as having seen a change" with test_tabs {
   })
 }
 
-test "nor does signing in again let a newer flag be cleared unseen" with test_tabs {
+test "signing in again doesn't let a newer flag be cleared unseen" with test_tabs {
   play(() => {
     cast = store_with_a_full_bag()
     cast.ann.send(Server.machines.flag_stopped(2, "Out of change"))
@@ -158,7 +158,8 @@ test "pressing “Running again” long after a change doesn't count as having s
   })
 }
 
-test "nor does pressing it while live updates have stalled" with test_tabs {
+test "pressing “Running again” while live updates have stalled doesn't hide a change"
+    with test_tabs {
   set_time_limit(3m)
   (job, is_overtaken) = (each<Job>(:sign_off, :bag, :order), each(true, false))
   play(() => {

@@ -60,7 +60,7 @@ test "declining one line's substitutes doesn't hide a change to another" with te
   })
 }
 
-test "nor does taking that back hide that the substitutes are now others" with test_tabs {
+test "going back to smaller coins doesn't hide that they're now other coins" with test_tabs {
   play(() => {
     cast = store_with_a_full_bag()
     cast.cal.send(Server.stock.add_kind(:roll, 0.05, 2))
@@ -87,7 +87,7 @@ fn begin_six_quarters(cast: Cast) -> BrowserTab {
   tab
 }
 
-test "her choice is still there when she returns to the order" with test_tabs {
+test "a clerk's choice is still there when she returns to the order" with test_tabs {
   set_time_limit(3m)
   (way, takes_it_back) = (each(Way.all), each(false, true))
   play(() => {
@@ -108,7 +108,7 @@ test "her choice is still there when she returns to the order" with test_tabs {
   })
 }
 
-test "she's stopped once if she returns to another list" with test_tabs {
+test "a clerk is stopped once if she returns to another list" with test_tabs {
   set_time_limit(3m)
   (way, declines) = (each(Way.all), each(true, false))
   play(() => {
@@ -127,7 +127,8 @@ test "she's stopped once if she returns to another list" with test_tabs {
   })
 }
 
-test "so she is if there was nothing to pack when she left" with test_tabs {
+test "a clerk who left with nothing to pack is stopped once if she returns to a list"
+    with test_tabs {
   set_time_limit(3m)
   way = each<Way>(:back, :link, :address, :hidden_reload)  // In a `reload` she sees it come.
   play(() => {
@@ -141,7 +142,8 @@ test "so she is if there was nothing to pack when she left" with test_tabs {
   })
 }
 
-test "and if her session ended, and she reloads before signing in again" with test_tabs {
+test "a clerk is stopped once by a new list, even if she reloads after her session ended"
+    with test_tabs {
   play(() => {
     cast = store_with_a_full_bag()
     tab = begin_six_quarters(cast)
@@ -155,7 +157,7 @@ test "and if her session ended, and she reloads before signing in again" with te
   })
 }
 
-test "her choice holds on the page even if the device can't store it" with test_tabs {
+test "a clerk's choice holds on the page even if the device can't store it" with test_tabs {
   play(() => {
     cast = store_with_a_full_bag()
     tab = begin_six_quarters(cast)
@@ -239,7 +241,7 @@ test "a clerk's choice doesn't follow her to another tab" with test_tabs {
   })
 }
 
-test "her choice isn't another order's, or the next person's" with test_tabs {
+test "a clerk's choice isn't another order's, or the next person's" with test_tabs {
   signs_out = each(true, false)
   play(() => {
     cast = store_with_a_full_bag()

@@ -202,7 +202,8 @@ test "a clerk is stopped once if the list changes while they fill the bag" with 
   })
 }
 
-test "so they are if it has changed back, since they may have packed from either" with test_tabs {
+test "a clerk is stopped if the list has changed back, since they may have packed from either"
+    with test_tabs {
   play(() => {
     Cast { ann, cal, manager, .. } = open_store([lot(9, dimes)])
     _ = place_order(ann, 1, [lot(1, quarters)])
