@@ -45,6 +45,8 @@ pub fn find(missing: Kind, amount: Cents, stock: [Lot]) -> List<Lot>? {
 
 // Returns the rolls of one coin that pay the most, while leaving a rest that can be finished.
 fn largest_share(owed: Int, sizes: [Lot], can_finish: fn(Int) -> Bool) -> List<Lot>? {
+  claim if result is some(lots) { 0 <= worth(lots) <= owed }
+
   most = min(owed, total(sizes))
   sums = Sums(most, sizes)
   for share in reverse 0..=most by sums.unit {
@@ -58,7 +60,7 @@ fn largest_share(owed: Int, sizes: [Lot], can_finish: fn(Int) -> Bool) -> List<L
 fn in_rolls(share: Int, sizes: [Lot], sums: Sums) -> List<Lot> {
   require share >= 0
 
-  claim worth(result) <= share
+  claim worth(result) == share
   claim every lot in result {
     any held in sizes { held.kind == lot.kind and 0 < lot.count <= held.count }
   }
@@ -77,6 +79,7 @@ fn in_rolls(share: Int, sizes: [Lot], sums: Sums) -> List<Lot> {
     owed -= count * kind.value
   }
 
+  if owed != 0 { panic("the share was found to be payable") }
   lots
 }
 
